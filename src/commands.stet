@@ -1,0 +1,26 @@
+// Reads the lines that players type.
+
+pub const max_name_size = 16
+
+// The name of a player or a party. Others see it, so it can't be made to pass for a message.
+pub type Name = Text where is_name(it)
+
+fn is_name(text: Str) -> Bool {
+  1 <= text.size <= max_name_size
+    and text[0] is 'a'..='z'
+    and text.bytes.all(byte => byte is 'a'..='z' | '0'..='9' | '-')
+}
+
+pub type Command = join(party: Name, player: Name) | leave | help | quit
+
+// Returns none if the line isn't a command. Case and extra spaces don't matter.
+pub fn parse(line: [u8]) -> Command? {
+  text = (try line.utf8()).lower_ascii()
+  match text.words().list() {
+    ["join", party, player] => :join(try Name.of(party), try Name.of(player))
+    ["leave"] => :leave
+    ["help"] => :help
+    ["quit"] => :quit
+    else => none
+  }
+}

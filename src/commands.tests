@@ -1,0 +1,15 @@
+expect parse("  JOIN Oak  ann-2 ") == :join("oak", "ann-2")
+expect parse("join oak abcdefghijklmnop") is some(:join(_, _))
+
+test "a line that isn't a command is refused" {
+  expect parse(each("", "join oak", "join oak ann bob", "leave now", "dance")) is none
+  expect parse([0xff]) is none
+}
+
+test "a name can't pass for a number or carry a control character" {
+  name = each("7", "-", "ann:", "a\u{1b}b", "é", "abcdefghijklmnopq")
+  expect parse("join oak {name}") is none
+  expect parse("join {name} ann") is none
+}
+
+test "no line makes the parser panic" (line: List<u8>) { _ = parse(line) }

@@ -1,0 +1,68 @@
+// Handles one connection: it sends what's in the client's outbox, and passes on each command.
+import net
+import shared_state
+import tasks
+import server/listener
+import ./commands
+import ./village { ClientId, Shared }
+
+const max_line_size = 256
+
+pub const options: listener.Options = listener.Options {
+  idle_timeout: 30m,  // This is longer than anyone has to wait for a turn.
+  shutdown_timeout: 4s,
+  files_per_connection: 0,
+  memory_per_connection: 160 << 10,  // a full outbox, and another that's being sent
+  limits: tasks.Limits { cpu: :per_slice(10s), memory: 4 << 20 },
+}
+
+// However the connection ends, even in a panic, this is dropped and the client leaves the village.
+unique type Presence { client: ClientId } cleanup disconnect(client)
+
+fn disconnect(client: ClientId) {
+  shared_state.change(Shared, (state, tx) => state.disconnect(edit tx, client))
+}
+
+pub fn handle_connection(edit connection: listener.Connection) {
+  presence = Presence { client: shared_state.change(Shared, (state, tx) => state.connect(edit tx)) }
+  client = presence.client
+  loop {
+    outbox = shared_state.change(Shared, (state, _) => state.take_outbox(client))
+    connection.send(outbox.text)
+    if outbox.is_last { return }
+
+    connection.mark_idle()
+    line = connection.read_line_or(
+      max_line_size,
+      village.output_for(client),
+      () => shared_state.read(Shared, state => state.has_output(client)),
+    ) else continue
+
+    if not line.trim().is_empty() { handle_line(client, line) }
+  }
+}
+
+// People type these lines by hand, so a slip mustn't cost them their connection.
+fn handle_line(client: ClientId, line: [u8]) {
+  command = commands.parse(line) else return refuse(client, "That isn't a command. Try \"help\".")
+  shared_state.change(Shared, (state, tx) => state.obey(edit tx, client, command)) catch refused {
+    refuse(client, refused.reason)
+  }
+}
+
+fn refuse(client: ClientId, reason: Str) {
+  shared_state.change(Shared, (state, tx) => state.tell(edit tx, client, "! {reason}"))
+}
+
+// The listener calls this whenever a connection ends, unless handle_connection returned normally.
+pub fn send_goodbye(socket: net.Conn, reason: listener.EndReason) {
+  goodbye = match reason {
+    :full => "The village is full. Try again later.\n"
+    :draining => "The server is shutting down. Goodbye.\n"
+    :idle => "You've been silent for too long. Goodbye.\n"
+    :too_long => "That line is too long. Goodbye.\n"
+    :stopped(_) | :closed | :aborted => return
+  }
+
+  _ = Net.write(socket, goodbye)
+}
