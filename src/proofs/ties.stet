@@ -47,3 +47,102 @@ proof fn chain_stays_within(ties: [Tie], reached: Set<Int>, end: Int, length: In
     }
   }
 }
+
+// Each tie of `before` that's connected to the dancer has one with the same ends in `after`.
+pub spec fn keeps_chains(before: [Tie], after: [Tie]) -> Bool {
+  every tie in before {
+    if is_connected(before, tie.bundle) {
+      any other in after { other.bundle == tie.bundle and other.anchor == tie.anchor }
+    }
+  }
+}
+
+proof fn chain_survives(before: [Tie], after: [Tie], end: Int, length: Int) {
+  require keeps_chains(before, after)
+  claim if has_chain(before, end, length) { has_chain(after, end, length) }
+
+  if length > 0 and has_chain(before, end, length) {
+    chain_connects(before, end, length)
+    prove every tie in before {
+      if (tie.bundle == end and has_chain(before, tie.anchor, length - 1))
+          or (tie.anchor == end and has_chain(before, tie.bundle, length - 1)) {
+        has_chain(after, end, length)
+      }
+    } by {
+      ends_hold_each_other(before, tie)
+      chain_survives(before, after, tie.anchor, length - 1)
+      chain_survives(before, after, tie.bundle, length - 1)
+    }
+  }
+}
+
+pub proof fn chains_survive(before: [Tie], after: [Tie]) {
+  require keeps_chains(before, after)
+  claim every end: Int {
+    if is_connected(before, end) { is_connected(after, end) }
+  }
+
+  prove every end: Int {
+    if is_connected(before, end) { is_connected(after, end) }
+  } by {
+    prove every chain: Chain {
+      if has_chain(before, end, chain.length) { is_connected(after, end) }
+    } by {
+      chain_survives(before, after, end, chain.length)
+    }
+  }
+}
+
+pub proof fn untied_is_not_connected(ties: [Tie], end: Int) {
+  require end != dancer and every tie in ties { tie.bundle != end and tie.anchor != end }
+  claim not is_connected(ties, end)
+}
+
+proof fn chain_skips_new_bundle(before: [Tie], after: [Tie], number: Int, end: Int, length: Int) {
+  require every tie in after {
+    before.has(tie) or (tie.bundle == number and is_connected(before, tie.anchor))
+  }
+
+  require every tie in before { tie.bundle != number and tie.anchor != number }
+  claim if end != number and has_chain(after, end, length) { is_connected(before, end) }
+
+  chain_connects(before, dancer, 0)
+  if length > 0 and end != number {
+    prove every tie in after {
+      if (tie.bundle == end and has_chain(after, tie.anchor, length - 1))
+          or (tie.anchor == end and has_chain(after, tie.bundle, length - 1)) {
+        is_connected(before, end)
+      }
+    } by {
+      if before.has(tie) { ends_hold_each_other(before, tie) }
+      chain_skips_new_bundle(before, after, number, tie.anchor, length - 1)
+      chain_skips_new_bundle(before, after, number, tie.bundle, length - 1)
+    }
+  }
+}
+
+// Tying a new bundle to things that are held on doesn't change what else is held on.
+pub proof fn new_bundle_changes_no_other(before: [Tie], after: [Tie], number: Int) {
+  require every tie in after {
+    before.has(tie) or (tie.bundle == number and is_connected(before, tie.anchor))
+  }
+
+  require every tie in before {
+    after.has(tie) and tie.bundle != number and tie.anchor != number
+  }
+
+  claim every end: Int {
+    if end != number { is_connected(after, end) == is_connected(before, end) }
+  }
+
+  chains_survive(before, after)
+  prove every end: Int {
+    if end != number and is_connected(after, end) { is_connected(before, end) }
+  } by {
+    prove every chain: Chain {
+      if has_chain(after, end, chain.length) { is_connected(before, end) }
+    } by {
+      chain_skips_new_bundle(before, after, number, end, chain.length)
+    }
+  }
+}

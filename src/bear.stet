@@ -1,0 +1,135 @@
+// The costume: where each bundle is, and the ties between those that are still worn. The ties are
+// private to this module, so the rest of the program learns of them only as a player may.
+import ./ties { Seat, Tie, connected, dancer, is_connected }
+
+pub type Place = worn | held(Seat) | street(charged_to: Seat)
+pub data Bundle { dressed_by: Seat, worth: Int, place: Place = :worn }
+
+// Bundle number n is `bundles[n - 1]`. The ties are in the order that they were made.
+pub type Bear { pub readonly bundles: List<Bundle> = [], ties: List<Tie> = [] }
+  // A bundle is worn exactly when some chain of ties connects it to the dancer.
+  claim every at, bundle in @bundles { (bundle.place is :worn) == is_connected(@ties, at + 1) }
+  claim every tie in @ties { dancer <= tie.anchor < tie.bundle <= @bundles.size }
+  claim every tie in @ties { is_connected(@ties, tie.bundle) }
+
+pub fn Bear.is_worn(self, number: Int) -> Bool {
+  1 <= number <= @bundles.size and @bundles[number - 1].place is :worn
+}
+
+// Returns the ties that this player made or uncovered, and that still hold.
+pub fn Bear.ties_known_to(self, seat: Seat) -> List<Tie> {
+  claim every tie in result { @ties.has(tie) and tie.known_to.has(seat) }
+  claim every tie in @ties {
+    if tie.known_to.has(seat) { result.has(tie) }
+  }
+
+  @ties.filter(tie => tie.known_to.has(seat))
+}
+
+// Puts on a new bundle, tied to each of `anchors`.
+pub fn Bear.dress(edit self, seat: Seat, worth: Int, anchors: [Int]) {
+  require anchors.size > 0 and anchors.all(anchor => anchor == dancer or @is_worn(anchor))
+  claim @bundles == old @bundles + [Bundle { dressed_by: seat, worth }]
+
+  // Only their maker knows of the new ties.
+  claim every tie in @ties { (old @ties).has(tie) or tie.known_to == [seat] }
+
+  spec before = @ties
+  number = @bundles.size + 1
+  @bundles.push(Bundle { dressed_by: seat, worth })
+  @ties.append(anchors.map(anchor => Tie {
+    bundle: number,
+    anchor,
+    knotted_by: seat,
+    known_to: [seat],
+  }))
+
+  proof ties.chain_connects(before, dancer, 0)
+  proof ties.new_bundle_changes_no_other(before, @ties, number)
+  proof ties.ends_hold_each_other(@ties, @ties[before.size])
+}
+
+// Takes a bundle into a player's hand, which undoes its ties. Returns the bundles that fall.
+pub fn Bear.pluck(edit self, seat: Seat, number: Int) -> List<Int> {
+  require @is_worn(number)
+  claim @bundles.size == (old @bundles).size and @bundles[number - 1].place == :held(seat)
+
+  // Any other bundle that moves falls from the bear, and is charged to the plucker.
+  claim every at, bundle in old @bundles {
+    if at + 1 != number { stays_or_falls(bundle, @bundles[at], seat) }
+  }
+
+  // The pluck undoes no tie between bundles that stay on, and reveals none.
+  claim every tie in old @ties {
+    if @is_worn(tie.bundle) and not tie.touches(number) { @ties.has(tie) }
+  }
+
+  // A bundle falls only if every chain that held it ran through the plucked one.
+  claim every at, bundle in @bundles {
+    (bundle.place is :worn)
+      == is_connected((old @ties).filter(tie => not tie.touches(number)), at + 1)
+  }
+
+  claim every tie in @ties { (old @ties).has(tie) }
+
+  spec before = @ties
+  @bundles[number - 1].place = :held(seat)
+  @ties.retain(tie => not tie.touches(number))
+  proof ties.chains_survive(@ties, before)
+  proof ties.untied_is_not_connected(@ties, number)
+  shed(edit @bundles, edit @ties, seat)
+}
+
+// The bundle is where it was, or else it fell from the bear and was charged to `culprit`.
+pub spec fn stays_or_falls(before: Bundle, after: Bundle, culprit: Seat) -> Bool {
+  after == before
+    or (before.place is :worn and after == Bundle { ..before, place: :street(culprit) })
+}
+
+// Drops the worn bundles that nothing holds on, along with their ties, and returns their numbers.
+fn shed(edit bundles: List<Bundle>, edit remaining: List<Tie>, culprit: Seat) -> List<Int> {
+  claim bundles.size == (old bundles).size
+  claim every at, bundle in old bundles {
+    if bundle.place is :worn and not is_connected(old remaining, at + 1) {
+      bundles[at] == Bundle { ..bundle, place: :street(culprit) } and result.has(at + 1)
+    } else {
+      bundles[at] == bundle and not result.has(at + 1)
+    }
+  }
+
+  claim every tie in remaining {
+    (old remaining).has(tie) and is_connected(remaining, tie.bundle)
+  }
+
+  claim every tie in old remaining {
+    if is_connected(remaining, tie.bundle) { remaining.has(tie) }
+  }
+
+  claim every end: Int {
+    is_connected(remaining, end) == is_connected(old remaining, end)
+  }
+
+  held_on = connected(remaining)
+  var fallen = List<Int>()
+  for at in 0..bundles.size {
+    invariant bundles.size == (old bundles).size
+    invariant every number in fallen { number <= at }
+    invariant every other, bundle in old bundles {
+      if other < at and bundle.place is :worn and not held_on.has(other + 1) {
+        bundles[other] == Bundle { ..bundle, place: :street(culprit) } and fallen.has(other + 1)
+      } else {
+        bundles[other] == bundle and not fallen.has(other + 1)
+      }
+    }
+
+    if bundles[at].place is :worn and not held_on.has(at + 1) {
+      bundles[at].place = :street(culprit)
+      fallen.push(at + 1)
+    }
+  }
+
+  remaining.retain(tie => held_on.has(tie.bundle))
+  proof ties.chains_survive(remaining, old remaining)
+  proof ties.chains_survive(old remaining, remaining)
+  fallen
+}

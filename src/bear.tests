@@ -1,0 +1,39 @@
+const ann = 0
+const bob = 1
+const cat = 2
+
+// Ann, Bob and Cat take turns to put on a bundle with each list of anchors.
+fn dressed(anchors: [List<Int>]) -> Bear {
+  var bear = Bear {}
+  for at, each in anchors { bear.dress(at % 3, 1, each) }
+  bear
+}
+
+fn Bear.places(self) -> List<Place> { @bundles.map(bundle => bundle.place) }
+
+fn Bear.ends_known_to(self, seat: Seat) -> List<(Int, Int)> {
+  @ties_known_to(seat).map(tie => (tie.bundle, tie.anchor))
+}
+
+test "a pluck drops all that hung from the bundle, and charges the plucker" {
+  var bear = dressed([[dancer], [1], [2], [3, 2], [1]])
+  expect bear.pluck(cat, 2) == [3, 4]
+  expect bear.places() == [:worn, :held(cat), :street(cat), :street(cat), :worn]
+}
+
+test "a bundle stays on by way of a later one, until that's plucked too" {
+  var bear = dressed([[dancer], [dancer], [1], [3, 2]])
+  expect bear.pluck(ann, 1) == []
+  expect bear.pluck(bob, 4) == [3]
+  expect bear.places() == [:held(ann), :worn, :street(bob), :held(bob)]
+}
+
+test "players know only the ties that they made, for as long as those hold" {
+  var bear = dressed([[dancer], [1], [1, 2]])
+  expect bear.ends_known_to(ann) == [(1, dancer)]
+  expect bear.ends_known_to(cat) == [(3, 1), (3, 2)]
+
+  _ = bear.pluck(ann, 2)
+  expect bear.ends_known_to(bob) == []
+  expect bear.ends_known_to(cat) == [(3, 1)]
+}
