@@ -1,9 +1,18 @@
 // The costume: where each bundle is, and the ties between those that are still worn. The ties are
 // private to this module, so the rest of the program learns of them only as a player may.
+import random
 import ./ties { Seat, Tie, connected, dancer, is_connected }
+
+const danced_percent = 33  // the share of the knots that a dance strains
 
 pub type Place = worn | held(Seat) | street(charged_to: Seat)
 pub data Bundle { dressed_by: Seat, worth: Int, place: Place = :worn }
+
+// What makes the bear shake.
+pub type Shake = dance | tug(by: Seat, knots: Size)
+
+// A tie that gave way, and the bundles that fell for it, of which there may be none.
+pub data Snap { tie: Tie, fallen: List<Int>, culprit: Seat }
 
 // Bundle number n is `bundles[n - 1]`. The ties are in the order that they were made.
 pub type Bear { pub readonly bundles: List<Bundle> = [], ties: List<Tie> = [] }
@@ -14,6 +23,11 @@ pub type Bear { pub readonly bundles: List<Bundle> = [], ties: List<Tie> = [] }
 
 pub fn Bear.is_worn(self, number: Int) -> Bool {
   1 <= number <= @bundles.size and @bundles[number - 1].place is :worn
+}
+
+// Everyone can see that a bundle sags, but not where its loose knot leads.
+pub fn Bear.is_loose(self, number: Int) -> Bool {
+  @ties.any(tie => tie.bundle == number and tie.is_loose)
 }
 
 // Returns the ties that this player made or uncovered, and that still hold.
@@ -78,6 +92,86 @@ pub fn Bear.pluck(edit self, seat: Seat, number: Int) -> List<Int> {
   proof ties.chains_survive(@ties, before)
   proof ties.untied_is_not_connected(@ties, number)
   shed(edit @bundles, edit @ties, seat)
+}
+
+// Strains some of the knots, chosen at random, once each and oldest first.
+pub fn Bear.shake(edit self, edit rng: random.Rng, cause: Shake) -> List<Snap> {
+  claim is_settled_from(old @bundles, @bundles)
+
+  // All that falls at a tug is charged to the player who tugged.
+  claim if cause is :tug(seat, _) {
+    every at, bundle in old @bundles { stays_or_falls(bundle, @bundles[at], seat) }
+  }
+
+  count = match cause {
+    :dance => (@ties.size * danced_percent).ceil_div(100)
+    :tug(_, knots) => knots
+  }
+
+  var snaps = List<Snap>()
+  for tie in rng.sample(@ties, count).sorted_by(tie => (tie.bundle, tie.anchor)) {
+    invariant is_settled_from(old @bundles, @bundles)
+    invariant if cause is :tug(seat, _) {
+      every at, bundle in old @bundles { stays_or_falls(bundle, @bundles[at], seat) }
+    }
+
+    at = @ties.find(tie) else continue  // It has just fallen with its bundles.
+    if @strain(at, cause) is some(snap) { snaps.push(snap) }
+  }
+
+  snaps
+}
+
+// A tight knot works loose, and a loose one snaps.
+fn Bear.strain(edit self, at: Size, cause: Shake) -> Snap? {
+  require at < @ties.size
+  spec strained = old @ties[at]
+  claim (result is not none) == strained.is_loose
+  claim if result is none { @bundles == old @bundles }
+  claim @bundles.size == (old @bundles).size
+
+  // What falls is charged to the player who tugged, or in a dance to the one who tied this knot.
+  claim every other, bundle in old @bundles {
+    match cause {
+      :dance => stays_or_falls(bundle, @bundles[other], strained.knotted_by)
+      :tug(seat, _) => stays_or_falls(bundle, @bundles[other], seat)
+    }
+  }
+
+  // A bundle falls only if every chain that held it ran through this tie.
+  claim if result is not none {
+    every other, bundle in @bundles {
+      (bundle.place is :worn) == is_connected((old @ties)[..at] + (old @ties)[at + 1..], other + 1)
+    }
+  }
+
+  claim every tie in @ties {
+    (old @ties).has(tie) or tie == Tie { ..strained, is_loose: true }
+  }
+
+  spec before = @ties
+  if not @ties[at].is_loose {
+    @ties[at].is_loose = true
+    proof ties.same_ends_hold_the_same(before, @ties)
+    return none
+  }
+
+  tie = @ties.remove(at)
+  proof ties.chains_survive(@ties, before)
+  culprit = match cause {
+    :dance => tie.knotted_by
+    :tug(seat, _) => seat
+  }
+
+  Snap { tie, fallen: shed(edit @bundles, edit @ties, culprit), culprit }
+}
+
+// Each bundle is where it was, or else it fell from the bear.
+pub spec fn is_settled_from(before: [Bundle], after: [Bundle]) -> Bool {
+  after.size == before.size and every at, bundle in before {
+    after[at] == bundle
+      or (after[at].place is :street(culprit) and stays_or_falls(bundle, after[at], culprit))
+  }
 }
 
 // The bundle is where it was, or else it fell from the bear and was charged to `culprit`.

@@ -37,3 +37,40 @@ test "players know only the ties that they made, for as long as those hold" {
   expect bear.ends_known_to(bob) == []
   expect bear.ends_known_to(cat) == [(3, 1)]
 }
+
+fn Bear.strain_tie(edit self, ends: (Int, Int), cause: Shake) -> Snap? {
+  @strain(
+    @ties.find_where(tie => (tie.bundle, tie.anchor) == ends) else panic("no such tie"),
+    cause,
+  )
+}
+
+test "a knot works loose before it snaps, and a dance charges whoever tied it" {
+  var bear = dressed([[dancer], [1], [2]])
+  expect bear.strain_tie((2, 1), :dance) is none
+  expect (bear.is_loose(1), bear.is_loose(2), bear.is_loose(3)) == (false, true, false)
+  expect bear.strain_tie((2, 1), :dance) is some(Snap { fallen: [2, 3], culprit: 1, .. })
+  expect bear.places() == [:worn, :street(bob), :street(bob)]
+}
+
+test "a bundle is charged to the knot that held it last" {
+  var bear = dressed([[dancer], [1], [1, 2]])
+  for _ in 0..2 { _ = bear.strain_tie((2, 1), :dance) }
+  expect bear.places() == [:worn, :worn, :worn]
+  for _ in 0..2 { _ = bear.strain_tie((3, 2), :dance) }
+  expect bear.places() == [:worn, :street(cat), :worn]
+}
+
+test "a tug charges the player who tugged, and strains no knot twice" (seed: u32) {
+  var bear = dressed([[dancer], [1], [2]]), rng = random.new(seed)
+  expect bear.shake(edit rng, :tug(cat, 9)) == []
+  expect bear.shake(edit rng, :tug(cat, 9)).map(snap => snap.fallen) == [[1, 2, 3]]
+  expect bear.places() == [:street(cat), :street(cat), :street(cat)]
+  expect bear.shake(edit rng, :dance) == []
+}
+
+test "a dance strains a third of the knots, rounded up" (seed: u32) {
+  var bear = dressed(List.filled(7, [dancer])), rng = random.new(seed)
+  expect bear.shake(edit rng, :dance) == []
+  expect bear.ties.count(tie => tie.is_loose) == 3
+}

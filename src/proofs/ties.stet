@@ -146,3 +146,15 @@ pub proof fn new_bundle_changes_no_other(before: [Tie], after: [Tie], number: In
     }
   }
 }
+
+pub proof fn same_ends_hold_the_same(before: [Tie], after: [Tie]) {
+  require after.size == before.size
+  require every at, tie in before {
+    after[at].bundle == tie.bundle and after[at].anchor == tie.anchor
+  }
+
+  claim every end: Int { is_connected(after, end) == is_connected(before, end) }
+
+  chains_survive(before, after)
+  chains_survive(after, before)
+}
