@@ -94,9 +94,51 @@ pub fn Bear.pluck(edit self, seat: Seat, number: Int) -> List<Int> {
   shed(edit @bundles, edit @ties, seat)
 }
 
+// Uncovers every tie at this bundle, to this player alone.
+pub fn Bear.feel(edit self, seat: Seat, number: Int) {
+  claim @bundles == old @bundles and @ties.size == (old @ties).size
+  claim every at, tie in old @ties {
+    if tie.touches(number) { is_uncovered(tie, @ties[at], seat) } else { @ties[at] == tie }
+  }
+
+  spec before = @ties
+  @ties = @ties.map(tie => if tie.touches(number) { tie.shown_to(seat) } else { tie })
+  proof ties.same_ends_hold_the_same(before, @ties)
+}
+
+// Tightens the bundle's own loose knots. The player uncovers those, and answers for them from now
+// on.
+pub fn Bear.retie(edit self, seat: Seat, number: Int) {
+  claim @bundles == old @bundles and @ties.size == (old @ties).size
+  claim every at, tie in old @ties {
+    if tie.bundle == number and tie.is_loose {
+      is_uncovered(Tie { ..tie, knotted_by: seat, is_loose: false }, @ties[at], seat)
+    } else {
+      @ties[at] == tie
+    }
+  }
+
+  spec before = @ties
+  @ties = @ties.map(tie => if tie.bundle == number and tie.is_loose {
+    Tie { ..tie.shown_to(seat), knotted_by: seat, is_loose: false }
+  } else {
+    tie
+  })
+
+  proof ties.same_ends_hold_the_same(before, @ties)
+}
+
+// The tie is as it was, except that this player now knows of it.
+pub spec fn is_uncovered(before: Tie, after: Tie, seat: Seat) -> Bool {
+  after == Tie { ..before, known_to: after.known_to } and every other: Seat {
+    after.known_to.has(other) == (other == seat or before.known_to.has(other))
+  }
+}
+
 // Strains some of the knots, chosen at random, once each and oldest first.
 pub fn Bear.shake(edit self, edit rng: random.Rng, cause: Shake) -> List<Snap> {
   claim is_settled_from(old @bundles, @bundles)
+  claim reveals_nothing(old @ties, @ties)
 
   // All that falls at a tug is charged to the player who tugged.
   claim if cause is :tug(seat, _) {
@@ -111,6 +153,7 @@ pub fn Bear.shake(edit self, edit rng: random.Rng, cause: Shake) -> List<Snap> {
   var snaps = List<Snap>()
   for tie in rng.sample(@ties, count).sorted_by(tie => (tie.bundle, tie.anchor)) {
     invariant is_settled_from(old @bundles, @bundles)
+    invariant reveals_nothing(old @ties, @ties)
     invariant if cause is :tug(seat, _) {
       every at, bundle in old @bundles { stays_or_falls(bundle, @bundles[at], seat) }
     }
@@ -164,6 +207,13 @@ fn Bear.strain(edit self, at: Size, cause: Shake) -> Snap? {
   }
 
   Snap { tie, fallen: shed(edit @bundles, edit @ties, culprit), culprit }
+}
+
+// Each tie was there before, and was known to the same players.
+pub spec fn reveals_nothing(before: [Tie], after: [Tie]) -> Bool {
+  every tie in after {
+    any earlier in before { tie == Tie { ..earlier, is_loose: tie.is_loose } }
+  }
 }
 
 // Each bundle is where it was, or else it fell from the bear.

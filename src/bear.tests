@@ -74,3 +74,21 @@ test "a dance strains a third of the knots, rounded up" (seed: u32) {
   expect bear.shake(edit rng, :dance) == []
   expect bear.ties.count(tie => tie.is_loose) == 3
 }
+
+test "feeling a bundle uncovers the ties from it and to it, for one player" {
+  var bear = dressed([[dancer], [1], [2], [1]])
+  bear.feel(cat, 1)
+  expect bear.ends_known_to(cat) == [(1, dancer), (2, 1), (3, 2), (4, 1)]
+  expect bear.ends_known_to(bob) == [(2, 1)]
+}
+
+test "whoever reties a knot uncovers it, and answers for it" {
+  var bear = dressed([[dancer], [1], [1, 2]])
+  _ = bear.strain_tie((3, 2), :dance)
+  bear.retie(ann, 3)
+  expect not bear.is_loose(3)
+  expect bear.ends_known_to(ann) == [(1, dancer), (3, 2)]
+
+  for ends in [(3, 1), (3, 1), (3, 2), (3, 2)] { _ = bear.strain_tie(ends, :dance) }
+  expect bear.places() == [:worn, :worn, :street(ann)]
+}

@@ -18,6 +18,12 @@ pub data Tie {
 
 pub fn Tie.touches(self, end: Int) -> Bool { @bundle == end or @anchor == end }
 
+pub fn Tie.shown_to(self, seat: Seat) -> Tie {
+  var shown = copy self
+  shown.known_to.push_unique(seat)
+  shown
+}
+
 // Whether a chain of at most `length` ties leads from `end` to the dancer.
 pub spec fn has_chain(ties: [Tie], end: Int, length: Int) -> Bool {
   if end == dancer { return true }
