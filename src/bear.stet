@@ -21,6 +21,8 @@ pub type Bear { pub readonly bundles: List<Bundle> = [], ties: List<Tie> = [] }
   claim every tie in @ties { dancer <= tie.anchor < tie.bundle <= @bundles.size }
   claim every tie in @ties { is_connected(@ties, tie.bundle) }
 
+pub fn Bear.new() -> Bear { Bear {} }
+
 pub fn Bear.is_worn(self, number: Int) -> Bool {
   1 <= number <= @bundles.size and @bundles[number - 1].place is :worn
 }
@@ -42,7 +44,8 @@ pub fn Bear.ties_known_to(self, seat: Seat) -> List<Tie> {
 
 // Puts on a new bundle, tied to each of `anchors`.
 pub fn Bear.dress(edit self, seat: Seat, worth: Int, anchors: [Int]) {
-  require anchors.size > 0 and anchors.all(anchor => anchor == dancer or @is_worn(anchor))
+  proved require anchors.size > 0
+  proved require every anchor in anchors { anchor == dancer or @is_worn(anchor) }
   claim @bundles == old @bundles + [Bundle { dressed_by: seat, worth }]
 
   // Only their maker knows of the new ties.
