@@ -9,7 +9,7 @@ SPEC.md is a brief, so these were decided here. The owner may want them otherwis
   had plucked the bundle's other support. If several knots snap, they go oldest first, and a bundle
   is charged to the knot that held it last.
 - **What stops the first player from safely peeling the bear, newest bundle first?** The spec has
-  nothing, so every pluck after a turn's first also strains some knots.
+  nothing, so every pluck after a turn's first also strains a random knot.
 
 ## What must always hold
 1. A bundle stays on exactly as long as some chain of ties connects it to the dancer.

@@ -3,13 +3,13 @@
 import random
 import ./ties { Seat, Tie, connected, dancer, is_connected }
 
-const danced_percent = 33  // the share of the knots that a dance strains
+const danced_percent = 25  // the share of the knots that a dance strains
 
 pub type Place = worn | held(Seat) | street(charged_to: Seat)
 pub data Bundle { dressed_by: Seat, worth: Int, place: Place = :worn }
 
-// What makes the bear shake.
-pub type Shake = dance | tug(by: Seat, knots: Size)
+// What makes the bear shake. A tug strains just one knot.
+pub type Shake = dance | tug(by: Seat)
 
 // A tie that gave way, and the bundles that fell for it, of which there may be none.
 pub data Snap { tie: Tie, fallen: List<Int>, culprit: Seat }
@@ -25,6 +25,17 @@ pub fn Bear.new() -> Bear { Bear {} }
 
 pub fn Bear.is_worn(self, number: Int) -> Bool {
   1 <= number <= @bundles.size and @bundles[number - 1].place is :worn
+}
+
+pub fn Bear.is_bare(self) -> Bool { not @bundles.any(bundle => bundle.place is :worn) }
+
+pub fn Bear.numbers_at(self, place: Place) -> List<Int> {
+  var numbers = List<Int>()
+  for at, bundle in @bundles {
+    if bundle.place == place { numbers.push(at + 1) }
+  }
+
+  numbers
 }
 
 // Everyone can see that a bundle sags, but not where its loose knot leads.
@@ -97,6 +108,24 @@ pub fn Bear.pluck(edit self, seat: Seat, number: Int) -> List<Int> {
   shed(edit @bundles, edit @ties, seat)
 }
 
+// Drops those of these bundles that the player holds, and charges the player for them.
+pub fn Bear.spill(edit self, seat: Seat, numbers: [Int]) {
+  claim @ties == old @ties and @bundles.size == (old @bundles).size
+  claim every at, bundle in old @bundles {
+    if numbers.has(at + 1) and bundle.place == :held(seat) {
+      @bundles[at] == Bundle { ..bundle, place: :street(seat) }
+    } else {
+      @bundles[at] == bundle
+    }
+  }
+
+  for at in 0..@bundles.size {
+    if numbers.has(at + 1) and @bundles[at].place == :held(seat) {
+      @bundles[at].place = :street(seat)
+    }
+  }
+}
+
 // Uncovers every tie at this bundle, to this player alone.
 pub fn Bear.feel(edit self, seat: Seat, number: Int) {
   claim @bundles == old @bundles and @ties.size == (old @ties).size
@@ -144,20 +173,20 @@ pub fn Bear.shake(edit self, edit rng: random.Rng, cause: Shake) -> List<Snap> {
   claim reveals_nothing(old @ties, @ties)
 
   // All that falls at a tug is charged to the player who tugged.
-  claim if cause is :tug(seat, _) {
+  claim if cause is :tug(seat) {
     every at, bundle in old @bundles { stays_or_falls(bundle, @bundles[at], seat) }
   }
 
   count = match cause {
     :dance => (@ties.size * danced_percent).ceil_div(100)
-    :tug(_, knots) => knots
+    :tug(_) => 1
   }
 
   var snaps = List<Snap>()
   for tie in rng.sample(@ties, count).sorted_by(tie => (tie.bundle, tie.anchor)) {
     invariant is_settled_from(old @bundles, @bundles)
     invariant reveals_nothing(old @ties, @ties)
-    invariant if cause is :tug(seat, _) {
+    invariant if cause is :tug(seat) {
       every at, bundle in old @bundles { stays_or_falls(bundle, @bundles[at], seat) }
     }
 
@@ -180,7 +209,7 @@ fn Bear.strain(edit self, at: Size, cause: Shake) -> Snap? {
   claim every other, bundle in old @bundles {
     match cause {
       :dance => stays_or_falls(bundle, @bundles[other], strained.knotted_by)
-      :tug(seat, _) => stays_or_falls(bundle, @bundles[other], seat)
+      :tug(seat) => stays_or_falls(bundle, @bundles[other], seat)
     }
   }
 
@@ -206,7 +235,7 @@ fn Bear.strain(edit self, at: Size, cause: Shake) -> Snap? {
   proof ties.chains_survive(@ties, before)
   culprit = match cause {
     :dance => tie.knotted_by
-    :tug(seat, _) => seat
+    :tug(seat) => seat
   }
 
   Snap { tie, fallen: shed(edit @bundles, edit @ties, culprit), culprit }

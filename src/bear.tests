@@ -61,16 +61,17 @@ test "a bundle is charged to the knot that held it last" {
   expect bear.places() == [:worn, :street(cat), :worn]
 }
 
-test "a tug charges the player who tugged, and strains no knot twice" (seed: u32) {
-  var bear = dressed([[dancer], [1], [2]]), rng = random.new(seed)
-  expect bear.shake(edit rng, :tug(cat, 9)) == []
-  expect bear.shake(edit rng, :tug(cat, 9)).map(snap => snap.fallen) == [[1, 2, 3]]
-  expect bear.places() == [:street(cat), :street(cat), :street(cat)]
+test "a tug strains one knot, and charges the player who tugged" (seed: u32) {
+  var bear = dressed([[dancer], [dancer]]), rng = random.new(seed)
+  expect bear.shake(edit rng, :tug(cat)) == []
+  expect bear.ties.count(tie => tie.is_loose) == 1
+  for _ in 0..3 { _ = bear.shake(edit rng, :tug(cat)) }
+  expect bear.places() == [:street(cat), :street(cat)]
   expect bear.shake(edit rng, :dance) == []
 }
 
-test "a dance strains a third of the knots, rounded up" (seed: u32) {
-  var bear = dressed(List.filled(7, [dancer])), rng = random.new(seed)
+test "a dance strains a quarter of the knots, rounded up, and none twice" (seed: u32) {
+  var bear = dressed(List.filled(9, [dancer])), rng = random.new(seed)
   expect bear.shake(edit rng, :dance) == []
   expect bear.ties.count(tie => tie.is_loose) == 3
 }

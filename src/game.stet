@@ -1,29 +1,54 @@
 // The rules of one game: whose turn it is, which moves are allowed, and what they score.
 import random
-import ./bear { Bear }
+import ./bear { Bear, Shake }
 import ./ties { Seat, Tie, dancer }
 
 pub const min_players = 3
 pub const max_players = 5
 pub const bundles_per_turn = 2
+pub const doors = 3
+pub const retie_points = 5
+pub const street_charge = 1  // for each bundle
 
 // What a bundle is worth in each layer, from the innermost. Each player has one turn for each
-// layer.
-pub const layer_worths: List<Int> = [5, 4, 3, 2]
+// layer, and then one at each door.
+pub const layer_worths: List<Int> = [7, 6, 5, 4]
 
 pub type PlayerCount = Int where min_players <= it <= max_players
-pub type Stage = dressing | over
-pub type Move = tie(first: Int, second: Int?)
+pub type Stage = dressing | parade(door: Int) | over
+pub type Move = tie(first: Int, second: Int?) | feel(Int) | pluck(Int) | retie(Int) | stop
 
-pub type Refusal = not_your_turn | not_worn(Int) | same_anchor
+pub type Refusal =
+  | not_your_turn
+  | still_dressing
+  | already_dressed
+  | not_worn(Int)
+  | same_anchor
+  | already_felt
+  | already_plucked
+  | not_loose(Int)
 
 // Something that happened. Those that hold a tie are secret, so pass them through `news_for`.
-pub type Event = dressed(Seat, bundle: Int) | uncovered(Seat, Tie)
+pub type Event =
+  | dressed(Seat, bundle: Int)
+  | felt(Seat, bundle: Int)
+  | retied(Seat, bundle: Int)
+  | plucked(Seat, bundle: Int)
+  | tugged
+  | stopped(Seat, handful: List<Int>)
+  | spilled(Seat, handful: List<Int>)
+  | danced(to_door: Int?)  // The last dance leads home.
+  | fell(bundles: List<Int>, culprit: Seat)
+  | uncovered(Seat, Tie)
+  | snapped(Tie)
 
 pub type Game {
   pub readonly players: PlayerCount,
   pub readonly bear: Bear = Bear.new(),
-  pub readonly turn: Size = 0,  // how many turns have ended
+  pub readonly turn: Size = 0,           // how many turns have ended
+  pub readonly handful: List<Int> = [],  // what has been plucked in this turn, and isn't yet safe
+  pub readonly has_felt: Bool = false,   // in this turn
+  retiers: List<Seat> = [],              // who made each retie
   rng: random.Rng,
 }
 
@@ -42,7 +67,14 @@ pub fn Game.new(players: PlayerCount, seed: i128) -> Game {
 fn Game.round(self) -> Size { @turn / @players }
 
 pub fn Game.stage(self) -> Stage {
-  if @round() < layer_worths.size { :dressing } else { :over }
+  door = @round() - layer_worths.size + 1
+  if door < 1 {
+    :dressing
+  } else if door <= doors and not @bear.is_bare() {
+    :parade(door)
+  } else {
+    :over
+  }
 }
 
 // Whose turn it is.
@@ -54,10 +86,18 @@ pub fn Game.next_worth(self) -> Int { layer_worths[@round()] }
 // Says why this player can't make this move, or returns none if they can.
 pub fn Game.refusal(self, seat: Seat, move: Move) -> Refusal? {
   if @stage() is :over or seat != @mover() { return :not_your_turn }
-  :tie(first, second) = move
-  if not @bear.is_worn(first) { return :not_worn(first) }
-  if second is some(number) and not @bear.is_worn(number) { return :not_worn(number) }
-  if second == first { :same_anchor } else { none }
+  if @stage() is :dressing and move is not :tie(_, _) { return :still_dressing }
+  match move {
+    :tie(_, _) if @stage() is not :dressing => :already_dressed
+    :tie(number, _) | :feel(number) | :pluck(number) | :retie(number)
+      if not @bear.is_worn(number) => :not_worn(number)
+    :tie(_, some(number)) if not @bear.is_worn(number) => :not_worn(number)
+    :tie(first, second) if second == first => :same_anchor
+    :feel(_) if @has_felt => :already_felt
+    :retie(_) if not @handful.is_empty() => :already_plucked
+    :retie(number) if not @bear.is_loose(number) => :not_loose(number)
+    :tie(_, _) | :feel(_) | :pluck(_) | :retie(_) | :stop => none
+  }
 }
 
 pub fn Game.play(edit self, seat: Seat, move: Move) -> List<Event> fails Refusal {
@@ -71,6 +111,10 @@ pub fn Game.play(edit self, seat: Seat, move: Move) -> List<Event> fails Refusal
   match move {
     :tie(first, none) => @dress(edit events, [first])
     :tie(first, some(second)) => @dress(edit events, [first, second])
+    :feel(number) => @feel(edit events, number)
+    :pluck(number) => @pluck(edit events, number)
+    :retie(number) => @retie(edit events, number)
+    :stop => @stop(edit events)
   }
 
   events
@@ -84,7 +128,78 @@ fn Game.dress(edit self, edit events: List<Event>, anchors: [Int]) {
   number = @bear.bundles.size
   events.push(:dressed(seat, number))
   @report_ties(edit events, number)
-  if number % bundles_per_turn == 0 { @turn += 1 }
+  if number % bundles_per_turn == 0 { @end_turn(edit events) }
+}
+
+fn Game.feel(edit self, edit events: List<Event>, number: Int) {
+  @bear.feel(@mover(), number)
+  @has_felt = true
+  events.push(:felt(@mover(), number))
+  @report_ties(edit events, number)
+}
+
+fn Game.retie(edit self, edit events: List<Event>, number: Int) {
+  @bear.retie(@mover(), number)
+  @retiers.push(@mover())
+  events.push(:retied(@mover(), number))
+  @report_ties(edit events, number)
+  @end_turn(edit events)
+}
+
+// Each pluck after a turn's first also tugs a knot. If anything falls, the handful is spilled and
+// the turn is over.
+fn Game.pluck(edit self, edit events: List<Event>, number: Int) {
+  seat = @mover()
+  fallen = @bear.pluck(seat, number)
+  @handful.push(number)
+  events.push(:plucked(seat, number))
+  if not fallen.is_empty() {
+    events.push(:fell(fallen, seat))
+    return @spill(edit events)
+  }
+
+  if @bear.is_bare() { return @stop(edit events) }
+  if @handful.size > 1 {
+    events.push(:tugged)
+    if @shake(edit events, :tug(seat)) { @spill(edit events) }
+  }
+}
+
+fn Game.spill(edit self, edit events: List<Event>) {
+  @bear.spill(@mover(), @handful)
+  events.push(:spilled(@mover(), @handful))
+  @end_turn(edit events)
+}
+
+fn Game.stop(edit self, edit events: List<Event>) {
+  events.push(:stopped(@mover(), @handful))
+  @end_turn(edit events)
+}
+
+// The bear dances to each door, and home from the last.
+fn Game.end_turn(edit self, edit events: List<Event>) {
+  @turn += 1
+  @handful = []
+  @has_felt = false
+  if @turn % @players != 0 or @bear.is_bare() { return }
+  match @stage() {
+    :dressing => return
+    :parade(door) => events.push(:danced(door))
+    :over => events.push(:danced(none))
+  }
+
+  _ = @shake(edit events, :dance)
+}
+
+// Returns whether anything fell.
+fn Game.shake(edit self, edit events: List<Event>, cause: Shake) -> Bool {
+  snaps = @bear.shake(edit @rng, cause)
+  for snap in snaps {
+    events.push(:snapped(snap.tie))
+    if not snap.fallen.is_empty() { events.push(:fell(snap.fallen, snap.culprit)) }
+  }
+
+  snaps.any(snap => not snap.fallen.is_empty())
 }
 
 // Tells the player whose turn it is all that they know of the ties at this bundle.
@@ -97,11 +212,22 @@ fn Game.report_ties(self, edit events: List<Event>, number: Int) {
 // Returns the events that this player may hear of.
 pub fn news_for(seat: Seat, events: [Event]) -> List<Event> {
   claim every event in result {
-    if event is :uncovered(_, tie) { tie.known_to.has(seat) }
+    if event is :uncovered(_, tie) | :snapped(tie) { tie.known_to.has(seat) }
   }
 
   events.filter(event => match event {
     :uncovered(finder, tie) => finder == seat and tie.known_to.has(seat)
-    :dressed(_, _) => true
+    :snapped(tie) => tie.known_to.has(seat)
+    :dressed(_, _) | :felt(_, _) | :retied(_, _) | :plucked(_, _) | :tugged => true
+    :stopped(_, _) | :spilled(_, _) | :danced(_) | :fell(_, _) => true
   })
 }
+
+// This counts the handful, although that can still be spilled.
+pub fn Game.score(self, seat: Seat) -> Int {
+  held = @bear.bundles.filter(bundle => bundle.place == :held(seat)).sum(bundle => bundle.worth)
+  lost = @bear.numbers_at(:street(seat)).size
+  held + retie_points * @reties_by(seat) - street_charge * lost
+}
+
+pub fn Game.reties_by(self, seat: Seat) -> Int { @retiers.count(retier => retier == seat) }
