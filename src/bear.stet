@@ -30,6 +30,10 @@ pub fn Bear.is_worn(self, number: Int) -> Bool {
 pub fn Bear.is_bare(self) -> Bool { not @bundles.any(bundle => bundle.place is :worn) }
 
 pub fn Bear.numbers_at(self, place: Place) -> List<Int> {
+  claim every number in result {
+    1 <= number <= @bundles.size and @bundles[number - 1].place == place
+  }
+
   var numbers = List<Int>()
   for at, bundle in @bundles {
     if bundle.place == place { numbers.push(at + 1) }

@@ -105,6 +105,21 @@ pub fn Game.play(edit self, seat: Seat, move: Move) -> List<Event> fails Refusal
   claim if seat != (old self).mover() { fails }
   claim fails == ((old self).refusal(seat, move) is not none)
   claim if fails { identical(self, old self) }
+  claim @follows(old self)
+
+  // Nobody else is charged for a move, apart from in the dance at the end of a round.
+  claim if @turn == old @turn or @turn % @players != 0 {
+    every at, bundle in old @bear.bundles {
+      if @bear.bundles[at].place is :street(culprit) {
+        culprit == seat or bundle.place == :street(culprit)
+      }
+    }
+  }
+
+  // A handful holds only what was plucked in this turn.
+  claim every number in @handful {
+    @turn == old @turn and ((old @handful).has(number) or move == :pluck(number))
+  }
 
   if @refusal(seat, move) is some(refusal) { fail refusal }
   var events = List<Event>()
@@ -118,6 +133,44 @@ pub fn Game.play(edit self, seat: Seat, move: Move) -> List<Event> fails Refusal
   }
 
   events
+}
+
+// Makes the rest of the turn's moves for a player who has run out of time. It ties bundles at
+// random, or keeps the handful.
+pub fn Game.forfeit_turn(edit self) -> List<Event> {
+  require @stage() is not :over
+  claim @turn == old @turn + 1 and @handful.is_empty()
+  claim @follows(old self)
+
+  var events = List<Event>()
+  if @stage() is not :dressing {
+    @stop(edit events)
+    return events
+  }
+
+  turn = @turn
+  while @turn == turn {
+    invariant @turn == turn or (@turn == turn + 1 and @handful.is_empty())
+    invariant @follows(old self)
+
+    anchor = @rng.choice(@bear.numbers_at(:worn)) else panic("nothing falls while it's dressed")
+    @dress(edit events, [anchor])
+  }
+
+  events
+}
+
+// No bundle has vanished or been put back on. Those that lay in the street are still there, under
+// the same charge, and those that were held are too, unless they were spilled from the handful.
+pub spec fn Game.follows(self, before: Game) -> Bool {
+  @bear.bundles.size >= before.bear.bundles.size and every at, bundle in before.bear.bundles {
+    match bundle.place {
+      :worn => true
+      :held(seat) => @bear.bundles[at] == bundle
+        or (before.handful.has(at + 1) and @bear.bundles[at].place == :street(seat))
+      :street(_) => @bear.bundles[at] == bundle
+    }
+  }
 }
 
 fn Game.dress(edit self, edit events: List<Event>, anchors: [Int]) {

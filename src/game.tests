@@ -120,3 +120,16 @@ test "the game is over as soon as the bear is bare" {
 
   expect game.stage() is :over and game.turn < 21 and game.handful.is_empty()
 }
+
+test "a forfeited turn finishes its bundles, or keeps its handful" (seed: u32) {
+  var game = Game.new(3, seed)
+  _ = game.play(ann, :tie(1, none))
+  _ = game.forfeit_turn()
+  expect (game.bear.bundles.size, game.mover()) == (8, bob)
+  _ = game.forfeit_turn()
+  expect (game.bear.bundles.size, game.mover()) == (10, cat)
+
+  for _ in 0..7 { _ = game.forfeit_turn() }
+  _ = game.play(ann, :pluck(24))
+  expect game.forfeit_turn() == [:stopped(ann, [24])]
+}
