@@ -1,4 +1,5 @@
 // Reads the lines that players type.
+import ./game { Move }
 
 pub const max_name_size = 16
 
@@ -11,7 +12,7 @@ fn is_name(text: Str) -> Bool {
     and text.bytes.all(byte => byte is 'a'..='z' | '0'..='9' | '-')
 }
 
-pub type Command = join(party: Name, player: Name) | leave | help | quit
+pub type Command = join(party: Name, player: Name) | leave | start | move(Move) | help | quit
 
 // Returns none if the line isn't a command. Case and extra spaces don't matter.
 pub fn parse(line: [u8]) -> Command? {
@@ -19,6 +20,13 @@ pub fn parse(line: [u8]) -> Command? {
   match text.words().list() {
     ["join", party, player] => :join(try Name.of(party), try Name.of(player))
     ["leave"] => :leave
+    ["start"] => :start
+    ["tie", anchor] => :move(:tie(try anchor.to_int(), none))
+    ["tie", first, second] => :move(:tie(try first.to_int(), try second.to_int()))
+    ["feel", number] => :move(:feel(try number.to_int()))
+    ["pluck", number] => :move(:pluck(try number.to_int()))
+    ["retie", number] => :move(:retie(try number.to_int()))
+    ["stop"] => :move(:stop)
     ["help"] => :help
     ["quit"] => :quit
     else => none

@@ -1,5 +1,12 @@
 expect parse("  JOIN Oak  ann-2 ") == :join("oak", "ann-2")
 expect parse("join oak abcdefghijklmnop") is some(:join(_, _))
+expect parse("tie 3") == :move(:tie(3, none))
+expect parse("tie 3 12") == :move(:tie(3, 12))
+
+test "a move needs the right count of whole numbers" {
+  expect parse(each("tie", "tie 1 x", "tie 1 2 3", "pluck 1.5", "feel 99999999999999999999"))
+    is none
+}
 
 test "a line that isn't a command is refused" {
   expect parse(each("", "join oak", "join oak ann bob", "leave now", "dance")) is none

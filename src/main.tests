@@ -29,7 +29,8 @@ test "players hear who joins and leaves their own party, and no other" with scen
     expect receive("ann") == "{words.welcome}\n"
     expect send("ann", "join oak ann\r") == "ann joins oak: ann.\n"
     gather("oak", ["bob", "cat"])
-    expect receive("ann") == "bob joins oak: ann, bob.\ncat joins oak: ann, bob, cat.\n"
+    expect receive("ann")
+      == "bob joins oak: ann, bob.\ncat joins oak: ann, bob, cat.\nAnyone may type \"start\".\n"
 
     expect send("bob", "leave") == "You leave the party.\n"
     close("cat")
@@ -78,5 +79,79 @@ test "a shutdown doesn't wait for an idle player" with scenarios {
     expect since.exit_codes() == [0]
     expect checkpoint().at - since.at < 1000
     expect receive("ann") == "The server is shutting down. Goodbye.\n"
+  })
+}
+
+const trio: [Str; 3] = ["ann", "bob", "cat"]
+
+fn start_game() {
+  gather("oak", trio)
+  _ = send("ann", "start")
+  for name in trio { _ = receive(name) }
+}
+
+// Hangs 7 to 23 on the innermost bundles, and 24 on 23.
+fn dress_bear() {
+  for number in 7..=24 {
+    anchor = if number == 24 { 23 } else { number % 6 + 1 }
+    expect send(trio[(number - 1) / 2 % 3], "tie {anchor}").contains("puts on bundle {number}.")
+  }
+
+  for name in trio { _ = receive(name) }
+}
+
+test "a game starts once, with at least three players, and then nobody can join" with scenarios {
+  with_server(() => {
+    gather("oak", ["ann", "bob"])
+    expect send("ann", "start") == "! A game needs at least 3 players.\n"
+    expect send("ann", "tie 1") == "! The game hasn't started.\n"
+
+    gather("oak", ["cat"])
+    replies = simulate(only: [], () => tasks.map(trio, name => send(name, "start")))
+    expect replies.all(reply => reply.count("Time to dress the bear") == 1)
+    expect replies.count(reply => reply.contains("! The game has already started.")) == 2
+    expect send("dan", "join oak dan").ends_with("! That party is in the middle of a game.\n")
+  })
+}
+
+test "only its maker is told what a bundle is tied to" with scenarios {
+  with_server(() => {
+    start_game()
+    expect send("bob", "tie 1") == "! It isn't your turn.\n"
+    expect send("ann", "pluck 1") == "! The bear is still being dressed.\n"
+    expect send("ann", "tie 3 5").lines() == [
+      "ann puts on bundle 7.",
+      "  (secret) 7 is tied to 3, by ann's tight knot.",
+      "  (secret) 7 is tied to 5, by ann's tight knot.",
+      "> Put on bundle 8, worth 6: tie A, or tie A B (from 1 to 7).",
+    ]
+
+    _ = send("ann", "tie 7")
+    expect receive("cat") == "ann puts on bundle 7.\nann puts on bundle 8.\nIt's bob's turn.\n"
+  })
+}
+
+test "a party plays to the end, and can play again in a new order" with scenarios {
+  with_server(() => {
+    start_game()
+    dress_bear()
+    expect send("ann", "feel 23").contains("  (secret) 24 is tied to 23, by cat's")
+    _ = send("ann", "pluck 23")
+    expect receive("cat").lines() == [
+      "ann feels bundle 23.",
+      "ann plucks bundle 23, worth 4.",
+      "The bear sheds bundle 24! ann is charged 1.",
+      "ann spills bundle 23, and is charged 1.",
+      "It's bob's turn.",
+    ]
+
+    expect send("bob", "pluck 7")
+      .ends_with("> You have 6 points at stake: feel N, pluck N or stop.\n")
+    expect send("bob", "stop").starts_with("bob keeps bundle 7, for 6 points.\n")
+    for turn in 2..9 { _ = send(trio[turn % 3], "stop") }
+    ending = receive("ann")
+    expect ending.contains("*** The bear dances home.\n")
+    expect ending.contains("+6 for holding bundle 7") and ending.contains("The year's luck goes to")
+    expect send("ann", "start").contains("The order of play is bob, cat, ann.")
   })
 }

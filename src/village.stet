@@ -3,9 +3,10 @@
 import shared_state { SharedState, Table, Tx, Visitor }
 import tasks
 import ./commands { Command, Name }
+import ./game { Event, Game, Move, PlayerCount, max_players, min_players }
+import ./story
 import ./words
 
-const max_players = 5
 const max_outbox_size = 64 << 10  // A client that falls further behind than this is disconnected.
 const output_added = tasks.Notify.new()
 
@@ -17,8 +18,10 @@ pub type ClientId = Int
 pub data Outbox { text: Text = "", is_last: Bool = false }
 
 data Client { outbox: Outbox = Outbox {}, party: Name? = none }
-data Player { name: Name, client: ClientId }
-data Party { players: List<Player> = [] }
+data Player { name: Name, client: ClientId? }  // A player who leaves a game keeps the seat.
+
+// The players are in seat order. A game that's over isn't kept.
+data Party { players: List<Player> = [], game: Game? = none }
 
 // A party lasts only while a client is in it, so the listener's limit on clients limits both
 // tables.
@@ -62,7 +65,7 @@ fn Village.dismiss(edit self, edit tx: Tx, client: ClientId, lines: Str) {
 }
 
 fn Village.tell_party(edit self, edit tx: Tx, party: Party, lines: Str) {
-  for player in party.players { @tell(edit tx, player.client, lines) }
+  for client in party.clients() { @tell(edit tx, client, lines) }
 }
 
 pub fn Village.connect(edit self, edit tx: Tx) -> ClientId {
@@ -86,6 +89,8 @@ pub fn Village.obey(edit self, edit tx: Tx, client: ClientId, command: Command) 
       @leave(edit tx, client, @party_of(client))
       @tell(edit tx, client, "You leave the party.")
     }
+    :start => @start(edit tx, @party_of(client))
+    :move(move) => @play(edit tx, client, move)
     :help => @tell(edit tx, client, words.help)
     :quit => @dismiss(edit tx, client, "Goodbye.")
   }
@@ -99,6 +104,10 @@ fn Village.join(edit self, edit tx: Tx, client: ClientId, party_name: Name, name
   if @clients.at(client).party is not none { fail Refused { reason: "Leave your party first." } }
 
   var party = @parties.get(party_name) else Party {}
+  if party.game is not none {
+    fail Refused { reason: "That party is in the middle of a game." }
+  }
+
   if party.players.size == max_players { fail Refused { reason: "That party is full." } }
   if party.players.any(player => player.name == name) {
     fail Refused { reason: "Someone in that party has that name." }
@@ -107,20 +116,84 @@ fn Village.join(edit self, edit tx: Tx, client: ClientId, party_name: Name, name
   party.players.push(Player { name, client })
   @clients.at_to_edit(client).party = party_name
   @tell_party(edit tx, party, "{name} joins {party_name}: {party.names().join(", ")}.")
+  if party.players.size >= min_players { @tell_party(edit tx, party, "Anyone may type \"start\".") }
   @parties.put(party_name, party)
 }
 
 fn Village.leave(edit self, edit tx: Tx, client: ClientId, party_name: Name) {
   var party = copy @parties.at(party_name)
-  leaver = party.players.remove(party.seat_of(client))
+  seat = party.seat_of(client)
+  name = party.players[seat].name
+  if party.game is none {
+    _ = party.players.remove(seat)
+  } else {
+    party.players[seat].client = none
+  }
+
   @clients.at_to_edit(client).party = none
-  @tell_party(edit tx, party, "{leaver.name} leaves.")
-  if party.players.is_empty() {
+  @tell_party(edit tx, party, "{name} leaves.")
+  if party.clients().is_empty() {
     @parties.remove(party_name)
   } else {
     @parties.put(party_name, party)
   }
 }
+
+fn Village.start(edit self, edit tx: Tx, party_name: Name) {
+  var party = copy @parties.at(party_name)
+  if party.game is not none { fail Refused { reason: "The game has already started." } }
+  count = PlayerCount.of(party.players.size)
+    else fail Refused { reason: "A game needs at least {min_players} players." }
+
+  @tell_party(
+    edit tx,
+    party,
+    "*** Time to dress the bear. The order of play is {party.names().join(", ")}.",
+  )
+  @publish(edit tx, party_name, Game.new(count, Random.bytes(8).load_le64(0)), [])
+}
+
+fn Village.play(edit self, edit tx: Tx, client: ClientId, move: Move) {
+  party_name = @party_of(client)
+  party = @parties.at(party_name)
+  var play = copy party.game else fail Refused { reason: "The game hasn't started." }
+  events = play.play(party.seat_of(client), move) catch refusal {
+    fail Refused { reason: story.explain(refusal) }
+  }
+
+  @publish(edit tx, party_name, play, events)
+}
+
+// Stores the game as it now stands, and tells each player their share of what has happened.
+fn Village.publish(edit self, edit tx: Tx, party_name: Name, play: Game, events: [Event]) {
+  var party = copy @parties.at(party_name)
+  names = party.names()
+  is_new_turn = party.game?.turn != play.turn
+  for seat, player in party.players {
+    client = player.client else continue
+    var lines = story.news(play, names, seat, events)
+    if play.stage() is :over {
+      lines.push(story.ending(play, names))
+    } else if is_new_turn or seat == play.mover() {
+      lines.push(story.prompt(play, names, seat))
+    }
+
+    @tell(edit tx, client, lines.join("\n"))
+  }
+
+  if play.stage() is :over { party.finish_game() } else { party.game = play }
+  @parties.put(party_name, party)
+}
+
+// Whoever went first will go last in the next game.
+fn Party.finish_game(edit self) {
+  @game = none
+  first = @players.remove(0)
+  @players.push(first)
+  @players.retain(player => player.client is not none)
+}
+
+fn Party.clients(self) -> List<ClientId> { @players.filter_map(player => player.client) }
 
 fn Party.names(self) -> List<Text> { @players.map(player => player.name) }
 

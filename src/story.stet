@@ -1,0 +1,111 @@
+// Puts a game into words for one player. Each function takes the players' names in seat order.
+import ./game { Event, Game, Refusal, doors, retie_points, street_charge }
+import ./ties { Seat, Tie, dancer }
+
+const households: [Str; doors] = ["the baker's", "the forge", "the inn"]
+
+// Returns a line for each event that this player may hear of.
+pub fn news(play: Game, names: [Text], viewer: Seat, events: [Event]) -> List<Text> {
+  game.news_for(viewer, events).map(event => match event {
+    :dressed(seat, number) => "{names[seat]} puts on bundle {number}."
+    :felt(seat, number) => "{names[seat]} feels bundle {number}."
+    :retied(seat, number) => "{names[seat]} reties bundle {number}, for {retie_points} points."
+    :plucked(seat, number) => "{names[seat]} plucks bundle {number}, worth {worth(play, [number])}."
+    :tugged => "The bear squirms, and one of its knots takes the strain."
+    :stopped(seat, []) => "{names[seat]} passes."
+    :stopped(seat, kept) => "{names[seat]} keeps {bundles(kept)}, for {worth(play, kept)} points."
+    :spilled(seat, lost) => "{names[seat]} spills {bundles(lost)}, and is charged {charge(lost)}."
+    :danced(some(door)) => "*** The bear dances to {households[door - 1]}, door {door} of {doors}."
+    :danced(none) => "*** The bear dances home."
+    :fell(lost, seat) => "The bear sheds {bundles(lost)}! {names[seat]} is charged {charge(lost)}."
+    :uncovered(_, tie) => "  (secret) {describe_tie(names, tie)}"
+    :snapped(tie) => "  (secret) The tie from {tie.bundle} to {anchor_name(tie)} snaps."
+  })
+}
+
+fn worth(play: Game, numbers: [Int]) -> Int {
+  numbers.sum(number => play.bear.bundles[number - 1].worth)
+}
+
+fn charge(numbers: [Int]) -> Int { numbers.size * street_charge }
+
+fn bundles(numbers: [Int]) -> Text {
+  "{if numbers.size == 1 { "bundle" } else { "bundles" }} {listed(numbers.map(number => "{number}"))}"
+}
+
+// As in "a, b and c".
+fn listed(items: [Text]) -> Text {
+  if items.size <= 1 { return items.join("") }
+  "{items[..items.size - 1].join(", ")} and {items[items.size - 1]}"
+}
+
+fn anchor_name(tie: Tie) -> Text {
+  if tie.anchor == dancer { "the dancer" } else { "{tie.anchor}" }
+}
+
+fn describe_tie(names: [Text], tie: Tie) -> Text {
+  grip = if tie.is_loose { "loose" } else { "tight" }
+  "{tie.bundle} is tied to {anchor_name(tie)}, by {names[tie.knotted_by]}'s {grip} knot."
+}
+
+// Says whose turn it is, and tells that player what they can do. The game mustn't be over.
+pub fn prompt(play: Game, names: [Text], viewer: Seat) -> Text {
+  if viewer != play.mover() { return "It's {names[play.mover()]}'s turn." }
+  if play.stage() is :dressing {
+    last = play.bear.bundles.size
+    return "> Put on bundle {last + 1}, worth {play.next_worth()}: tie A, or tie A B (from 1 to {last})."
+  }
+
+  feel = if play.has_felt { "" } else { "feel N, " }
+  if play.handful.is_empty() { return "> Your move: {feel}pluck N, retie N or stop." }
+  "> You have {worth(play, play.handful)} points at stake: {feel}pluck N or stop."
+}
+
+pub fn ending(play: Game, names: [Text]) -> Text {
+  var lines: List<Text> = [
+    if play.bear.is_bare() {
+      "*** The bear is bare, and the parade is over."
+    } else {
+      "*** The parade is over."
+    },
+  ]
+  seats = List.filled_by(names.size, seat => seat).sorted_by(seat => -play.score(seat))
+  for seat in seats { lines.push(account(play, names, seat)) }
+
+  winners = seats.filter(seat => play.score(seat) == play.score(seats[0])).map(seat => names[seat])
+  lines.push("The year's luck goes to {listed(winners)}! Type \"start\" to play again.")
+  lines.join("\n")
+}
+
+// A player's score, and what it's made of.
+fn account(play: Game, names: [Text], seat: Seat) -> Text {
+  held = play.bear.numbers_at(:held(seat))
+  lost = play.bear.numbers_at(:street(seat))
+  reties = play.reties_by(seat)
+  var parts = List<Text>()
+  if not held.is_empty() {
+    parts.push("+{worth(play, held)} for holding {bundles(held)}")
+  }
+
+  if reties > 0 {
+    parts.push("+{reties * retie_points} for {reties.with_noun("retie", "reties")}")
+  }
+
+  if not lost.is_empty() { parts.push("-{charge(lost)} for losing {bundles(lost)}") }
+
+  total = "  {names[seat]} has {play.score(seat)}"
+  if parts.is_empty() { total } else { "{total}: {parts.join("; ")}" }
+}
+
+pub fn explain(refusal: Refusal) -> Text {
+  match refusal {
+    :not_your_turn => "It isn't your turn."
+    :still_dressing => "The bear is still being dressed."
+    :already_dressed => "The bear is already dressed."
+    :not_worn(number) => "The bear isn't wearing a bundle {number}."
+    :same_anchor => "Choose two different bundles, or just one."
+    :already_felt => "You can feel only one bundle in a turn."
+    :already_plucked => "You can't retie in a turn when you've plucked."
+    :not_loose(number) => "Bundle {number} isn't loose."
+  }
+}
