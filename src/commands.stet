@@ -12,7 +12,15 @@ fn is_name(text: Str) -> Bool {
     and text.bytes.all(byte => byte is 'a'..='z' | '0'..='9' | '-')
 }
 
-pub type Command = join(party: Name, player: Name) | leave | start | move(Move) | help | quit
+pub type Command =
+  | join(party: Name, player: Name)
+  | leave
+  | start
+  | move(Move)
+  | look
+  | rules
+  | help
+  | quit
 
 // Returns none if the line isn't a command. Case and extra spaces don't matter.
 pub fn parse(line: [u8]) -> Command? {
@@ -27,6 +35,8 @@ pub fn parse(line: [u8]) -> Command? {
     ["pluck", number] => :move(:pluck(try number.to_int()))
     ["retie", number] => :move(:retie(try number.to_int()))
     ["stop"] => :move(:stop)
+    ["look"] => :look
+    ["rules"] => :rules
     ["help"] => :help
     ["quit"] => :quit
     else => none

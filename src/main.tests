@@ -155,3 +155,26 @@ test "a party plays to the end, and can play again in a new order" with scenario
     expect send("ann", "start").contains("The order of play is bob, cat, ann.")
   })
 }
+
+test "a player is shown the bear as their turn begins, and anyone may look" with scenarios {
+  with_server(() => {
+    gather("elm", ["eve"])
+    expect send("eve", "look") == "Waiting to start: eve.\n"
+    expect send("eve", "rules") == "{words.rules}\n"
+
+    start_game()
+    _ = send("ann", "tie 1\ntie 7")
+    expect receive("bob").contains("  Your knots   3-dancer  4-dancer\n> Put on bundle 9")
+    _ = receive("cat")
+    expect send("cat", "look").lines() == [
+      "  Dressed by   ann      bob      cat",
+      "  worth 7       1   2    3   4    5   6",
+      "  worth 6       7   8",
+      "  Your knots   5-dancer  6-dancer",
+      "  ann has 0",
+      "  bob has 0",
+      "  cat has 0",
+      "It's bob's turn.",
+    ]
+  })
+}

@@ -1,7 +1,9 @@
 // Puts a game into words for one player. Each function takes the players' names in seat order.
-import ./game { Event, Game, Refusal, doors, retie_points, street_charge }
+import ./game { Event, Game, Refusal, bundles_per_turn, doors, retie_points, street_charge }
 import ./ties { Seat, Tie, dancer }
 
+const column_width = 9
+const ties_per_line = 8
 const households: [Str; doors] = ["the baker's", "the forge", "the inn"]
 
 // Returns a line for each event that this player may hear of.
@@ -48,6 +50,54 @@ fn describe_tie(names: [Text], tie: Tie) -> Text {
   "{tie.bundle} is tied to {anchor_name(tie)}, by {names[tie.knotted_by]}'s {grip} knot."
 }
 
+// Draws the bear with a row for each layer and a column for each dresser, and lists the ties that
+// this player knows.
+pub fn board(play: Game, names: [Text], viewer: Seat) -> Text {
+  var lines: List<Text> = [row("Dressed by", names.map(name => name.first_bytes(column_width - 1)))]
+  per_layer = bundles_per_turn * names.size
+  cells = List.filled_by(play.bear.bundles.size, at => cell(play, at + 1))
+  for first in 0..cells.size by per_layer {
+    columns =
+      cells[first..].first_items(per_layer).chunks(bundles_per_turn).map(pair => pair.join(" "))
+    lines.push(row("worth {play.bear.bundles[first].worth}", columns))
+  }
+
+  known = play.bear.ties_known_to(viewer)
+  lines.append(tie_rows("Your knots", known.filter(tie => tie.knotted_by == viewer)))
+  lines.append(tie_rows("Other ties", known.filter(tie => tie.knotted_by != viewer)))
+  if play.stage() is :parade(door) {
+    scores = List.filled_by(names.size, seat => "{names[seat]} {play.score(seat)}")
+    lines.push(row("Door {door} of {doors}", [
+      "{scores.join(", ")}   (~ loose, . held, x in the street)",
+    ]))
+  }
+
+  lines.join("\n")
+}
+
+fn row(label: Str, columns: [Text]) -> Text {
+  line = "  {label.pad_end(13)}{columns.map(column => column.pad_end(column_width)).join("")}"
+  line.trim_end()
+}
+
+fn cell(play: Game, number: Int) -> Text {
+  match play.bear.bundles[number - 1].place {
+    :worn => "{"{number}".pad_start(2)}{if play.bear.is_loose(number) { "~" } else { " " }}"
+    :held(_) => " . "
+    :street(_) => " x "
+  }
+}
+
+// A tie is written as 9-4, or as 9~4 if it's loose.
+fn tie_rows(label: Str, known: [Tie]) -> List<Text> {
+  items = known.map(tie => {
+    anchor = if tie.anchor == dancer { "dancer" } else { "{tie.anchor}" }
+    "{tie.bundle}{if tie.is_loose { "~" } else { "-" }}{anchor}"
+  })
+
+  items.chunks(ties_per_line).map(chunk => row(label, [chunk.join("  ")]))
+}
+
 // Says whose turn it is, and tells that player what they can do. The game mustn't be over.
 pub fn prompt(play: Game, names: [Text], viewer: Seat) -> Text {
   if viewer != play.mover() { return "It's {names[play.mover()]}'s turn." }
@@ -75,6 +125,11 @@ pub fn ending(play: Game, names: [Text]) -> Text {
   winners = seats.filter(seat => play.score(seat) == play.score(seats[0])).map(seat => names[seat])
   lines.push("The year's luck goes to {listed(winners)}! Type \"start\" to play again.")
   lines.join("\n")
+}
+
+// Says who holds each plucked bundle, and who was charged for each one in the street.
+pub fn accounts(play: Game, names: [Text]) -> Text {
+  List.filled_by(names.size, seat => account(play, names, seat)).join("\n")
 }
 
 // A player's score, and what it's made of.

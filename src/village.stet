@@ -91,6 +91,8 @@ pub fn Village.obey(edit self, edit tx: Tx, client: ClientId, command: Command) 
     }
     :start => @start(edit tx, @party_of(client))
     :move(move) => @play(edit tx, client, move)
+    :look => @tell(edit tx, client, @parties.at(@party_of(client)).look(client))
+    :rules => @tell(edit tx, client, words.rules)
     :help => @tell(edit tx, client, words.help)
     :quit => @dismiss(edit tx, client, "Goodbye.")
   }
@@ -175,6 +177,7 @@ fn Village.publish(edit self, edit tx: Tx, party_name: Name, play: Game, events:
     if play.stage() is :over {
       lines.push(story.ending(play, names))
     } else if is_new_turn or seat == play.mover() {
+      if is_new_turn and seat == play.mover() { lines.push(story.board(play, names, seat)) }
       lines.push(story.prompt(play, names, seat))
     }
 
@@ -183,6 +186,17 @@ fn Village.publish(edit self, edit tx: Tx, party_name: Name, play: Game, events:
 
   if play.stage() is :over { party.finish_game() } else { party.game = play }
   @parties.put(party_name, party)
+}
+
+fn Party.look(self, client: ClientId) -> Text {
+  names = @names()
+  play = @game else return "Waiting to start: {names.join(", ")}."
+  seat = @seat_of(client)
+  [
+    story.board(play, names, seat),
+    story.accounts(play, names),
+    story.prompt(play, names, seat),
+  ].join("\n")
 }
 
 // Whoever went first will go last in the next game.
