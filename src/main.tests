@@ -1,6 +1,6 @@
 // These tests run the real main on a simulated network and clock.
 import tasks
-import server/scenarios { checkpoint, close, send_sigterm, write_bytes }
+import server/scenarios { checkpoint, close, send_sigterm, wait, write_bytes }
 import ./words
 
 fn with_server(scenario: fn()) {
@@ -176,5 +176,42 @@ test "a player is shown the bear as their turn begins, and anyone may look" with
       "  cat has 0",
       "It's bob's turn.",
     ]
+  })
+}
+
+test "a turn lasts two minutes, however many moves are made in it" with scenarios {
+  with_server(() => {
+    start_game()
+    wait(110s)
+    _ = send("ann", "tie 1")
+    expect receive("cat") == "ann puts on bundle 7.\n"
+    wait(10s)
+    expect receive("cat") == "ann has run out of time.\nann puts on bundle 8.\nIt's bob's turn.\n"
+    wait(110s)
+    expect receive("cat") == ""
+  })
+}
+
+test "a game ends although two have gone and the third does nothing" with scenarios {
+  with_server(() => {
+    start_game()
+    close("ann")
+    _ = send("bob", "leave")
+    wait(32s)
+    expect receive("cat").contains("> Put on bundle 11")
+
+    wait(15m, jumps: 1000)
+    expect receive("cat").contains("The year's luck goes to")
+    expect send("cat", "look") == "Waiting to start: cat.\n"
+    expect receive("bob") == ""
+  })
+}
+
+test "a party that everyone has left is forgotten" with scenarios {
+  with_server(() => {
+    start_game()
+    for name in trio { close(name) }
+    wait(1s)
+    expect send("dan", "join oak ann").ends_with("ann joins oak: ann.\n")
   })
 }

@@ -54,6 +54,20 @@ fn refuse(client: ClientId, reason: Str) {
   shared_state.change(Shared, (state, tx) => state.tell(edit tx, client, "! {reason}"))
 }
 
+// Keeps every game moving. A panic in one party's turn doesn't stop the others.
+pub fn keep_time() {
+  while tasks.sleep(1s) is :woke {
+    now = Clock.monotonic()
+    for party in shared_state.read(Shared, state => state.overdue_parties(now)) {
+      tasks.isolated(() => {
+        shared_state.change(Shared, (state, tx) => state.hurry(edit tx, party, now))
+      }) catch why {
+        Log.line("couldn't end an overdue turn: {why}")
+      }
+    }
+  }
+}
+
 // The listener calls this whenever a connection ends, unless handle_connection returned normally.
 pub fn send_goodbye(socket: net.Conn, reason: listener.EndReason) {
   goodbye = match reason {

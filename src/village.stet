@@ -8,6 +8,8 @@ import ./story
 import ./words
 
 const max_outbox_size = 64 << 10  // A client that falls further behind than this is disconnected.
+const turn_limit = 2m
+const absent_turn_limit = 15s  // for a player who has left or lost their connection
 const output_added = tasks.Notify.new()
 
 pub shared port Shared = SharedState<Village>
@@ -21,7 +23,7 @@ data Client { outbox: Outbox = Outbox {}, party: Name? = none }
 data Player { name: Name, client: ClientId? }  // A player who leaves a game keeps the seat.
 
 // The players are in seat order. A game that's over isn't kept.
-data Party { players: List<Player> = [], game: Game? = none }
+data Party { players: List<Player> = [], game: Game? = none, turn_began: MonotonicTime? = none }
 
 // A party lasts only while a client is in it, so the listener's limit on clients limits both
 // tables.
@@ -166,11 +168,28 @@ fn Village.play(edit self, edit tx: Tx, client: ClientId, move: Move) {
   @publish(edit tx, party_name, play, events)
 }
 
+// Returns the parties where the player whose turn it is has run out of time.
+pub fn Village.overdue_parties(self, now: MonotonicTime) -> List<Name> {
+  @parties.keys_where((_, party) => party.is_overdue(now))
+}
+
+// Forfeits the party's turn, if that's still overdue.
+pub fn Village.hurry(edit self, edit tx: Tx, party_name: Name, now: MonotonicTime) {
+  party = copy @parties.get(party_name) else return
+  if not party.is_overdue(now) { return }
+
+  var play = copy party.game else panic("only a game has turns")
+  @tell_party(edit tx, party, "{party.players[play.mover()].name} has run out of time.")
+  events = play.forfeit_turn()
+  @publish(edit tx, party_name, play, events)
+}
+
 // Stores the game as it now stands, and tells each player their share of what has happened.
 fn Village.publish(edit self, edit tx: Tx, party_name: Name, play: Game, events: [Event]) {
   var party = copy @parties.at(party_name)
   names = party.names()
   is_new_turn = party.game?.turn != play.turn
+  if is_new_turn { party.turn_began = Clock.monotonic() }
   for seat, player in party.players {
     client = player.client else continue
     var lines = story.news(play, names, seat, events)
@@ -186,6 +205,12 @@ fn Village.publish(edit self, edit tx: Tx, party_name: Name, play: Game, events:
 
   if play.stage() is :over { party.finish_game() } else { party.game = play }
   @parties.put(party_name, party)
+}
+
+fn Party.is_overdue(self, now: MonotonicTime) -> Bool {
+  play = @game else return false
+  began = @turn_began else panic("a game is stored along with its turn's start")
+  now - began >= if @players[play.mover()].client is none { absent_turn_limit } else { turn_limit }
 }
 
 fn Party.look(self, client: ClientId) -> Text {

@@ -41,5 +41,5 @@ pub const rules = """
 
   THE BILL. Each bundle in the street costs {street_charge} point. The plucker pays, or in a
   dance, whoever last tied the knot that gave way. The highest score wins when
-  the bear is home or bare.
+  the bear is home or bare. You have two minutes for each turn.
   """
