@@ -14,6 +14,7 @@ fn is_name(text: Str) -> Bool {
 
 pub type Command =
   | join(party: Name, player: Name)
+  | rejoin(party: Name, key: Text)
   | leave
   | start
   | move(Move)
@@ -27,6 +28,7 @@ pub fn parse(line: [u8]) -> Command? {
   text = (try line.utf8()).lower_ascii()
   match text.words().list() {
     ["join", party, player] => :join(try Name.of(party), try Name.of(player))
+    ["rejoin", party, key] => :rejoin(try Name.of(party), key)
     ["leave"] => :leave
     ["start"] => :start
     ["tie", anchor] => :move(:tie(try anchor.to_int(), none))

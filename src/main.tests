@@ -215,3 +215,47 @@ test "a party that everyone has left is forgotten" with scenarios {
     expect send("dan", "join oak ann").ends_with("ann joins oak: ann.\n")
   })
 }
+
+// Starts a game, and returns the line that Ann would rejoin it with.
+fn start_game_for_rejoining() -> Text {
+  gather("oak", trio)
+  line = send("ann", "start").lines()[1].cut_text("type: ").1 else panic("no key was given")
+  for name in trio { expect not receive(name).contains(line) }
+  line
+}
+
+test "a player who is cut off gets their seat and their secrets back with the key" with scenarios {
+  with_server(() => {
+    rejoin = start_game_for_rejoining()
+    _ = send("ann", "tie 4")
+    close("ann")
+    expect receive("bob").ends_with("ann leaves.\n")
+    expect send("bob", rejoin) == "! Leave your party first.\n"
+
+    expect send("phone", rejoin).contains("  Your knots   1-dancer  2-dancer  7-4\n")
+    expect receive("bob") == "ann is back.\n"
+    wait(1m)
+    expect send("phone", "tie 7").starts_with("ann puts on bundle 8.\n")
+  })
+}
+
+test "a wrong key ends the connection, and shows nothing" with scenarios {
+  with_server(() => {
+    _ = start_game_for_rejoining()
+    reply =
+      write_bytes("eve", "rejoin {each("oak", "elm")} {each("ann", "0".repeat(32))}\nlook\n", 1s)
+    expect reply.bytes() == "{words.welcome}\nNo seat has that key. Goodbye.\n"
+    expect reply.is_closed()
+  })
+}
+
+test "when several rejoin one seat at once, just one connection keeps it" with scenarios {
+  with_server(() => {
+    rejoin = start_game_for_rejoining()
+    replies =
+      simulate(only: [], () => tasks.map_index(3, i => write_bytes("new-{i}", "{rejoin}\n", 1s)))
+    expect replies.count(reply => reply.is_closed()) == 2
+    expect receive("ann") == "You've rejoined from somewhere else. Goodbye.\n"
+    expect receive("bob") == "ann is back.\n".repeat(3)
+  })
+}

@@ -1,5 +1,7 @@
 // The state that all connections share: who is connected, which party they're in, and what they
 // have yet to be sent. A change runs on a draft, so a command that's refused changes nothing.
+import codec
+import sha256
 import shared_state { SharedState, Table, Tx, Visitor }
 import tasks
 import ./commands { Command, Name }
@@ -20,7 +22,10 @@ pub type ClientId = Int
 pub data Outbox { text: Text = "", is_last: Bool = false }
 
 data Client { outbox: Outbox = Outbox {}, party: Name? = none }
-data Player { name: Name, client: ClientId? }  // A player who leaves a game keeps the seat.
+
+// A player who leaves a game keeps the seat, and can take it again with the key. A name isn't
+// enough for that, since the seat shows its player's ties.
+data Player { name: Name, key: Text, client: ClientId? }
 
 // The players are in seat order. A game that's over isn't kept.
 data Party { players: List<Player> = [], game: Game? = none, turn_began: MonotonicTime? = none }
@@ -87,6 +92,7 @@ pub fn Village.disconnect(edit self, edit tx: Tx, client: ClientId) {
 pub fn Village.obey(edit self, edit tx: Tx, client: ClientId, command: Command) fails Refused {
   match command {
     :join(party_name, name) => @join(edit tx, client, party_name, name)
+    :rejoin(party_name, key) => @rejoin(edit tx, client, party_name, key)
     :leave => {
       @leave(edit tx, client, @party_of(client))
       @tell(edit tx, client, "You leave the party.")
@@ -117,10 +123,29 @@ fn Village.join(edit self, edit tx: Tx, client: ClientId, party_name: Name, name
     fail Refused { reason: "Someone in that party has that name." }
   }
 
-  party.players.push(Player { name, client })
+  party.players.push(Player { name, key: codec.hex(Random.bytes(16)), client })
   @clients.at_to_edit(client).party = party_name
   @tell_party(edit tx, party, "{name} joins {party_name}: {party.names().join(", ")}.")
   if party.players.size >= min_players { @tell_party(edit tx, party, "Anyone may type \"start\".") }
+  @parties.put(party_name, party)
+}
+
+fn Village.rejoin(edit self, edit tx: Tx, client: ClientId, party_name: Name, key: Str) {
+  if @clients.at(client).party is not none { fail Refused { reason: "Leave your party first." } }
+
+  var party = @parties.get(party_name) else Party {}
+  seat = party.players.find_where(player => sha256.constant_time_eq(player.key, key))
+    else return @dismiss(edit tx, client, "No seat has that key. Goodbye.")
+
+  // The server may not have noticed yet that the old connection is dead.
+  if replace(edit party.players[seat].client, client) is some(earlier) {
+    @clients.at_to_edit(earlier).party = none
+    @dismiss(edit tx, earlier, "You've rejoined from somewhere else. Goodbye.")
+  }
+
+  @clients.at_to_edit(client).party = party_name
+  @tell_party(edit tx, party, "{party.players[seat].name} is back.")
+  @tell(edit tx, client, party.look(client))
   @parties.put(party_name, party)
 }
 
@@ -154,6 +179,11 @@ fn Village.start(edit self, edit tx: Tx, party_name: Name) {
     party,
     "*** Time to dress the bear. The order of play is {party.names().join(", ")}.",
   )
+  for player in party.players {
+    client = player.client else panic("between games, every player is connected")
+    @tell(edit tx, client, "  (secret) If you're cut off, type: rejoin {party_name} {player.key}")
+  }
+
   @publish(edit tx, party_name, Game.new(count, Random.bytes(8).load_le64(0)), [])
 }
 

@@ -17,6 +17,7 @@ pub const help = """
   stop              keep your handful, and end your turn
   look              show the bear, the ties that you know, and the scores
   leave             leave your party
+  rejoin PARTY KEY  take your seat again, with the key that you got at the start
   rules, help, quit
   A name is a letter and then letters, digits or hyphens, up to {max_name_size} in all.
   """
