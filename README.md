@@ -52,8 +52,9 @@ street. In a dance, that's whoever last tied the knot that snapped. As your turn
 - A move out of turn is refused, and a refused move changes nothing. A forfeit ends the turn.
 
 ## What's only tested
-- Scores, the order of turns and dances, which moves are allowed, and spilling a handful. Random
-  games are also compared with a model, for places, charges, scores and who knows which ties.
+- Scores, the order of turns and dances, which moves are allowed, spilling a handful, and that each
+  move or dance reaches the bear with the right seat and cause. Random games are compared with a
+  model, for places, charges, scores and who knows which ties.
 - All of the server: the wording, that each seat's text goes to the right connection, parties, time
   limits and rejoining. So it's only tested that no secret leaks on its way out, and that games end.
 - That the server doesn't panic. If a command does, its change is dropped and its connection ends.

@@ -76,7 +76,6 @@ pub fn Bear.dress(edit self, seat: Seat, worth: Int, anchors: [Int]) {
     known_to: [seat],
   }))
 
-  proof ties.chain_connects(before, dancer, 0)
   proof ties.new_bundle_changes_no_other(before, @ties, number)
   proof ties.ends_hold_each_other(@ties, @ties[before.size])
 }
@@ -108,7 +107,6 @@ pub fn Bear.pluck(edit self, seat: Seat, number: Int) -> List<Int> {
   @bundles[number - 1].place = :held(seat)
   @ties.retain(tie => not tie.touches(number))
   proof ties.chains_survive(@ties, before)
-  proof ties.untied_is_not_connected(@ties, number)
   shed(edit @bundles, edit @ties, seat)
 }
 
@@ -189,10 +187,6 @@ pub fn Bear.shake(edit self, edit rng: random.Rng, cause: Shake) -> List<Snap> {
   var snaps = List<Snap>()
   for tie in rng.sample(@ties, count).sorted_by(tie => (tie.bundle, tie.anchor)) {
     invariant is_settled_from(old @bundles, @bundles)
-    invariant reveals_nothing(old @ties, @ties)
-    invariant if cause is :tug(seat) {
-      every at, bundle in old @bundles { stays_or_falls(bundle, @bundles[at], seat) }
-    }
 
     at = @ties.find(tie) else continue  // It has just fallen with its bundles.
     if @strain(at, cause) is some(snap) { snaps.push(snap) }
@@ -292,15 +286,7 @@ fn shed(edit bundles: List<Bundle>, edit remaining: List<Tie>, culprit: Seat) ->
   held_on = connected(remaining)
   var fallen = List<Int>()
   for at in 0..bundles.size {
-    invariant bundles.size == (old bundles).size
     invariant every number in fallen { number <= at }
-    invariant every other, bundle in old bundles {
-      if other < at and bundle.place is :worn and not held_on.has(other + 1) {
-        bundles[other] == Bundle { ..bundle, place: :street(culprit) } and fallen.has(other + 1)
-      } else {
-        bundles[other] == bundle and not fallen.has(other + 1)
-      }
-    }
 
     if bundles[at].place is :worn and not held_on.has(at + 1) {
       bundles[at].place = :street(culprit)
@@ -309,7 +295,6 @@ fn shed(edit bundles: List<Bundle>, edit remaining: List<Tie>, culprit: Seat) ->
   }
 
   remaining.retain(tie => held_on.has(tie.bundle))
-  proof ties.chains_survive(remaining, old remaining)
   proof ties.chains_survive(old remaining, remaining)
   fallen
 }

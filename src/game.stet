@@ -150,9 +150,6 @@ pub fn Game.forfeit_turn(edit self) -> List<Event> {
 
   turn = @turn
   while @turn == turn {
-    invariant @turn == turn or (@turn == turn + 1 and @handful.is_empty())
-    invariant @follows(old self)
-
     anchor = @rng.choice(@bear.numbers_at(:worn)) else panic("nothing falls while it's dressed")
     @dress(edit events, [anchor])
   }

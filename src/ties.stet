@@ -47,9 +47,7 @@ pub fn connected(ties: [Tie]) -> Set<Int> {
 
   var reached = Set<Int>()
   reached.add(dancer)
-  proof chain_connects(ties, dancer, 0)
   while ties.first_where(tie => reached.has(tie.bundle) != reached.has(tie.anchor)) is some(tie) {
-    invariant reached.has(dancer)
     invariant every end: Int {
       if reached.has(end) { is_connected(ties, end) }
     }

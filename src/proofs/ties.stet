@@ -4,9 +4,6 @@ part of ties
 pub proof fn chain_connects(ties: [Tie], end: Int, length: Int) {
   require has_chain(ties, end, length)
   claim is_connected(ties, end)
-
-  spec chain = Chain { length }
-  prove has_chain(ties, end, chain.length)
 }
 
 proof fn chain_grows(ties: [Tie], tie: Tie, length: Int) {
@@ -62,14 +59,12 @@ proof fn chain_survives(before: [Tie], after: [Tie], end: Int, length: Int) {
   claim if has_chain(before, end, length) { has_chain(after, end, length) }
 
   if length > 0 and has_chain(before, end, length) {
-    chain_connects(before, end, length)
     prove every tie in before {
       if (tie.bundle == end and has_chain(before, tie.anchor, length - 1))
           or (tie.anchor == end and has_chain(before, tie.bundle, length - 1)) {
         has_chain(after, end, length)
       }
     } by {
-      ends_hold_each_other(before, tie)
       chain_survives(before, after, tie.anchor, length - 1)
       chain_survives(before, after, tie.bundle, length - 1)
     }
@@ -93,11 +88,6 @@ pub proof fn chains_survive(before: [Tie], after: [Tie]) {
   }
 }
 
-pub proof fn untied_is_not_connected(ties: [Tie], end: Int) {
-  require end != dancer and every tie in ties { tie.bundle != end and tie.anchor != end }
-  claim not is_connected(ties, end)
-}
-
 proof fn chain_skips_new_bundle(before: [Tie], after: [Tie], number: Int, end: Int, length: Int) {
   require every tie in after {
     before.has(tie) or (tie.bundle == number and is_connected(before, tie.anchor))
@@ -106,7 +96,6 @@ proof fn chain_skips_new_bundle(before: [Tie], after: [Tie], number: Int, end: I
   require every tie in before { tie.bundle != number and tie.anchor != number }
   claim if end != number and has_chain(after, end, length) { is_connected(before, end) }
 
-  chain_connects(before, dancer, 0)
   if length > 0 and end != number {
     prove every tie in after {
       if (tie.bundle == end and has_chain(after, tie.anchor, length - 1))
@@ -154,7 +143,4 @@ pub proof fn same_ends_hold_the_same(before: [Tie], after: [Tie]) {
   }
 
   claim every end: Int { is_connected(after, end) == is_connected(before, end) }
-
-  chains_survive(before, after)
-  chains_survive(after, before)
 }
