@@ -1,20 +1,54 @@
-// Plays random games beside a slow model that's written from the rules. The model takes only one
-// thing from the game, which is the knots that chance has strained.
+// Plays random games beside a slow model that's written from the rules. The model takes nothing
+// from the game. It has its own generator, which starts from the same seed.
 import random
 import ./bear { Place }
-import ./game { Event, Game, Move, PlayerCount }
+import ./game { Event, Game, Move, PlayerCount, Stage }
 
-data Knot { ends: (Int, Int), tied_by: Int, seen_by: Set<Int> }
+data Knot { ends: (Int, Int), tied_by: Int, seen_by: Set<Int>, is_loose: Bool = false }
 
 type Model {
   players: Int,
+  rng: random.Rng,
+  stage: Stage = :dressing,
+  mover: Int = 0,
+  has_felt: Bool = false,
   places: Map<Int, Place> = Map(),
   knots: List<Knot> = [],
   handful: List<Int> = [],
   retie_points: Map<Int, Int> = Map(),
+  snapped: List<Knot> = [],            // in the latest move
+  falls: List<(List<Int>, Int)> = [],  // in the latest move, each with who pays for it
 }
 
 fn Knot.is_at(self, number: Int) -> Bool { @ends.0 == number or @ends.1 == number }
+
+fn Model.worn(self) -> List<Int> {
+  @places.keys().filter(number => @places.get(number) == :worn)
+}
+
+fn Model.is_loose(self, number: Int) -> Bool {
+  @knots.any(knot => knot.ends.0 == number and knot.is_loose)
+}
+
+// Lists every move that the player whose turn it is may make.
+fn Model.moves(self) -> List<Move> {
+  var moves = List<Move>()
+  worn = @worn()
+  for number in worn {
+    if @stage is :dressing {
+      for second in worn {
+        moves.push(:tie(number, if second == number { none } else { second }))
+      }
+    } else {
+      moves.push(:pluck(number))
+      if not @has_felt { moves.push(:feel(number)) }
+      if @handful.is_empty() and @is_loose(number) { moves.push(:retie(number)) }
+    }
+  }
+
+  if @stage is :parade(_) { moves.push(:stop) }
+  moves
+}
 
 fn Model.put_on(edit self, seat: Int, anchors: [Int]) {
   number = @places.size + 1
@@ -36,59 +70,98 @@ fn Model.hangs_on(self, number: Int, edit visited: Set<Int>) -> Bool {
   false
 }
 
-// Returns whether anything fell.
-fn Model.settle(edit self, culprit: Int) -> Bool {
-  var has_fallen = false
-  for number, place in copy @places {
+fn Model.settle(edit self, culprit: Int) {
+  var fallen = List<Int>()
+  for number in @worn() {
     var visited = Set<Int>()
-    if place is :worn and not @hangs_on(number, edit visited) {
+    if not @hangs_on(number, edit visited) {
       @places[number] = :street(culprit)
       @knots.retain(knot => not knot.is_at(number))
-      has_fallen = true
+      fallen.push(number)
     }
   }
 
-  has_fallen
+  if not fallen.is_empty() { @falls.push((fallen, culprit)) }
 }
 
-// `loose` has the ends of the knots that were loose before the move.
-fn Model.play(edit self, seat: Int, move: Move, loose: [(Int, Int)], events: [Event]) {
-  var has_fallen = false
+// Strains `count` random knots, oldest first. If nobody tugged, whoever tied each pays for it.
+fn Model.strain(edit self, count: Size, tugger: Int?) {
+  for ends in @rng.sample(@knots.map(knot => knot.ends), count).sorted() {
+    at = @knots.find_where(knot => knot.ends == ends) else continue
+    if @knots[at].is_loose {
+      knot = @knots.remove(at)
+      @settle(tugger else knot.tied_by)
+      @snapped.push(knot)
+    } else {
+      @knots[at].is_loose = true
+    }
+  }
+}
+
+fn Model.end_turn(edit self) {
+  @handful = []
+  @has_felt = false
+  @mover += 1
+  if @mover == @players {
+    @mover = 0
+    if @places.size < 8 * @players { return }
+    @strain((@knots.size + 3) / 4, none)
+    @stage = match @stage {
+      :dressing => :parade(1)
+      :parade(3) | :over => :over
+      :parade(door) => :parade(door + 1)
+    }
+  }
+
+  if @worn().is_empty() { @stage = :over }
+}
+
+fn Model.play(edit self, move: Move) {
+  seat = @mover
   match move {
-    :tie(first, none) => @put_on(seat, [first])
-    :tie(first, some(second)) => @put_on(seat, [first, second])
-    :feel(number) => for edit knot in @knots {
-      if knot.is_at(number) { knot.seen_by.add(seat) }
+    :tie(first, second) => {
+      if second is some(other) { @put_on(seat, [first, other]) } else { @put_on(seat, [first]) }
+      if @places.size % 2 == 0 { @end_turn() }
+    }
+    :feel(number) => {
+      @has_felt = true
+      for edit knot in @knots {
+        if knot.is_at(number) { knot.seen_by.add(seat) }
+      }
     }
     :retie(number) => {
       @retie_points.get_or_insert(seat, 0) += 5
       for edit knot in @knots {
-        if knot.ends.0 == number and loose.has(knot.ends) {
+        if knot.ends.0 == number and knot.is_loose {
           knot.tied_by = seat
+          knot.is_loose = false
           knot.seen_by.add(seat)
         }
       }
+
+      @end_turn()
     }
     :pluck(number) => {
       @places[number] = :held(seat)
       @handful.push(number)
       @knots.retain(knot => not knot.is_at(number))
-      has_fallen = @settle(seat)
+      @settle(seat)
+      if @falls.is_empty() and @handful.size > 1 { @strain(1, seat) }
+      if not @falls.is_empty() {
+        for spilled in @handful { @places[spilled] = :street(seat) }
+      }
+
+      if not @falls.is_empty() or @worn().is_empty() { @end_turn() }
     }
-    :stop => @handful = []
+    :stop => @end_turn()
   }
+}
 
-  var is_dancing = false
-  for event in events {
-    if event is :danced(_) { is_dancing = true }
-    :snapped(tie) = event else continue
-    at = @knots.find_where(knot => knot.ends == (tie.bundle, tie.anchor)) else panic("no such knot")
-    knot = @knots.remove(at)
-    if is_dancing { _ = @settle(knot.tied_by) } else if @settle(seat) { has_fallen = true }
-  }
-
-  if has_fallen {
-    for number in replace(edit @handful, []) { @places[number] = :street(seat) }
+fn Model.forfeit(edit self) {
+  if @stage is not :dressing { return @play(:stop) }
+  seat = @mover
+  while @mover == seat {
+    @play(:tie(@rng.choice(@worn()) else panic("it's bare"), none))
   }
 }
 
@@ -102,65 +175,120 @@ fn Model.score(self, seat: Int) -> Int {
   total
 }
 
-// Many of these are refused.
-fn random_move(edit rng: random.Rng, bundles: Int) -> Move {
-  number = rng.between(0, bundles + 1)
-  match rng.below(8) {
-    0 => :tie(number, none)
-    1 | 2 => :tie(number, rng.between(0, bundles + 1))
-    3 => :feel(number)
-    4 => :retie(number)
-    5 => :stop
-    else => :pluck(number)
+// Tries every kind of move on every number, some of which no bundle has.
+fn expect_same_moves(real: Game, model: Model, other: Int) {
+  var tried: List<Move> = [:stop]
+  for number in -1..=model.places.size + 1 {
+    tried.extend([Move.feel(number), :pluck(number), :retie(number)])
+    tried.extend([Move.tie(number, none), :tie(number, other), :tie(other, number)])
+  }
+
+  allowed = Set.of(model.moves())
+  for move in tried {
+    expect (real.refusal(model.mover, move) is none) == allowed.has(move)
+  }
+
+  for seat in 0..model.players {
+    if seat != model.mover { expect real.refusal(seat, :stop) == :not_your_turn }
   }
 }
 
-fn loose_knots(real: Game) -> List<(Int, Int)> {
-  ties =
-    List.filled_by(real.players, seat => real.bear.ties_known_to(seat)).flat_map(known => known)
-  ties.filter(tie => tie.is_loose).map(tie => (tie.bundle, tie.anchor))
+fn expect_same_state(real: Game, model: Model) {
+  expect (real.stage(), real.mover(), real.handful) == (model.stage, model.mover, model.handful)
+  expect real.bear.bundles.map(bundle => bundle.place) == model.places.values()
+  expect model.places.keys().all(number => real.bear.is_loose(number) == model.is_loose(number))
+  for viewer in 0..model.players {
+    expect real.score(viewer) == model.score(viewer)
+    expect real.bear.ties_known_to(viewer)
+        .map(tie => ((tie.bundle, tie.anchor), tie.knotted_by, tie.is_loose))
+      == model.knots
+        .filter(knot => knot.seen_by.has(viewer))
+        .map(knot => (knot.ends, knot.tied_by, knot.is_loose))
+  }
 }
 
-test "a game agrees with the model on places, charges, scores and who knows what" (
+// Everyone hears of every fall, and of each snap of a knot that they knew.
+fn expect_same_losses(news: [Event], model: Model, viewer: Int) {
+  expect news.filter(event => event is :fell(_, _))
+    == model.falls.map(((fallen, culprit)) => Event.fell(fallen, culprit))
+  expect news.filter_map(event => if event is :snapped(tie) {
+    (tie.bundle, tie.anchor)
+  } else {
+    none
+  }) == model.snapped.filter(knot => knot.seen_by.has(viewer)).map(knot => knot.ends)
+}
+
+// A tie in the news is one that the viewer knew, or has just uncovered by their own move.
+fn expect_no_secret(news: [Event], before: Model, viewer: Int, move: Move?) {
+  for event in news {
+    :uncovered(_, tie) | :snapped(tie) = event else continue
+    known = before.knots.first_where(knot => knot.ends == (tie.bundle, tie.anchor))
+    is_uncovered_by_move = match move {
+      none | some(:tie(_, _)) => tie.bundle > before.places.size
+      some(:feel(number)) => tie.touches(number)
+      some(:retie(number)) => tie.bundle == number and known?.is_loose == true
+      some(:pluck(_) | :stop) => false
+    }
+
+    expect (known is some(knot) and knot.seen_by.has(viewer))
+      or (viewer == before.mover and is_uncovered_by_move)
+  }
+}
+
+// Timid players leave enough on the bear for several knots to snap in one dance, and greedy ones
+// strip it.
+table Temper | plucks_in_ten: Int {
+  timid      | 1
+  bold       | 5
+  greedy     | 9
+}
+
+// Returns none for a forfeit.
+fn random_move(edit rng: random.Rng, model: Model, temper: Temper) -> Move? {
+  if rng.below(20) == 0 { return none }
+  moves = model.moves()
+  if model.stage is :dressing {
+    is_single = rng.below(3) == 0
+    return rng.choice(moves.filter(move => (move is :tie(_, none)) == is_single))
+  }
+
+  if rng.below(10) < temper.plucks_in_ten {
+    // The outermost bundle is the likeliest to come away cleanly.
+    return :pluck(
+      try if rng.below(4) == 0 { rng.choice(model.worn()) } else { model.worn().last() }
+    )
+  }
+
+  if rng.below(4) == 0 { return :stop }
+  rng.choice(moves.filter(move => move is not :pluck(_)))
+}
+
+test "a game agrees with the model on moves, turns, places, charges, scores and who knows what" (
   players: PlayerCount,
+  temper: Temper,
   seed: u32,
 ) {
-  var real = Game.new(players, seed), model = Model { players }, rng = random.stream(seed, 1)
+  var real = Game.new(players, seed), model = Model { players, rng: random.new(seed) }
+  var rng = random.stream(seed, 1)
   for number in 0..2 * players { model.put_on(number / 2, [0]) }
-  while real.stage() is not :over {
-    seat = real.mover()
-    move = random_move(edit rng, model.places.size)
-    if real.refusal(seat, move) is not none { continue }
+  while model.stage is not :over {
+    expect_same_moves(real, model, rng.between(0, model.places.size + 1))
 
-    loose = loose_knots(real)
     before = copy model
-    events = real.play(seat, move)
-    model.play(seat, move, loose, events)
+    model.snapped = []
+    model.falls = []
+    move = random_move(edit rng, model, temper)
+    events = if move is some(made) { real.play(model.mover, made) } else { real.forfeit_turn() }
+    if move is some(made) { model.play(made) } else { model.forfeit() }
 
-    expect real.bear.bundles.map(bundle => bundle.place) == model.places.values()
+    expect_same_state(real, model)
     for viewer in 0..players {
-      expect real.score(viewer) == model.score(viewer)
-      expect real.bear.ties_known_to(viewer).map(tie => ((tie.bundle, tie.anchor), tie.knotted_by))
-        == model.knots
-          .filter(knot => knot.seen_by.has(viewer))
-          .map(knot => (knot.ends, knot.tied_by))
-
-      // A tie in the news is one that the viewer knew, or has just uncovered by their own move.
-      for event in game.news_for(viewer, events) {
-        :uncovered(_, tie) | :snapped(tie) = event else continue
-        ends = (tie.bundle, tie.anchor)
-        is_uncovered_by_move = match move {
-          :tie(_, _) => tie.bundle == model.places.size
-          :feel(number) => tie.touches(number)
-          :retie(number) => tie.bundle == number and loose.has(ends)
-          :pluck(_) | :stop => false
-        }
-
-        expect before.knots.any(knot => knot.ends == ends and knot.seen_by.has(viewer))
-          or (viewer == seat and is_uncovered_by_move)
-      }
+      news = game.news_for(viewer, events)
+      expect_same_losses(news, model, viewer)
+      expect_no_secret(news, before, viewer, move)
     }
   }
 
   expect model.places.size == 8 * players
+  expect real.refusal(real.mover(), :stop) == :not_your_turn
 }
