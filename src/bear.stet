@@ -23,6 +23,9 @@ pub type Bear { pub readonly bundles: List<Bundle> = [], ties: List<Tie> = [] }
 
 pub fn Bear.new() -> Bear { Bear {} }
 
+// Claims in other modules read the ties through this. Code can't call it.
+pub spec fn Bear.all_ties(self) -> [Tie] { @ties }
+
 pub fn Bear.is_worn(self, number: Int) -> Bool {
   1 <= number <= @bundles.size and @bundles[number - 1].place is :worn
 }

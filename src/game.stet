@@ -1,4 +1,6 @@
 // The rules of one game: whose turn it is, which moves are allowed, and what they score.
+part game_rules
+
 import random
 import ./bear { Bear, Shake }
 import ./ties { Seat, Tie, dancer }
@@ -85,6 +87,8 @@ pub fn Game.next_worth(self) -> Int { layer_worths[@round()] }
 
 // Says why this player can't make this move, or returns none if they can.
 pub fn Game.refusal(self, seat: Seat, move: Move) -> Refusal? {
+  claim (result is none) == @allows(seat, move)
+
   if @stage() is :over or seat != @mover() { return :not_your_turn }
   if @stage() is :dressing and move is not :tie(_, _) { return :still_dressing }
   match move {
@@ -103,6 +107,7 @@ pub fn Game.refusal(self, seat: Seat, move: Move) -> Refusal? {
 pub fn Game.play(edit self, seat: Seat, move: Move) -> List<Event> fails Refusal {
   // Nobody can move for another player, and a move that's refused changes nothing.
   claim if seat != (old self).mover() { fails }
+  claim succeeds == (old self).allows(seat, move)
   claim fails == ((old self).refusal(seat, move) is not none)
   claim if fails { identical(self, old self) }
   claim @follows(old self)
@@ -155,19 +160,6 @@ pub fn Game.forfeit_turn(edit self) -> List<Event> {
   }
 
   events
-}
-
-// No bundle has vanished or been put back on. Those that lay in the street are still there, under
-// the same charge, and those that were held are too, unless they were spilled from the handful.
-pub spec fn Game.follows(self, before: Game) -> Bool {
-  @bear.bundles.size >= before.bear.bundles.size and every at, bundle in before.bear.bundles {
-    match bundle.place {
-      :worn => true
-      :held(seat) => @bear.bundles[at] == bundle
-        or (before.handful.has(at + 1) and @bear.bundles[at].place == :street(seat))
-      :street(_) => @bear.bundles[at] == bundle
-    }
-  }
 }
 
 fn Game.dress(edit self, edit events: List<Event>, anchors: [Int]) {
