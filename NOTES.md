@@ -7,7 +7,8 @@ SPEC.md is a brief, so these were decided here. The owner may want them otherwis
   on an earlier one that it was tied to.
 - **Who causes a loss in a dance?** Whoever last tied the knot that gave way, even if someone else
   had plucked the bundle's other support. If several knots snap, they go oldest first, and a bundle
-  is charged to the knot that held it last.
+  is charged to the knot that held it last. A knot is as old as its bundle, even once it's retied,
+  and of a bundle's two knots, the one to the earlier bundle goes first.
 - **What stops the first player from safely peeling the bear, newest bundle first?** The spec has
   nothing, so every pluck after a turn's first also strains a random knot.
 

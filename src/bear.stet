@@ -20,6 +20,9 @@ pub type Bear { pub readonly bundles: List<Bundle> = [], ties: List<Tie> = [] }
   claim every at, bundle in @bundles { (bundle.place is :worn) == is_connected(@ties, at + 1) }
   claim every tie in @ties { dancer <= tie.anchor < tie.bundle <= @bundles.size }
   claim every tie in @ties { is_connected(@ties, tie.bundle) }
+  claim every j in 0..@ties.size {
+    every i in 0..j { not @ties[i].has_ends_of(@ties[j]) }
+  }
 
 pub fn Bear.new() -> Bear { Bear {} }
 
@@ -64,6 +67,10 @@ pub fn Bear.ties_known_to(self, seat: Seat) -> List<Tie> {
 pub fn Bear.dress(edit self, seat: Seat, worth: Int, anchors: [Int]) {
   proved require anchors.size > 0
   proved require every anchor in anchors { anchor == dancer or @is_worn(anchor) }
+  proved require every j in 0..anchors.size {
+    every i in 0..j { anchors[i] != anchors[j] }
+  }
+
   claim @bundles == old @bundles + [Bundle { dressed_by: seat, worth }]
 
   // Only their maker knows of the new ties.
@@ -176,6 +183,7 @@ pub spec fn is_uncovered(before: Tie, after: Tie, seat: Seat) -> Bool {
 pub fn Bear.shake(edit self, edit rng: random.Rng, cause: Shake) -> List<Snap> {
   claim is_settled_from(old @bundles, @bundles)
   claim reveals_nothing(old @ties, @ties)
+  claim @is_shaken_from(old self, cause, result)
 
   // All that falls at a tug is charged to the player who tugged.
   claim if cause is :tug(seat) {
@@ -188,14 +196,88 @@ pub fn Bear.shake(edit self, edit rng: random.Rng, cause: Shake) -> List<Snap> {
   }
 
   var snaps = List<Snap>()
-  for tie in rng.sample(@ties, count).sorted_by(tie => (tie.bundle, tie.anchor)) {
+  strained = rng.sample(@ties, count).sorted_by(tie => (tie.bundle, tie.anchor))
+  proof ties.remnant_holds_the_same(left_after(@ties, snaps), @ties)
+  for done, tie in strained {
     invariant is_settled_from(old @bundles, @bundles)
+    invariant reveals_nothing(old @ties, @ties)
+    invariant snaps.size <= done
+    invariant every snap in snaps { (old @ties).has(snap.tie) and snap.tie.is_loose }
+    invariant every snap in snaps {
+      every later in done..strained.size { not is_older(strained[later], snap.tie) }
+    }
+
+    invariant is_oldest_first(snaps)
+    invariant ties.is_remnant(left_after(old @ties, snaps), @ties)
+    invariant every end: Int {
+      is_connected(@ties, end) == is_connected(left_after(old @ties, snaps), end)
+    }
+
+    invariant every at, bundle in old @bundles {
+      @bundles[at].place == place_after(bundle.place, at + 1, old @ties, cause, snaps)
+    }
 
     at = @ties.find(tie) else continue  // It has just fallen with its bundles.
-    if @strain(at, cause) is some(snap) { snaps.push(snap) }
+    spec before = @ties
+    spec left = left_after(old @ties, snaps)
+    snap = @strain(at, cause) else {
+      proof ties.remnant_holds_the_same(left, @ties)
+      continue
+    }
+
+    snaps.push(snap)
+    proof ties.snap_keeps_remnant(left, before, tie, left_after(old @ties, snaps), @ties)
+    proof ties.remnant_holds_the_same(left_after(old @ties, snaps), @ties)
   }
 
   snaps
+}
+
+// These knots, which were loose already, have snapped one by one and oldest first. Each bundle that
+// lost its last chain is charged for the snap that took it, and no other bundle has moved.
+pub spec fn Bear.is_shaken_from(self, before: Bear, cause: Shake, snaps: [Snap]) -> Bool {
+  (cause is :dance or snaps.size <= 1)
+    and is_oldest_first(snaps)
+    and (every snap in snaps { before.ties.has(snap.tie) and snap.tie.is_loose })
+    and (every snap in snaps {
+      every tie in @ties { not tie.has_ends_of(snap.tie) }
+    })
+    and @bundles.size == before.bundles.size
+    and every at, bundle in before.bundles {
+      @bundles[at].place == place_after(bundle.place, at + 1, before.ties, cause, snaps)
+    }
+}
+
+// Where the bundle that was at `place` is, once these knots have snapped in turn.
+pub spec fn place_after(
+  place: Place,
+  number: Int,
+  all: [Tie],
+  cause: Shake,
+  snaps: [Snap],
+) -> Place {
+  last = snaps.last() else return place
+  earlier = place_after(place, number, all, cause, snaps[..snaps.size - 1])
+  if earlier is not :worn or is_connected(left_after(all, snaps), number) { return earlier }
+  match cause {
+    :dance => :street(last.tie.knotted_by)
+    :tug(seat) => :street(seat)
+  }
+}
+
+pub spec fn left_after(all: [Tie], snaps: [Snap]) -> [Tie] {
+  all.filter(tie => not snaps.any(snap => snap.tie.has_ends_of(tie)))
+}
+
+pub spec fn is_oldest_first(snaps: [Snap]) -> Bool {
+  every j in 0..snaps.size {
+    every i in 0..j { not is_older(snaps[j].tie, snaps[i].tie) }
+  }
+}
+
+// A knot is as old as its bundle. Of a bundle's two, the one to the earlier bundle counts as older.
+pub spec fn is_older(tie: Tie, other: Tie) -> Bool {
+  tie.bundle < other.bundle or (tie.bundle == other.bundle and tie.anchor < other.anchor)
 }
 
 // A tight knot works loose, and a loose one snaps.
@@ -204,6 +286,10 @@ fn Bear.strain(edit self, at: Size, cause: Shake) -> Snap? {
   spec strained = old @ties[at]
   claim (result is not none) == strained.is_loose
   claim if result is none { @bundles == old @bundles }
+  claim if result is some(snap) {
+    snap.tie == strained and every tie in @ties { not tie.has_ends_of(strained) }
+  }
+
   claim @bundles.size == (old @bundles).size
 
   // What falls is charged to the player who tugged, or in a dance to the one who tied this knot.
@@ -225,6 +311,14 @@ fn Bear.strain(edit self, at: Size, cause: Shake) -> Snap? {
     (old @ties).has(tie) or tie == Tie { ..strained, is_loose: true }
   }
 
+  // No other tie is undone, unless both of its ends have fallen.
+  claim every tie in old @ties {
+    if (result is none or not tie.has_ends_of(strained))
+        and (is_connected(@ties, tie.bundle) or is_connected(@ties, tie.anchor)) {
+      any kept in @ties { kept.has_ends_of(tie) }
+    }
+  }
+
   spec before = @ties
   if not @ties[at].is_loose {
     @ties[at].is_loose = true
@@ -234,6 +328,12 @@ fn Bear.strain(edit self, at: Size, cause: Shake) -> Snap? {
 
   tie = @ties.remove(at)
   proof ties.chains_survive(@ties, before)
+  prove every other in @ties {
+    is_connected(@ties, other.bundle) == is_connected(@ties, other.anchor)
+  } by {
+    ties.ends_hold_each_other(@ties, other)
+  }
+
   culprit = match cause {
     :dance => tie.knotted_by
     :tug(seat) => seat
@@ -282,6 +382,7 @@ fn shed(edit bundles: List<Bundle>, edit remaining: List<Tie>, culprit: Seat) ->
     if is_connected(remaining, tie.bundle) { remaining.has(tie) }
   }
 
+  claim remaining == (old remaining).filter(tie => is_connected(old remaining, tie.bundle))
   claim every end: Int {
     is_connected(remaining, end) == is_connected(old remaining, end)
   }

@@ -61,6 +61,16 @@ test "a bundle is charged to the knot that held it last" {
   expect bear.places() == [:worn, :street(cat), :worn]
 }
 
+test "knots snap oldest first, so one that falls with an older one costs nobody" (seed: u32) {
+  var bear = dressed([[dancer], [1], [2], [3], [4]]), rng = random.new(seed)
+  for number in 1..=5 { _ = bear.strain_tie((number, number - 1), :dance) }
+
+  snaps = bear.shake(edit rng, :dance)  // It strains two of the five.
+  expect snaps.size == 1
+  oldest = snaps[0].tie.bundle
+  expect bear.numbers_at(:street((oldest - 1) % 3)) == List.filled_by(6 - oldest, at => oldest + at)
+}
+
 test "a tug strains one knot, and charges the player who tugged" (seed: u32) {
   var bear = dressed([[dancer], [dancer]]), rng = random.new(seed)
   expect bear.shake(edit rng, :tug(cat)) == []

@@ -164,6 +164,9 @@ pub fn Game.forfeit_turn(edit self) -> List<Event> {
 
 fn Game.dress(edit self, edit events: List<Event>, anchors: [Int]) {
   proved require anchors.size > 0 and every anchor in anchors { @bear.is_worn(anchor) }
+  proved require every j in 0..anchors.size {
+    every i in 0..j { anchors[i] != anchors[j] }
+  }
 
   seat = @mover()
   @bear.dress(seat, @next_worth(), anchors)

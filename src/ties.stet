@@ -18,6 +18,10 @@ pub data Tie {
 
 pub fn Tie.touches(self, end: Int) -> Bool { @bundle == end or @anchor == end }
 
+pub spec fn Tie.has_ends_of(self, other: Tie) -> Bool {
+  @bundle == other.bundle and @anchor == other.anchor
+}
+
 pub fn Tie.shown_to(self, seat: Seat) -> Tie {
   var shown = copy self
   shown.known_to.push_unique(seat)

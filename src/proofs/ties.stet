@@ -144,3 +144,83 @@ pub proof fn same_ends_hold_the_same(before: [Tie], after: [Tie]) {
 
   claim every end: Int { is_connected(after, end) == is_connected(before, end) }
 }
+
+// `rest` has only ties of `all`, and lacks none that has an end which `rest` holds on.
+pub spec fn is_remnant(all: [Tie], rest: [Tie]) -> Bool {
+  (every kept in rest {
+    any tie in all { kept.has_ends_of(tie) }
+  })
+    and every tie in all {
+      if is_connected(rest, tie.bundle) or is_connected(rest, tie.anchor) {
+        any kept in rest { kept.has_ends_of(tie) }
+      }
+    }
+}
+
+proof fn chain_stays_in_remnant(all: [Tie], rest: [Tie], end: Int, length: Int) {
+  require is_remnant(all, rest)
+  claim if has_chain(all, end, length) { is_connected(rest, end) }
+
+  if end == dancer { chain_connects(rest, end, 0) }
+  if length > 0 {
+    prove every kept in rest {
+      is_connected(rest, kept.bundle) == is_connected(rest, kept.anchor)
+    } by {
+      ends_hold_each_other(rest, kept)
+    }
+
+    prove every tie in all {
+      if has_chain(all, tie.anchor, length - 1) or has_chain(all, tie.bundle, length - 1) {
+        is_connected(rest, tie.bundle) and is_connected(rest, tie.anchor)
+      }
+    } by {
+      chain_stays_in_remnant(all, rest, tie.anchor, length - 1)
+      chain_stays_in_remnant(all, rest, tie.bundle, length - 1)
+    }
+  }
+}
+
+// Dropping the ties of what has fallen doesn't change what's held on.
+pub proof fn remnant_holds_the_same(all: [Tie], rest: [Tie]) {
+  require is_remnant(all, rest)
+  claim every end: Int { is_connected(rest, end) == is_connected(all, end) }
+
+  chains_survive(rest, all)
+  prove every end: Int {
+    if is_connected(all, end) { is_connected(rest, end) }
+  } by {
+    prove every chain: Chain {
+      if has_chain(all, end, chain.length) { is_connected(rest, end) }
+    } by {
+      chain_stays_in_remnant(all, rest, end, chain.length)
+    }
+  }
+}
+
+// A remnant that loses a tie, and then what fell for it, is a remnant of the whole without that
+// tie.
+pub proof fn snap_keeps_remnant(
+  all: [Tie],
+  rest: [Tie],
+  snapped: Tie,
+  all_after: [Tie],
+  rest_after: [Tie],
+) {
+  require is_remnant(all, rest)
+  require every tie in all_after { all.has(tie) and not tie.has_ends_of(snapped) }
+  require every tie in all { tie.has_ends_of(snapped) or all_after.has(tie) }
+  require every tie in rest_after {
+    not tie.has_ends_of(snapped) and any earlier in rest { earlier.has_ends_of(tie) }
+  }
+
+  require every tie in rest {
+    if not tie.has_ends_of(snapped)
+        and (is_connected(rest_after, tie.bundle) or is_connected(rest_after, tie.anchor)) {
+      any kept in rest_after { kept.has_ends_of(tie) }
+    }
+  }
+
+  claim is_remnant(all_after, rest_after)
+
+  chains_survive(rest_after, rest)
+}
