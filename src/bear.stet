@@ -74,7 +74,10 @@ pub fn Bear.dress(edit self, seat: Seat, worth: Int, anchors: [Int]) {
   claim @bundles == old @bundles + [Bundle { dressed_by: seat, worth }]
 
   // Only their maker knows of the new ties.
-  claim every tie in @ties { (old @ties).has(tie) or tie.known_to == [seat] }
+  claim every tie in @ties {
+    (old @ties).has(tie)
+      or (tie.bundle == @bundles.size and tie.knotted_by == seat and tie.known_to == [seat])
+  }
 
   spec before = @ties
   number = @bundles.size + 1

@@ -111,6 +111,7 @@ pub fn Game.play(edit self, seat: Seat, move: Move) -> List<Event> fails Refusal
   claim fails == ((old self).refusal(seat, move) is not none)
   claim if fails { identical(self, old self) }
   claim @follows(old self)
+  claim if succeeds { knowledge_follows(old @bear, @bear, seat, move) }
 
   // Nobody else is charged for a move, apart from in the dance at the end of a round.
   claim if @turn == old @turn or @turn % @players != 0 {
@@ -146,6 +147,7 @@ pub fn Game.forfeit_turn(edit self) -> List<Event> {
   require @stage() is not :over
   claim @turn == old @turn + 1 and @handful.is_empty()
   claim @follows(old self)
+  claim knowledge_follows(old @bear, @bear, (old self).mover(), :stop)
 
   var events = List<Event>()
   if @stage() is not :dressing {
@@ -155,6 +157,8 @@ pub fn Game.forfeit_turn(edit self) -> List<Event> {
 
   turn = @turn
   while @turn == turn {
+    invariant knowledge_follows(old @bear, @bear, (old self).mover(), :stop)
+
     anchor = @rng.choice(@bear.numbers_at(:worn)) else panic("nothing falls while it's dressed")
     @dress(edit events, [anchor])
   }

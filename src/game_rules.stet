@@ -40,3 +40,27 @@ pub spec fn Game.follows(self, before: Game) -> Bool {
     }
   }
 }
+
+// A new tie is the mover's, and nobody else knows of it. An older one is known to the same players
+// as before, and to the mover too if they've just felt or retied it. Only a retie changes whose it
+// is.
+pub spec fn knowledge_follows(before: Bear, after: Bear, seat: Seat, move: Move) -> Bool {
+  every tie in after.all_ties() {
+    if tie.bundle > before.bundles.size {
+      tie.knotted_by == seat and tie.known_to == [seat]
+    } else {
+      any earlier in before.all_ties() { tie_follows(earlier, tie, seat, move) }
+    }
+  }
+}
+
+pub spec fn tie_follows(before: Tie, after: Tie, seat: Seat, move: Move) -> Bool {
+  is_retied = move is :retie(number) and before.bundle == number and before.is_loose
+  is_felt = move is :feel(number) and (before.bundle == number or before.anchor == number)
+  after.has_ends_of(before)
+    and after.knotted_by == (if is_retied { seat } else { before.knotted_by })
+    and every viewer: Seat {
+      after.known_to.has(viewer)
+        == (before.known_to.has(viewer) or (viewer == seat and (is_retied or is_felt)))
+    }
+}
