@@ -73,6 +73,10 @@ pub fn Bear.dress(edit self, seat: Seat, worth: Int, anchors: [Int]) {
 
   claim @bundles == old @bundles + [Bundle { dressed_by: seat, worth }]
 
+  claim @ties.size == (old @ties).size + anchors.size
+  claim every at, tie in old @ties { @ties[at] == tie }
+  claim every tie in @ties[(old @ties).size..] { tie.bundle == @bundles.size and not tie.is_loose }
+
   // Only their maker knows of the new ties.
   claim every tie in @ties {
     (old @ties).has(tie)
@@ -109,6 +113,7 @@ pub fn Bear.pluck(edit self, seat: Seat, number: Int) -> List<Int> {
   }
 
   // A bundle falls only if every chain that held it ran through the plucked one.
+  claim ties.is_remnant((old @ties).filter(tie => not tie.touches(number)), @ties)
   claim every at, bundle in @bundles {
     (bundle.place is :worn)
       == is_connected((old @ties).filter(tie => not tie.touches(number)), at + 1)
@@ -120,6 +125,12 @@ pub fn Bear.pluck(edit self, seat: Seat, number: Int) -> List<Int> {
   @bundles[number - 1].place = :held(seat)
   @ties.retain(tie => not tie.touches(number))
   proof ties.chains_survive(@ties, before)
+  prove every tie in @ties {
+    is_connected(@ties, tie.bundle) == is_connected(@ties, tie.anchor)
+  } by {
+    ties.ends_hold_each_other(@ties, tie)
+  }
+
   shed(edit @bundles, edit @ties, seat)
 }
 
@@ -188,6 +199,18 @@ pub fn Bear.shake(edit self, edit rng: random.Rng, cause: Shake) -> List<Snap> {
   claim reveals_nothing(old @ties, @ties)
   claim @is_shaken_from(old self, cause, result)
 
+  claim if cause is :tug(_) and result.size > 0 {
+    every tie in @ties { (old @ties).has(tie) }
+  }
+
+  // A dance charges nobody unless a loose knot of theirs has snapped.
+  claim if cause is :dance {
+    every at, bundle in old @bundles {
+      @bundles[at] == bundle
+        or any snap in result { @bundles[at].place == :street(snap.tie.knotted_by) }
+    }
+  }
+
   // All that falls at a tug is charged to the player who tugged.
   claim if cause is :tug(seat) {
     every at, bundle in old @bundles { stays_or_falls(bundle, @bundles[at], seat) }
@@ -205,6 +228,10 @@ pub fn Bear.shake(edit self, edit rng: random.Rng, cause: Shake) -> List<Snap> {
     invariant is_settled_from(old @bundles, @bundles)
     invariant reveals_nothing(old @ties, @ties)
     invariant snaps.size <= done
+    invariant if snaps.size == done {
+      every kept in @ties { (old @ties).has(kept) }
+    }
+
     invariant every snap in snaps { (old @ties).has(snap.tie) and snap.tie.is_loose }
     invariant every snap in snaps {
       every later in done..strained.size { not is_older(strained[later], snap.tie) }
@@ -245,6 +272,7 @@ pub spec fn Bear.is_shaken_from(self, before: Bear, cause: Shake, snaps: [Snap])
     and (every snap in snaps {
       every tie in @ties { not tie.has_ends_of(snap.tie) }
     })
+    and ties.is_remnant(left_after(before.ties, snaps), @ties)
     and @bundles.size == before.bundles.size
     and every at, bundle in before.bundles {
       @bundles[at].place == place_after(bundle.place, at + 1, before.ties, cause, snaps)
@@ -311,7 +339,7 @@ fn Bear.strain(edit self, at: Size, cause: Shake) -> Snap? {
   }
 
   claim every tie in @ties {
-    (old @ties).has(tie) or tie == Tie { ..strained, is_loose: true }
+    (old @ties).has(tie) or (result is none and tie == Tie { ..strained, is_loose: true })
   }
 
   // No other tie is undone, unless both of its ends have fallen.

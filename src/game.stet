@@ -1,9 +1,9 @@
 // The rules of one game: whose turn it is, which moves are allowed, and what they score.
-part game_rules
+part game_rules, proofs/game
 
 import random
-import ./bear { Bear, Shake }
-import ./ties { Seat, Tie, dancer }
+import ./bear { Bear, Shake, Snap, reveals_nothing }
+import ./ties { Seat, Tie, dancer, is_connected, is_remnant }
 
 pub const min_players = 3
 pub const max_players = 5
@@ -111,7 +111,9 @@ pub fn Game.play(edit self, seat: Seat, move: Move) -> List<Event> fails Refusal
   claim fails == ((old self).refusal(seat, move) is not none)
   claim if fails { identical(self, old self) }
   claim @follows(old self)
-  claim if succeeds { knowledge_follows(old @bear, @bear, seat, move) }
+
+  // This says who knows each tie afterward, and who pays for each fall, in a dance as well.
+  claim if succeeds { @results_from(old self, move) }
 
   // Nobody else is charged for a move, apart from in the dance at the end of a round.
   claim if @turn == old @turn or @turn % @players != 0 {
@@ -135,7 +137,10 @@ pub fn Game.play(edit self, seat: Seat, move: Move) -> List<Event> fails Refusal
     :feel(number) => @feel(edit events, number)
     :pluck(number) => @pluck(edit events, number)
     :retie(number) => @retie(edit events, number)
-    :stop => @stop(edit events)
+    :stop => {
+      prove @moves_to(@bear, seat, :stop)
+      @stop(edit events)
+    }
   }
 
   events
@@ -147,10 +152,13 @@ pub fn Game.forfeit_turn(edit self) -> List<Event> {
   require @stage() is not :over
   claim @turn == old @turn + 1 and @handful.is_empty()
   claim @follows(old self)
+  claim if (old self).stage() is not :dressing { @results_from(old self, :stop) }
   claim knowledge_follows(old @bear, @bear, (old self).mover(), :stop)
+  claim charges_are_earned(old @bear, @bear, none)
 
   var events = List<Event>()
   if @stage() is not :dressing {
+    prove @moves_to(@bear, @mover(), :stop)
     @stop(edit events)
     return events
   }
@@ -158,6 +166,11 @@ pub fn Game.forfeit_turn(edit self) -> List<Event> {
   turn = @turn
   while @turn == turn {
     invariant knowledge_follows(old @bear, @bear, (old self).mover(), :stop)
+    invariant charges_are_earned(old @bear, @bear, none)
+    invariant if @turn == turn {
+      (every at, bundle in old @bear.bundles { @bear.bundles[at] == bundle })
+        and every tie in @bear.all_ties() { not tie.is_loose or (old @bear).all_ties().has(tie) }
+    }
 
     anchor = @rng.choice(@bear.numbers_at(:worn)) else panic("nothing falls while it's dressed")
     @dress(edit events, [anchor])
@@ -172,23 +185,33 @@ fn Game.dress(edit self, edit events: List<Event>, anchors: [Int]) {
     every i in 0..j { anchors[i] != anchors[j] }
   }
 
+  claim @results_from(old self, :tie(anchors[0], anchors.get(1)))
+
   seat = @mover()
   @bear.dress(seat, @next_worth(), anchors)
   number = @bear.bundles.size
   events.push(:dressed(seat, number))
   @report_ties(edit events, number)
+  spec dressed = @bear
   if number % bundles_per_turn == 0 { @end_turn(edit events) }
+  proof move_then_dance(old self, dressed, self, :tie(anchors[0], anchors.get(1)))
 }
 
 fn Game.feel(edit self, edit events: List<Event>, number: Int) {
+  claim @results_from(old self, :feel(number))
+
   @bear.feel(@mover(), number)
+  prove (old self).moves_to(@bear, @mover(), :feel(number))
   @has_felt = true
   events.push(:felt(@mover(), number))
   @report_ties(edit events, number)
 }
 
 fn Game.retie(edit self, edit events: List<Event>, number: Int) {
+  claim @results_from(old self, :retie(number))
+
   @bear.retie(@mover(), number)
+  prove (old self).moves_to(@bear, @mover(), :retie(number))
   @retiers.push(@mover())
   events.push(:retied(@mover(), number))
   @report_ties(edit events, number)
@@ -198,24 +221,42 @@ fn Game.retie(edit self, edit events: List<Event>, number: Int) {
 // Each pluck after a turn's first also tugs a knot. If anything falls, the handful is spilled and
 // the turn is over.
 fn Game.pluck(edit self, edit events: List<Event>, number: Int) {
+  claim @results_from(old self, :pluck(number))
+
   seat = @mover()
   fallen = @bear.pluck(seat, number)
+  spec plucked = @bear
+  prove (old self).moves_to(@bear, seat, :pluck(number))
   @handful.push(number)
   events.push(:plucked(seat, number))
   if not fallen.is_empty() {
     events.push(:fell(fallen, seat))
-    return @spill(edit events)
+    @spill(edit events)
+    proof spill_is_part_of_pluck(old self, plucked, self, number)
+    return
   }
 
   if @bear.is_bare() { return @stop(edit events) }
   if @handful.size > 1 {
     events.push(:tugged)
-    if @shake(edit events, :tug(seat)) { @spill(edit events) }
+    has_fallen = @shake(edit events, :tug(seat))
+    proof tug_is_part_of_pluck(old self, plucked, @bear, number)
+    prove (old self).moves_to(@bear, seat, :pluck(number))
+    if not has_fallen { return }
+
+    spec tugged = @bear
+    @spill(edit events)
+    proof spill_is_part_of_pluck(old self, tugged, self, number)
   }
 }
 
 fn Game.spill(edit self, edit events: List<Event>) {
+  claim any spilled: Bear {
+    is_spilled(old @bear, spilled, (old self).mover()) and @ends_turn_from(spilled, old @turn)
+  }
+
   @bear.spill(@mover(), @handful)
+  prove is_spilled(old @bear, @bear, @mover())
   events.push(:spilled(@mover(), @handful))
   @end_turn(edit events)
 }
@@ -227,6 +268,8 @@ fn Game.stop(edit self, edit events: List<Event>) {
 
 // The bear dances to each door, and home from the last.
 fn Game.end_turn(edit self, edit events: List<Event>) {
+  claim @ends_turn_from(old @bear, old @turn)
+
   @turn += 1
   @handful = []
   @has_felt = false
@@ -242,6 +285,8 @@ fn Game.end_turn(edit self, edit events: List<Event>) {
 
 // Returns whether anything fell.
 fn Game.shake(edit self, edit events: List<Event>, cause: Shake) -> Bool {
+  claim any snaps: List<Snap> { @bear.is_shaken_from(old @bear, cause, snaps) }
+
   snaps = @bear.shake(edit @rng, cause)
   for snap in snaps {
     events.push(:snapped(snap.tie))

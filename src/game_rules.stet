@@ -41,6 +41,16 @@ pub spec fn Game.follows(self, before: Game) -> Bool {
   }
 }
 
+// The move, and then the dance if one is due, account for all that has changed on the bear.
+pub spec fn Game.results_from(self, before: Game, move: Move) -> Bool {
+  seat = before.turn % before.players
+  knowledge_follows(before.bear, @bear, seat, move)
+    and charges_are_earned(before.bear, @bear, if move is :pluck(_) { seat } else { none })
+    and any moved: Bear {
+      before.moves_to(moved, seat, move) and @dances_from(moved, before.turn)
+    }
+}
+
 // A new tie is the mover's, and nobody else knows of it. An older one is known to the same players
 // as before, and to the mover too if they've just felt or retied it. Only a retie changes whose it
 // is.
@@ -63,4 +73,54 @@ pub spec fn tie_follows(before: Tie, after: Tie, seat: Seat, move: Move) -> Bool
       after.known_to.has(viewer)
         == (before.known_to.has(viewer) or (viewer == seat and (is_retied or is_felt)))
     }
+}
+
+// This move can leave the bear as `after`, before any dance. Only a pluck moves a bundle or undoes
+// a tie, and all that it loses is charged to the plucker.
+pub spec fn Game.moves_to(self, after: Bear, seat: Seat, move: Move) -> Bool {
+  knowledge_follows(@bear, after, seat, move)
+    and after.bundles.size >= @bear.bundles.size
+    and if move is :pluck(number) {
+      @pluck_leaves(after.all_ties(), number) and every at, bundle in @bear.bundles {
+        after.bundles[at] == bundle
+          or after.bundles[at].place == :street(seat)
+          or (at + 1 == number and after.bundles[at].place == :held(seat))
+      }
+    } else {
+      (every at, bundle in @bear.bundles { after.bundles[at] == bundle })
+        and every tie in @bear.all_ties() {
+          any kept in after.all_ties() { kept.has_ends_of(tie) }
+        }
+    }
+}
+
+// A pluck undoes its bundle's ties, and after a turn's first it may snap one loose knot too. The
+// only other ties to go are those of what falls.
+pub spec fn Game.pluck_leaves(self, after: [Tie], number: Int) -> Bool {
+  rest = @bear.all_ties().filter(tie => not tie.touches(number))
+  is_remnant(rest, after)
+    or (@handful.size > 0 and any tugged in rest {
+      tugged.is_loose and is_remnant(rest.filter(tie => not tie.has_ends_of(tugged)), after)
+    })
+}
+
+// The bear is `moved`, or else a round has just ended and `moved` has danced.
+pub spec fn Game.dances_from(self, moved: Bear, earlier_turn: Int) -> Bool {
+  identical(@bear, moved)
+    or (@turn > earlier_turn
+      and @turn % @players == 0
+      and any snaps: List<Snap> { @bear.is_shaken_from(moved, :dance, snaps) })
+}
+
+// I'm never charged unless I've just plucked, or a knot of mine that was already loose has gone.
+pub spec fn charges_are_earned(before: Bear, after: Bear, plucker: Seat?) -> Bool {
+  after.bundles.size >= before.bundles.size and every at, bundle in before.bundles {
+    if after.bundles[at].place is :street(culprit) and bundle.place != :street(culprit) {
+      plucker == culprit or any tie in before.all_ties() {
+        tie.is_loose
+          and tie.knotted_by == culprit
+          and every kept in after.all_ties() { not kept.has_ends_of(tie) }
+      }
+    }
+  }
 }
