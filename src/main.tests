@@ -179,6 +179,20 @@ test "a player is shown the bear as their turn begins, and anyone may look" with
   })
 }
 
+test "a look in the parade shows your own ties, whoever's turn it is" with scenarios {
+  with_server(() => {
+    start_game()
+    dress_bear()
+    _ = send("ann", "feel 23")
+    _ = receive("bob")
+
+    // The first dance has loosened some knots at random.
+    lines = send("bob", "look").replace("~", "-").lines()
+    expect lines.filter(line => line.contains("Your knots") or line.contains("Other ties"))
+      == ["  Your knots   3-dancer  4-dancer  9-4  10-5  15-4  16-5  21-4  22-5"]
+  })
+}
+
 test "a turn lasts two minutes, however many moves are made in it" with scenarios {
   with_server(() => {
     start_game()

@@ -1,3 +1,7 @@
+import random
+import ./bear { Bundle }
+import ./ties { Tie }
+
 test "a client that never reads is cut off, and the others hear everything" {
   var state = Village {}, tx = Tx.for_test()
   deaf = state.connect(edit tx)
@@ -55,4 +59,154 @@ test "whatever clients do, seats and connections match, and nothing outlasts the
 
   for client in clients { state.disconnect(edit tx, client) }
   expect state.clients.is_empty() and state.parties.is_empty()
+}
+
+// The tests below play the same commands in two villages, which differ in every key and in some of
+// the other players' ties. One player and an outsider have to be sent exactly the same in both, for
+// as long as the same things happen to the bear.
+
+// There's a client for each seat, and the last is an outsider.
+type World { state: Village, clients: List<ClientId>, keys: List<Text> = [] }
+type Act = command(Int, Command) | come_back(Int) | drop(Int) | stall
+
+// Returns a world whose game has just started, with the given seed.
+fn World.new(players: PlayerCount, seed: u32) -> World {
+  var state = Village {}, tx = Tx.for_test()
+  clients = List.filled_by(players + 1, _ => state.connect(edit tx))
+  var world = World { state, clients }
+  for seat in 0..players { world.act(:command(seat, :join("oak", "p{seat}"))) }
+  world.act(:command(0, :start))
+  world.state.parties.at_to_edit("oak").game = Game.new(players, seed)
+  for client in world.clients[..players].list() {
+    told = world.state.clients.at(client).outbox.text.cut_text("rejoin oak ").1 else panic("no key")
+    world.keys.push(told.cut('\n').0)
+  }
+
+  world
+}
+
+fn World.game(self) -> Game? { (try @state.parties.get("oak")).game }
+
+fn World.act(edit self, act: Act) {
+  var tx = Tx.for_test()
+  match act {
+    :command(who, command) => {
+      var draft = copy @state
+      draft.obey(edit tx, @clients[who], command) catch refused {
+        return @state.tell(edit tx, @clients[who], "! {refused.reason}")
+      }
+
+      @state = draft
+    }
+    :come_back(who) => @act(:command(who, :rejoin("oak", @keys.get(who) else "guess")))
+    :drop(who) => {
+      @state.disconnect(edit tx, @clients[who])
+      @clients[who] = @state.connect(edit tx)
+    }
+    :stall => @state.hurry(edit tx, "oak", Clock.monotonic() + 1h)
+  }
+}
+
+// Takes what the viewer and the outsider have been sent. Only the viewer's own key is blanked.
+fn World.take_seen(edit self, viewer: Int) -> (Text, Text) {
+  sent = @clients.list().map(client => @state.take_outbox(client).text)
+  (sent[viewer].replace(@keys[viewer], "KEY"), sent[sent.size - 1])
+}
+
+// What an act would do that the rules let the viewer notice.
+data Noticed {
+  bundles: List<Bundle>,
+  loose: List<Bool>,
+  ties: List<Tie>,
+  falls: List<Event>,
+  snaps: List<Tie>,
+}
+
+fn World.foresee(self, act: Act, viewer: Int) -> Noticed? {
+  var play = try @game(), events = List<Event>()
+  if act is :stall { events = play.forfeit_turn() }
+  if act is :command(who, :move(move)) and @state.clients.at(@clients[who]).party is not none {
+    events = play.play(who, move) catch _ { [] }
+  }
+
+  snaps = events.filter_map(event => if event is :snapped(tie) { tie } else { none })
+  Noticed {
+    bundles: play.bear.bundles,
+    loose: List.filled_by(play.bear.bundles.size, at => play.bear.is_loose(at + 1)),
+    ties: as_known(play.bear.ties_known_to(viewer), viewer),
+    falls: events.filter(event => event is :fell(_, _)),
+    snaps: as_known(snaps, viewer),
+  }
+}
+
+fn as_known(all: [Tie], viewer: Int) -> List<Tie> {
+  all.filter(tie => tie.known_to.has(viewer)).map(tie => Tie { ..tie, known_to: [] })
+}
+
+// Returns an act for each world. Many of the moves are refused.
+fn random_acts(edit rng: random.Rng, play: Game, viewer: Int) -> (Act, Act) {
+  anyone = rng.between(0, play.players)
+  mover = if rng.below(10) == 0 { anyone } else { play.mover() }
+  number = rng.between(1, play.bear.bundles.size + 1)
+  if play.stage() is :dressing and rng.below(2) == 0 {
+    second = if rng.below(3) == 0 { none } else { rng.between(1, play.bear.bundles.size) }
+    other = if mover != viewer and rng.below(8) == 0 { rng.between(1, 6) } else { number }
+    if not [number, other].any(first => first == second or not play.bear.is_worn(first)) {
+      return (
+        :command(mover, :move(:tie(number, second))),
+        :command(mover, :move(:tie(other, second))),
+      )
+    }
+  }
+
+  act: Act = match rng.below(24) {
+    0..=3 => :command(viewer, :look)
+    4 => :command(anyone, :look)
+    5 => :command(anyone, :leave)
+    6 => :drop(anyone)
+    7..=9 => :come_back(anyone)
+    10 => :come_back(play.mover())
+    11 => :command(anyone, :start)
+    12 => :command(anyone, :join("oak", "p0"))
+    13 => :stall
+    14..=15 => :command(mover, :move(:feel(number)))
+    16..=18 => :command(mover, :move(:retie(number)))
+    19..=22 => :command(mover, :move(:pluck(number)))
+    else => :command(mover, :move(:stop))
+  }
+
+  (act, act)
+}
+
+// Returns whether the game was played to its end, with ties that differed.
+fn compare_worlds(players: PlayerCount, seed: u32) -> Bool {
+  var one = World(players, seed), other = World(players, seed), rng = random.stream(seed, 1)
+  var has_differed = false
+  viewer = rng.below(players)
+  expect one.take_seen(viewer) == other.take_seen(viewer)
+  while one.game() is some(play) {
+    (act, other_act) = random_acts(edit rng, play, viewer)
+    if one.foresee(act, viewer) != other.foresee(other_act, viewer) { return false }
+
+    one.act(act)
+    other.act(other_act)
+    expect one.take_seen(viewer) == other.take_seen(viewer)
+    if act != other_act { has_differed = true }
+    if not one.state.parties.has("oak") { return false }  // Everyone has left.
+  }
+
+  has_differed
+}
+
+test "nothing that a player is sent depends on another's key or on a tie that they don't know" (
+  players: PlayerCount,
+  seed: u32,
+) {
+  _ = compare_worlds(players, seed)
+}
+
+// Without this, the test above could pass by giving up on every game before its parade.
+test "some of those pairs of games are compared to their very end" {
+  endings = List.filled_by(30, seed => compare_worlds(3, u32(seed)))
+  expect endings.count(has_ended => has_ended) >= 5
 }
