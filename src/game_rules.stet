@@ -17,15 +17,17 @@ pub spec fn Game.allows(self, seat: Seat, move: Move) -> Bool {
     :tie(_, _) => false
     :feel(number) => wears(@bear, number) and not @has_felt
     :pluck(number) => wears(@bear, number)
-    :retie(number) => wears(@bear, number)
-      and @handful.size == 0
-      and any tie in @bear.all_ties() { tie.bundle == number and tie.is_loose }
+    :retie(number) => wears(@bear, number) and sags(@bear, number) and @handful.size == 0
     :stop => any bundle in @bear.bundles { bundle.place is :worn }
   }
 }
 
 pub spec fn wears(bear: Bear, number: Int) -> Bool {
   1 <= number <= bear.bundles.size and bear.bundles[number - 1].place is :worn
+}
+
+pub spec fn sags(bear: Bear, number: Int) -> Bool {
+  any tie in bear.all_ties() { tie.bundle == number and tie.is_loose }
 }
 
 // No bundle has vanished or been put back on. Those that lay in the street are still there, under
@@ -123,4 +125,16 @@ pub spec fn charges_are_earned(before: Bear, after: Bear, plucker: Seat?) -> Boo
       }
     }
   }
+}
+
+// The games may differ in their chance, and in any ties that the viewer doesn't know, so long as
+// the same bundles sag.
+pub spec fn Game.looks_like(self, other: Game, viewer: Seat) -> Bool {
+  identical(self, Game { ..other, bear: @bear, rng: @rng })
+    and identical(@bear.bundles, other.bear.bundles)
+    and identical(
+      @bear.all_ties().filter(tie => tie.known_to.has(viewer)),
+      other.bear.all_ties().filter(tie => tie.known_to.has(viewer)),
+    )
+    and every number: Int { sags(@bear, number) == sags(other.bear, number) }
 }

@@ -1,21 +1,47 @@
 // Puts a game into words for one player. Each function takes the players' names in seat order.
-import ./game { Event, Game, Refusal, bundles_per_turn, doors, retie_points, street_charge }
+part story_secrecy
+
+import ./bear { Bundle }
+import ./game { Move, Event, Game, Refusal, bundles_per_turn, doors, retie_points, street_charge }
 import ./ties { Seat, Tie, dancer }
 
 const column_width = 9
 const ties_per_line = 8
 const households: [Str; doors] = ["the baker's", "the forge", "the inn"]
 
+// Returns all that a player is told once a game has begun, or a move has been made in it.
+pub fn update(play: Game, names: [Text], viewer: Seat, events: [Event], is_new_turn: Bool) -> Text {
+  var lines = news(play, names, viewer, events)
+  if play.stage() is :over {
+    lines.push(ending(play, names))
+  } else if is_new_turn or viewer == play.mover() {
+    if is_new_turn and viewer == play.mover() { lines.push(board(play, names, viewer)) }
+    lines.push(prompt(play, names, viewer))
+  }
+
+  lines.join("\n")
+}
+
+// Returns all that a player is told when they look.
+pub fn overview(play: Game, names: [Text], viewer: Seat) -> Text {
+  [board(play, names, viewer), accounts(play, names), prompt(play, names, viewer)].join("\n")
+}
+
 // Returns a line for each event that this player may hear of.
-pub fn news(play: Game, names: [Text], viewer: Seat, events: [Event]) -> List<Text> {
-  game.news_for(viewer, events).map(event => match event {
+fn news(play: Game, names: [Text], viewer: Seat, events: [Event]) -> List<Text> {
+  describe(play.bear.bundles, names, game.news_for(viewer, events))
+}
+
+fn describe(straw: [Bundle], names: [Text], events: [Event]) -> List<Text> {
+  events.map(event => match event {
     :dressed(seat, number) => "{names[seat]} puts on bundle {number}."
     :felt(seat, number) => "{names[seat]} feels bundle {number}."
     :retied(seat, number) => "{names[seat]} reties bundle {number}, for {retie_points} points."
-    :plucked(seat, number) => "{names[seat]} plucks bundle {number}, worth {worth(play, [number])}."
+    :plucked(seat, number) =>
+      "{names[seat]} plucks bundle {number}, worth {worth(straw, [number])}."
     :tugged => "The bear squirms, and one of its knots takes the strain."
     :stopped(seat, []) => "{names[seat]} passes."
-    :stopped(seat, kept) => "{names[seat]} keeps {bundles(kept)}, for {worth(play, kept)} points."
+    :stopped(seat, kept) => "{names[seat]} keeps {bundles(kept)}, for {worth(straw, kept)} points."
     :spilled(seat, lost) => "{names[seat]} spills {bundles(lost)}, and is charged {charge(lost)}."
     :danced(some(door)) => "*** The bear dances to {households[door - 1]}, door {door} of {doors}."
     :danced(none) => "*** The bear dances home."
@@ -25,9 +51,7 @@ pub fn news(play: Game, names: [Text], viewer: Seat, events: [Event]) -> List<Te
   })
 }
 
-fn worth(play: Game, numbers: [Int]) -> Int {
-  numbers.sum(number => play.bear.bundles[number - 1].worth)
-}
+fn worth(straw: [Bundle], numbers: [Int]) -> Int { numbers.sum(number => straw[number - 1].worth) }
 
 fn charge(numbers: [Int]) -> Int { numbers.size * street_charge }
 
@@ -52,32 +76,43 @@ fn describe_tie(names: [Text], tie: Tie) -> Text {
 
 // Draws the bear with a row for each layer and a column for each dresser, and lists the ties that
 // this player knows.
-pub fn board(play: Game, names: [Text], viewer: Seat) -> Text {
-  var lines: List<Text> = [row("Dressed by", names.map(name => name.first_bytes(column_width - 1)))]
-  per_layer = bundles_per_turn * names.size
-  cells = List.filled_by(play.bear.bundles.size, at => cell(play, at + 1))
-  for first in 0..cells.size by per_layer {
-    columns =
-      cells[first..].first_items(per_layer).chunks(bundles_per_turn).map(pair => pair.join(" "))
-    lines.push(row("worth {play.bear.bundles[first].worth}", columns))
-  }
-
+fn board(play: Game, names: [Text], viewer: Seat) -> Text {
+  var lines = grid(play.bear.bundles, names, cells(play))
   known = play.bear.ties_known_to(viewer)
   lines.append(tie_rows("Your knots", known.filter(tie => tie.knotted_by == viewer)))
   lines.append(tie_rows("Other ties", known.filter(tie => tie.knotted_by != viewer)))
   if play.stage() is :parade(door) {
-    scores = List.filled_by(names.size, seat => "{names[seat]} {play.score(seat)}")
     lines.push(row("Door {door} of {doors}", [
-      "{scores.join(", ")}   (~ loose, . held, x in the street)",
+      "{scores(play, names).join(", ")}   (~ loose, . held, x in the street)",
     ]))
   }
 
   lines.join("\n")
 }
 
+fn scores(play: Game, names: [Text]) -> List<Text> {
+  List.filled_by(names.size, seat => "{names[seat]} {play.score(seat)}")
+}
+
+fn grid(straw: [Bundle], names: [Text], drawn: [Text]) -> List<Text> {
+  var lines: List<Text> = [row("Dressed by", names.map(name => name.first_bytes(column_width - 1)))]
+  per_layer = bundles_per_turn * names.size
+  for first in 0..drawn.size by per_layer {
+    columns =
+      drawn[first..].first_items(per_layer).chunks(bundles_per_turn).map(pair => pair.join(" "))
+    lines.push(row("worth {straw[first].worth}", columns))
+  }
+
+  lines
+}
+
 fn row(label: Str, columns: [Text]) -> Text {
   line = "  {label.pad_end(13)}{columns.map(column => column.pad_end(column_width)).join("")}"
   line.trim_end()
+}
+
+fn cells(play: Game) -> List<Text> {
+  List.filled_by(play.bear.bundles.size, at => cell(play, at + 1))
 }
 
 fn cell(play: Game, number: Int) -> Text {
@@ -99,7 +134,7 @@ fn tie_rows(label: Str, known: [Tie]) -> List<Text> {
 }
 
 // Says whose turn it is, and tells that player what they can do. The game mustn't be over.
-pub fn prompt(play: Game, names: [Text], viewer: Seat) -> Text {
+fn prompt(play: Game, names: [Text], viewer: Seat) -> Text {
   if viewer != play.mover() { return "It's {names[play.mover()]}'s turn." }
   if play.stage() is :dressing {
     last = play.bear.bundles.size
@@ -108,10 +143,10 @@ pub fn prompt(play: Game, names: [Text], viewer: Seat) -> Text {
 
   feel = if play.has_felt { "" } else { "feel N, " }
   if play.handful.is_empty() { return "> Your move: {feel}pluck N, retie N or stop." }
-  "> You have {worth(play, play.handful)} points at stake: {feel}pluck N or stop."
+  "> You have {worth(play.bear.bundles, play.handful)} points at stake: {feel}pluck N or stop."
 }
 
-pub fn ending(play: Game, names: [Text]) -> Text {
+fn ending(play: Game, names: [Text]) -> Text {
   var lines: List<Text> = [
     if play.bear.is_bare() {
       "*** The bear is bare, and the parade is over."
@@ -128,7 +163,7 @@ pub fn ending(play: Game, names: [Text]) -> Text {
 }
 
 // Says who holds each plucked bundle, and who was charged for each one in the street.
-pub fn accounts(play: Game, names: [Text]) -> Text {
+fn accounts(play: Game, names: [Text]) -> Text {
   List.filled_by(names.size, seat => account(play, names, seat)).join("\n")
 }
 
@@ -139,7 +174,7 @@ fn account(play: Game, names: [Text], seat: Seat) -> Text {
   reties = play.reties_by(seat)
   var parts = List<Text>()
   if not held.is_empty() {
-    parts.push("+{worth(play, held)} for holding {bundles(held)}")
+    parts.push("+{worth(play.bear.bundles, held)} for holding {bundles(held)}")
   }
 
   if reties > 0 {

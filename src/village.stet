@@ -222,15 +222,7 @@ fn Village.publish(edit self, edit tx: Tx, party_name: Name, play: Game, events:
   if is_new_turn { party.turn_began = Clock.monotonic() }
   for seat, player in party.players {
     client = player.client else continue
-    var lines = story.news(play, names, seat, events)
-    if play.stage() is :over {
-      lines.push(story.ending(play, names))
-    } else if is_new_turn or seat == play.mover() {
-      if is_new_turn and seat == play.mover() { lines.push(story.board(play, names, seat)) }
-      lines.push(story.prompt(play, names, seat))
-    }
-
-    @tell(edit tx, client, lines.join("\n"))
+    @tell(edit tx, client, story.update(play, names, seat, events, is_new_turn))
   }
 
   if play.stage() is :over { party.finish_game() } else { party.game = play }
@@ -246,12 +238,7 @@ fn Party.is_overdue(self, now: MonotonicTime) -> Bool {
 fn Party.look(self, client: ClientId) -> Text {
   names = @names()
   play = @game else return "Waiting to start: {names.join(", ")}."
-  seat = @seat_of(client)
-  [
-    story.board(play, names, seat),
-    story.accounts(play, names),
-    story.prompt(play, names, seat),
-  ].join("\n")
+  story.overview(play, names, @seat_of(client))
 }
 
 // Whoever went first will go last in the next game.
