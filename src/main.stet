@@ -6,8 +6,25 @@ import cli
 import net
 import tasks
 import server/listener
+import ./bear
+import ./game
+import ./story
 import ./talk
 import ./village { Shared }
+
+// Ties leave the rules only in the two texts that story_secrecy.stet covers, and those are made
+// only by functions that claim whose seat they're for. The same goes for making a move.
+claim never uses bear.Bear.ties_known_to except [
+  story.overview,
+  story.update,
+  game.Game.play,
+  game.Game.forfeit_turn,
+]
+
+claim never uses story.overview except [village.Party.look]
+claim never uses story.update except [village.Village.publish]
+claim never uses village.Party.look except [village.Village.obey]
+claim never uses game.Game.play except [village.Village.play]
 
 data Options is cli.Cli {
   listen: net.Address,  // where players connect

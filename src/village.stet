@@ -90,6 +90,11 @@ pub fn Village.disconnect(edit self, edit tx: Tx, client: ClientId) {
 }
 
 pub fn Village.obey(edit self, edit tx: Tx, client: ClientId, command: Command) fails Refused {
+  // A client plays and looks only as itself, and what it sees is sent to nobody else.
+  claim before Village.play(_, _, mover, _) { mover == client }
+  claim before Party.look(_, viewer) { viewer == client }
+  claim before Village.tell(_, _, reader, _) { Party.look never called or reader == client }
+
   match command {
     :join(party_name, name) => @join(edit tx, client, party_name, name)
     :rejoin(party_name, key) => @rejoin(edit tx, client, party_name, key)
@@ -188,6 +193,18 @@ fn Village.start(edit self, edit tx: Tx, party_name: Name) {
 }
 
 fn Village.play(edit self, edit tx: Tx, client: ClientId, move: Move) {
+  // A move is made for the seat that this client holds, in its own party's game.
+  claim before Game.play(played, seat, made) {
+    made == move
+      and (old @clients).get(client)?.party is some(name)
+      and (old @parties).get(name) is some(own)
+      and own.seats(client, seat)
+      and own.game is some(stored)
+      and identical(played, stored)
+  }
+
+  claim never uses Village.tell except [Village.publish]
+
   party_name = @party_of(client)
   party = @parties.at(party_name)
   var play = copy party.game else fail Refused { reason: "The game hasn't started." }
@@ -216,6 +233,14 @@ pub fn Village.hurry(edit self, edit tx: Tx, party_name: Name, now: MonotonicTim
 
 // Stores the game as it now stands, and tells each player their share of what has happened.
 fn Village.publish(edit self, edit tx: Tx, party_name: Name, play: Game, events: [Event]) {
+  // Each client is sent only the text that was made for its own seat.
+  claim before Village.tell(_, _, client, lines) {
+    last story.update(viewer: seat) returned text
+      and text == lines
+      and (old @parties).get(party_name) is some(told)
+      and told.seats(client, seat)
+  }
+
   var party = copy @parties.at(party_name)
   names = party.names()
   is_new_turn = party.game?.turn != play.turn
@@ -235,7 +260,13 @@ fn Party.is_overdue(self, now: MonotonicTime) -> Bool {
   now - began >= if @players[play.mover()].client is none { absent_turn_limit } else { turn_limit }
 }
 
+spec fn Party.seats(self, client: ClientId, seat: Int) -> Bool {
+  0 <= seat < @players.size and @players[seat].client == client
+}
+
 fn Party.look(self, client: ClientId) -> Text {
+  claim before story.overview(_, _, viewer) { @seats(client, viewer) }
+
   names = @names()
   play = @game else return "Waiting to start: {names.join(", ")}."
   story.overview(play, names, @seat_of(client))
