@@ -8,6 +8,7 @@ import tasks
 import server/listener
 import ./bear
 import ./game
+import ./seat_key
 import ./story
 import ./talk
 import ./village { Shared }
@@ -25,6 +26,8 @@ claim never uses story.overview except [village.Party.look]
 claim never uses story.update except [village.Village.publish]
 claim never uses village.Party.look except [village.Village.obey]
 claim never uses game.Game.play except [village.Village.play]
+
+claim never uses seat_key.SeatKey.expose except [village.Village.give_key]
 
 data Options is cli.Cli {
   listen: net.Address,  // where players connect

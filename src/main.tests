@@ -253,6 +253,31 @@ test "a player who is cut off gets their seat and their secrets back with the ke
   })
 }
 
+test "a key is never given twice, even to the same name in the same party" with scenarios {
+  with_server(() => {
+    var keys = Set<Text>()
+    for _ in 0..3 {
+      gather("oak", trio)
+      for reply in [send("ann", "start"), receive("bob"), receive("cat")] {
+        key = reply.lines()[1].cut_text("rejoin oak ").1 else panic("no key was given")
+        expect key.size == 32 and keys.add(key)
+      }
+
+      for name in trio { _ = send(name, "leave") }
+    }
+  })
+}
+
+test "a key is no use once its game has ended without its player" with scenarios {
+  with_server(() => {
+    rejoin = start_game_for_rejoining()
+    close("ann")
+    wait(28m, jumps: 2000)
+    expect receive("cat").contains("The year's luck goes to")
+    expect send("phone", rejoin).ends_with("No seat has that key. Goodbye.\n")
+  })
+}
+
 test "a wrong key ends the connection, and shows nothing" with scenarios {
   with_server(() => {
     _ = start_game_for_rejoining()

@@ -1,11 +1,10 @@
 // The state that all connections share: who is connected, which party they're in, and what they
 // have yet to be sent. A change runs on a draft, so a command that's refused changes nothing.
-import codec
-import sha256
 import shared_state { SharedState, Table, Tx, Visitor }
 import tasks
 import ./commands { Command, Name }
 import ./game { Event, Game, Move, PlayerCount, max_players, min_players }
+import ./seat_key { SeatKey }
 import ./story
 import ./words
 
@@ -25,7 +24,7 @@ data Client { outbox: Outbox = Outbox {}, party: Name? = none }
 
 // A player who leaves a game keeps the seat, and can take it again with the key. A name isn't
 // enough for that, since the seat shows its player's ties.
-data Player { name: Name, key: Text, client: ClientId? }
+data Player { name: Name, key: SeatKey, client: ClientId? }
 
 // The players are in seat order. A game that's over isn't kept.
 data Party { players: List<Player> = [], game: Game? = none, turn_began: MonotonicTime? = none }
@@ -116,6 +115,14 @@ fn Village.party_of(self, client: ClientId) -> Name {
 }
 
 fn Village.join(edit self, edit tx: Tx, client: ClientId, party_name: Name, name: Name) {
+  // Each player gets a new key of their own.
+  claim if succeeds {
+    last SeatKey.new returned key
+      and @parties.get(party_name)?.players.last() is some(player)
+      and player.client == client
+      and identical(player.key, key)
+  }
+
   if @clients.at(client).party is not none { fail Refused { reason: "Leave your party first." } }
 
   var party = @parties.get(party_name) else Party {}
@@ -128,7 +135,7 @@ fn Village.join(edit self, edit tx: Tx, client: ClientId, party_name: Name, name
     fail Refused { reason: "Someone in that party has that name." }
   }
 
-  party.players.push(Player { name, key: codec.hex(Random.bytes(16)), client })
+  party.players.push(Player { name, key: SeatKey.new(), client })
   @clients.at_to_edit(client).party = party_name
   @tell_party(edit tx, party, "{name} joins {party_name}: {party.names().join(", ")}.")
   if party.players.size >= min_players { @tell_party(edit tx, party, "Anyone may type \"start\".") }
@@ -136,10 +143,31 @@ fn Village.join(edit self, edit tx: Tx, client: ClientId, party_name: Name, name
 }
 
 fn Village.rejoin(edit self, edit tx: Tx, client: ClientId, party_name: Name, key: Str) {
+  // The only seat that can change hands is one whose key was given.
+  claim if (old @parties).get(party_name) is some(before) {
+    @parties.get(party_name) is some(after)
+      and after.players.size == before.players.size
+      and every seat, player in before.players {
+        identical(after.players[seat], player)
+          or (player.key.matches(key) and after.seats(client, seat))
+      }
+  }
+
+  // Without a key, nothing of the party is shown. With one, a client that's free gets in.
+  claim before Party.look(party, _) {
+    any player in party.players { player.key.matches(key) }
+  }
+
+  claim if succeeds
+      and (old @parties).get(party_name) is some(before)
+      and before.players.any(player => player.key.matches(key)) {
+    Party.look called
+  }
+
   if @clients.at(client).party is not none { fail Refused { reason: "Leave your party first." } }
 
   var party = @parties.get(party_name) else Party {}
-  seat = party.players.find_where(player => sha256.constant_time_eq(player.key, key))
+  seat = party.players.find_where(player => player.key.matches(key))
     else return @dismiss(edit tx, client, "No seat has that key. Goodbye.")
 
   // The server may not have noticed yet that the old connection is dead.
@@ -184,12 +212,19 @@ fn Village.start(edit self, edit tx: Tx, party_name: Name) {
     party,
     "*** Time to dress the bear. The order of play is {party.names().join(", ")}.",
   )
-  for player in party.players {
-    client = player.client else panic("between games, every player is connected")
-    @tell(edit tx, client, "  (secret) If you're cut off, type: rejoin {party_name} {player.key}")
-  }
+  for player in party.players { @give_key(edit tx, party_name, player) }
 
   @publish(edit tx, party_name, Game.new(count, Random.bytes(8).load_le64(0)), [])
+}
+
+fn Village.give_key(edit self, edit tx: Tx, party_name: Name, player: Player) {
+  // A key is sent only to the client that holds its seat.
+  claim before SeatKey.expose(key) { identical(key, player.key) }
+  claim before Village.tell(_, _, client, _) { player.client == client }
+
+  client = player.client else panic("between games, every player is connected")
+  key = player.key.expose()
+  @tell(edit tx, client, "  (secret) If you're cut off, type: rejoin {party_name} {key}")
 }
 
 fn Village.play(edit self, edit tx: Tx, client: ClientId, move: Move) {
