@@ -56,6 +56,8 @@ pub type Game {
 
 // The innermost layer has only the dancer to be tied to, so it's put on without asking.
 pub fn Game.new(players: PlayerCount, seed: i128) -> Game {
+  claim identical(result.rng, random.new(seed))
+
   var game = Game { players, rng: random.new(seed) }
   for seat in 0..players {
     for _ in 0..bundles_per_turn { game.bear.dress(seat, layer_worths[0], [dancer]) }

@@ -27,7 +27,9 @@ claim never uses story.update except [village.Village.publish]
 claim never uses village.Party.look except [village.Village.obey]
 claim never uses game.Game.play except [village.Village.play]
 
+// Keys and games, too, come only from functions with claims about them.
 claim never uses seat_key.SeatKey.expose except [village.Village.give_key]
+claim never uses game.Game.new except [village.Village.start]
 
 data Options is cli.Cli {
   listen: net.Address,  // where players connect

@@ -193,6 +193,18 @@ test "a look in the parade shows your own ties, whoever's turn it is" with scena
   })
 }
 
+test "games that are played alike don't dance alike" with scenarios {
+  with_server(() => {
+    var boards = Set<Text>()
+    for _ in 0..3 {
+      start_game()
+      dress_bear()
+      expect boards.add(send("ann", "look"))
+      for name in trio { _ = send(name, "leave") }
+    }
+  })
+}
+
 test "a turn lasts two minutes, however many moves are made in it" with scenarios {
   with_server(() => {
     start_game()

@@ -202,6 +202,15 @@ fn Village.leave(edit self, edit tx: Tx, client: ClientId, party_name: Name) {
 }
 
 fn Village.start(edit self, edit tx: Tx, party_name: Name) {
+  // Each game's chance comes from 64 bits that are drawn for it alone.
+  claim before Game.new(_, seed) {
+    last Random.bytes(8) returned bytes and seed == bytes.load_le64(0)
+  }
+
+  claim before Village.publish(_, _, _, play, _) {
+    last Game.new returned fresh and identical(play, fresh)
+  }
+
   var party = copy @parties.at(party_name)
   if party.game is not none { fail Refused { reason: "The game has already started." } }
   count = PlayerCount.of(party.players.size)
