@@ -40,6 +40,10 @@ pub fn Bear.numbers_at(self, place: Place) -> List<Int> {
     1 <= number <= @bundles.size and @bundles[number - 1].place == place
   }
 
+  claim every at, bundle in @bundles {
+    if bundle.place == place { result.has(at + 1) }
+  }
+
   var numbers = List<Int>()
   for at, bundle in @bundles {
     if bundle.place == place { numbers.push(at + 1) }

@@ -2,7 +2,7 @@
 part game_rules, proofs/game
 
 import random
-import ./bear { Bear, Shake, Snap, reveals_nothing }
+import ./bear { Bear, Shake, Snap, is_settled_from, reveals_nothing }
 import ./ties { Seat, Tie, dancer, is_connected, is_remnant }
 
 pub const min_players = 3
@@ -46,31 +46,38 @@ pub type Event =
 
 pub type Game {
   pub readonly players: PlayerCount,
-  pub readonly bear: Bear = Bear.new(),
-  pub readonly turn: Size = 0,           // how many turns have ended
+  pub readonly bear: Bear,
+  pub readonly turn: Size,               // how many turns have ended
   pub readonly handful: List<Int> = [],  // what has been plucked in this turn, and isn't yet safe
   pub readonly has_felt: Bool = false,   // in this turn
   retiers: List<Seat> = [],              // who made each retie
   rng: random.Rng,
 }
+  // While it's being dressed, there's always something to tie a bundle to.
+  claim @turn >= 4 * @players or wears(@bear, 1)
 
 // The innermost layer has only the dancer to be tied to, so it's put on without asking.
 pub fn Game.new(players: PlayerCount, seed: i128) -> Game {
   claim identical(result.rng, random.new(seed))
 
-  var game = Game { players, rng: random.new(seed) }
-  for seat in 0..players {
-    for _ in 0..bundles_per_turn { game.bear.dress(seat, layer_worths[0], [dancer]) }
+  var bear = Bear.new()
+  for at in 0..players * bundles_per_turn {
+    invariant bear.bundles.size == at and every bundle in bear.bundles { bundle.place is :worn }
+
+    bear.dress(at / bundles_per_turn, layer_worths[0], [dancer])
   }
 
-  game.turn = players
-  game
+  Game { players, bear, turn: players, rng: random.new(seed) }
 }
 
 // A round is one turn for each player.
 fn Game.round(self) -> Size { @turn / @players }
 
 pub fn Game.stage(self) -> Stage {
+  // A game lasts seven rounds at most, and only a bare bear ends it sooner.
+  claim (result is :over)
+    == (@turn >= 7 * @players or every bundle in @bear.bundles { bundle.place is not :worn })
+
   door = @round() - layer_worths.size + 1
   if door < 1 {
     :dressing
@@ -126,6 +133,9 @@ pub fn Game.play(edit self, seat: Seat, move: Move) -> List<Event> fails Refusal
     }
   }
 
+  // No move turns the game back, or skips anyone's turn.
+  claim @players == old @players and old @turn <= @turn <= old @turn + 1
+
   // A handful holds only what was plucked in this turn.
   claim every number in @handful {
     @turn == old @turn and ((old @handful).has(number) or move == :pluck(number))
@@ -152,7 +162,8 @@ pub fn Game.play(edit self, seat: Seat, move: Move) -> List<Event> fails Refusal
 // random, or keeps the handful.
 pub fn Game.forfeit_turn(edit self) -> List<Event> {
   require @stage() is not :over
-  claim @turn == old @turn + 1 and @handful.is_empty()
+  claim @turn == old @turn + 1 and @handful.is_empty() and @players == old @players
+  claim terminates
   claim @follows(old self)
   claim if (old self).stage() is not :dressing { @results_from(old self, :stop) }
   claim knowledge_follows(old @bear, @bear, (old self).mover(), :stop)
@@ -167,6 +178,7 @@ pub fn Game.forfeit_turn(edit self) -> List<Event> {
 
   turn = @turn
   while @turn == turn {
+    decreases if @turn == turn { 2 - @bear.bundles.size % 2 } else { 0 }
     invariant knowledge_follows(old @bear, @bear, (old self).mover(), :stop)
     invariant charges_are_earned(old @bear, @bear, none)
     invariant if @turn == turn {
@@ -174,6 +186,8 @@ pub fn Game.forfeit_turn(edit self) -> List<Event> {
         and every tie in @bear.all_ties() { not tie.is_loose or (old @bear).all_ties().has(tie) }
     }
 
+    // So the panic can't be reached.
+    prove @bear.numbers_at(:worn).has(1)
     anchor = @rng.choice(@bear.numbers_at(:worn)) else panic("nothing falls while it's dressed")
     @dress(edit events, [anchor])
   }
@@ -188,6 +202,7 @@ fn Game.dress(edit self, edit events: List<Event>, anchors: [Int]) {
   }
 
   claim @results_from(old self, :tie(anchors[0], anchors.get(1)))
+  claim @follows(old self)
 
   seat = @mover()
   @bear.dress(seat, @next_worth(), anchors)
@@ -211,6 +226,7 @@ fn Game.feel(edit self, edit events: List<Event>, number: Int) {
 
 fn Game.retie(edit self, edit events: List<Event>, number: Int) {
   claim @results_from(old self, :retie(number))
+  claim @follows(old self)
 
   @bear.retie(@mover(), number)
   prove (old self).moves_to(@bear, @mover(), :retie(number))
@@ -223,7 +239,9 @@ fn Game.retie(edit self, edit events: List<Event>, number: Int) {
 // Each pluck after a turn's first also tugs a knot. If anything falls, the handful is spilled and
 // the turn is over.
 fn Game.pluck(edit self, edit events: List<Event>, number: Int) {
+  proved require @round() >= layer_worths.size
   claim @results_from(old self, :pluck(number))
+  claim @follows(old self)
 
   seat = @mover()
   fallen = @bear.pluck(seat, number)
@@ -247,12 +265,19 @@ fn Game.pluck(edit self, edit events: List<Event>, number: Int) {
     if not has_fallen { return }
 
     spec tugged = @bear
+    prove @handful == old @handful + [number]
+    prove every at, bundle in old @bear.bundles {
+      bundle.place is :worn or tugged.bundles[at] == bundle
+    }
+
     @spill(edit events)
     proof spill_is_part_of_pluck(old self, tugged, self, number)
   }
 }
 
 fn Game.spill(edit self, edit events: List<Event>) {
+  proved require @round() >= layer_worths.size
+  claim @follows(old self)
   claim any spilled: Bear {
     is_spilled(old @bear, spilled, (old self).mover()) and @ends_turn_from(spilled, old @turn)
   }
@@ -287,6 +312,9 @@ fn Game.end_turn(edit self, edit events: List<Event>) {
 
 // Returns whether anything fell.
 fn Game.shake(edit self, edit events: List<Event>, cause: Shake) -> Bool {
+  proved require @round() >= layer_worths.size
+  claim is_settled_from(old @bear.bundles, @bear.bundles)
+  claim identical(self, Game { ..old self, bear: @bear, rng: @rng })
   claim any snaps: List<Snap> { @bear.is_shaken_from(old @bear, cause, snaps) }
 
   snaps = @bear.shake(edit @rng, cause)

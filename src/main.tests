@@ -218,6 +218,25 @@ test "a turn lasts two minutes, however many moves are made in it" with scenario
   })
 }
 
+test "nothing that a player does restarts their turn's clock, in any party" with scenarios {
+  with_server(() => {
+    gather("elm", ["eve", "fay", "gus"])
+    rejoin = start_game_for_rejoining()
+    dress_bear()
+    _ = send("eve", "start")
+    wait(100s)
+    for line in ["feel 1", "pluck 24", "look", "start", "pluck 99"] { _ = send("ann", line) }
+    _ = send("phone", rejoin)
+    _ = send("bob", "leave")
+    expect not receive("cat").contains("out of time")
+
+    wait(20s)
+    expect receive("cat")
+      .starts_with("ann has run out of time.\nann keeps bundle 24, for 4 points.\n")
+    expect receive("gus").contains("eve has run out of time.")
+  })
+}
+
 test "a game ends although two have gone and the third does nothing" with scenarios {
   with_server(() => {
     start_game()

@@ -52,6 +52,7 @@ pub fn connected(ties: [Tie]) -> Set<Int> {
   var reached = Set<Int>()
   reached.add(dancer)
   while ties.first_where(tie => reached.has(tie.bundle) != reached.has(tie.anchor)) is some(tie) {
+    decreases ties.count(each => not (reached.has(each.bundle) and reached.has(each.anchor)))
     invariant every end: Int {
       if reached.has(end) { is_connected(ties, end) }
     }

@@ -266,6 +266,9 @@ pub fn Village.overdue_parties(self, now: MonotonicTime) -> List<Name> {
 
 // Forfeits the party's turn, if that's still overdue.
 pub fn Village.hurry(edit self, edit tx: Tx, party_name: Name, now: MonotonicTime) {
+  claim Game.forfeit_turn called
+    == ((old @parties).get(party_name) is some(waiting) and waiting.is_overdue(now))
+
   party = copy @parties.get(party_name) else return
   if not party.is_overdue(now) { return }
 
@@ -299,6 +302,11 @@ fn Village.publish(edit self, edit tx: Tx, party_name: Name, play: Game, events:
 }
 
 fn Party.is_overdue(self, now: MonotonicTime) -> Bool {
+  // No turn outlasts two minutes, and a player who is connected gets all of them.
+  claim if @game is some(play) and @turn_began is some(began) {
+    if now - began >= 2m { result } else { not result or @players[play.mover()].client is none }
+  }
+
   play = @game else return false
   began = @turn_began else panic("a game is stored along with its turn's start")
   now - began >= if @players[play.mover()].client is none { absent_turn_limit } else { turn_limit }
