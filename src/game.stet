@@ -339,6 +339,15 @@ pub fn news_for(seat: Seat, events: [Event]) -> List<Event> {
     if event is :uncovered(_, tie) | :snapped(tie) { tie.known_to.has(seat) }
   }
 
+  // All that's held back is what others uncover, and news of ties that the player doesn't know.
+  claim every event in events {
+    result.has(event) or match event {
+      :uncovered(finder, tie) => finder != seat or not tie.known_to.has(seat)
+      :snapped(tie) => not tie.known_to.has(seat)
+      else => false
+    }
+  }
+
   events.filter(event => match event {
     :uncovered(finder, tie) => finder == seat and tie.known_to.has(seat)
     :snapped(tie) => tie.known_to.has(seat)
