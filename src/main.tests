@@ -179,6 +179,20 @@ test "a player is shown the bear as their turn begins, and anyone may look" with
   })
 }
 
+test "nobody else can make a player's move in the parade" with scenarios {
+  with_server(() => {
+    start_game()
+    dress_bear()
+    _ = send("ann", "pluck 24")
+    _ = receive("bob")
+    for line in ["stop", "pluck 22", "feel 1", "retie 7"] {
+      expect send("bob", line) == "! It isn't your turn.\n"
+    }
+
+    expect receive("ann") == ""
+  })
+}
+
 test "a look in the parade shows your own ties, whoever's turn it is" with scenarios {
   with_server(() => {
     start_game()
