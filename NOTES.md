@@ -19,6 +19,8 @@ SPEC.md is a brief, so these were decided here. The owner may want them otherwis
 4. I'm charged only for a loss that I caused, and every loss is charged once.
 5. Straw that I've banked stays mine, and nobody else can make my move.
 6. A game always reaches its end, even if someone stalls or walks away.
+7. Nobody else is shown the key to my seat, and nobody can take my seat without it.
+8. Which knots will be strained is left to chance, afresh in each game.
 
 ## Other rules
 - Each player dresses eight bundles, two in each layer. The layers are worth 7, 6, 5 and 4. The
@@ -29,6 +31,7 @@ SPEC.md is a brief, so these were decided here. The owner may want them otherwis
   bare. The game ends as soon as the bear is bare, and level scores share the win.
 - A spilled handful lies in the street, and is charged like any other loss.
 - Everyone sees that a bundle is loose when a knot that was made for it is, but not where that leads.
+- Everyone hears what falls and who is charged, and may guess at ties from that and from what sags.
 - Once you know a tie, you see whether it's loose and whose knot it is, and hear when it snaps. Ties
   aren't revealed at the end of a game.
 - Players move in the order that they joined. Whoever went first goes last in the party's next game.
@@ -36,6 +39,7 @@ SPEC.md is a brief, so these were decided here. The owner may want them otherwis
   remaining bundles to one random bundle each, or keeps their handful.
 - A player who leaves a game keeps their seat and score until it ends. Rejoining ends the seat's
   earlier connection. A party and its game are forgotten once nobody in it is connected.
+- A key lasts for as long as its player has a seat in the party, so it's the same in the next game.
 - Parties aren't listed, and anyone who knows a party's name may join it between games.
 - A name is a letter and then letters, digits or hyphens, up to 16 in all. Case is ignored.
 - A mistake gets a line that begins with `!`, and the connection stays open. It's closed after a

@@ -40,26 +40,55 @@ street. In a dance, that's whoever last tied the knot that snapped. As your turn
 `9-5` is a tight knot from 9 to 5, and `9~2` is a loose one. NOTES.md has the finer rules.
 
 ## What's proved
+**The bear**
 - A bundle is worn exactly when some chain of ties connects it to the dancer. A pluck or a snapped
   knot drops just the bundles whose every chain ran through it.
 - Every bundle is worn, held by one player or in the street. No move makes one vanish, puts it back
   on, changes who was charged for it, or takes one that was kept in an earlier turn.
-- What falls at a pluck or a tug is charged to the plucker. What falls when a knot snaps in a dance
-  is charged to whoever tied it last. A move that doesn't end a round charges no other player.
-- A new tie is known only to its maker, feeling and retying uncover ties only to the seat that does
-  it, and plucks and dances uncover none. The lists of ties and of news that the rules hand out for
-  a seat hold only ties that it knows.
-- A move out of turn is refused, and a refused move changes nothing. A forfeit ends the turn.
+
+**Moves and charges**
+- A move is accepted exactly when the rules allow it, given whose turn it is and what they've felt
+  and plucked in it. A refused move changes nothing. A client moves only for the seat that it holds.
+- What falls at a pluck or a tug is charged to the plucker. In a dance, only knots that were already
+  loose snap, oldest first, and a bundle is charged to whoever last tied the knot that held it last.
+  So you're never charged unless you've just plucked, or a loose knot of yours has gone.
+- A turn is overdue after two minutes, and no sooner if its player is connected. A forfeit ends the
+  turn, no move turns the game back, and the game is over after seven rounds or once the bear is bare.
+
+**Secrets**
+- After any move or forfeit, a new tie is known only to its maker. An older one is known to the same
+  players as before, and to the mover too if they felt or retied it.
+- The text for a `look`, the text after a move and the reason for refusing a move are the same
+  whatever the ties that you don't know, and whatever chance has in store. That takes as given what
+  everyone sees: where each bundle is, which ones sag, and the public news.
+- The text that's made for a seat is addressed only to the client that holds it. News of a tie goes
+  only to those who know it.
+- A seat's key is 16 random bytes, drawn when its player joins. It's put in just one message, which
+  is addressed to that player. A rejoin takes or shows a seat only if it has that seat's key.
+- Each game's chance starts from 64 random bits that are drawn for it.
+
+These proofs stop where a message is addressed to a client, and say nothing of timing.
 
 ## What's only tested
-- Scores, the order of turns and dances, which moves are allowed, spilling a handful, and that each
-  move or dance reaches the bear with the right seat and cause. Random games are compared with a
-  model, for places, charges, scores and who knows which ties.
-- All of the server: the wording, that each seat's text goes to the right connection, parties, time
-  limits and rejoining. So it's only tested that no secret leaks on its way out, and that games end.
+- Random games are compared with a model that takes nothing from the game but its seed. That covers
+  scores, when a turn ends, when a handful is spilled, when the bear dances or is tugged, how many
+  knots are strained and which, that a bundle is tied where its player said, and that the news tells
+  of the falls and snaps that really happened.
+- Whole games are played in two villages that differ in every key and in some hidden ties, and a
+  player and an outsider have to be sent the same in both. That covers the other messages, such as
+  those for leaving and for running out of time.
+- The rest of the server: the wording, that a client's messages reach its connection, that a client
+  holds one seat at most, parties, and the timer that starts and watches each turn. So it's only
+  tested that a stalled game really ends.
 - That the server doesn't panic. If a command does, its change is dropped and its connection ends.
+
+Nothing checks that a game's chance can't be worked out from its dances. The generator is an ordinary
+one, and not one that's made for cryptography.
 
 ## The code
 src/ties.stet finds chains, src/bear.stet is the costume, and src/game.stet has the turns and scores.
-src/story.stet and src/words.stet have the wording, src/village.stet keeps the parties, and
-src/commands.stet and src/talk.stet handle a connection.
+src/story.stet and src/words.stet have the wording, src/village.stet keeps the parties,
+src/seat_key.stet has the keys, and src/commands.stet and src/talk.stet handle a connection.
+
+src/game_rules.stet states the rules that moves are proved to follow, src/story_secrecy.stet proves
+that the texts keep secrets, and the claims in src/main.stet rule out other ways to reach a secret.
