@@ -247,6 +247,7 @@ pub fn Bear.shake(edit self, edit rng: random.Rng, cause: Shake) -> List<Snap> {
       is_connected(@ties, end) == is_connected(left_after(old @ties, snaps), end)
     }
 
+    // Each bundle is where the snaps so far have left it.
     invariant every at, bundle in old @bundles {
       @bundles[at].place == place_after(bundle.place, at + 1, old @ties, cause, snaps)
     }
@@ -254,10 +255,7 @@ pub fn Bear.shake(edit self, edit rng: random.Rng, cause: Shake) -> List<Snap> {
     at = @ties.find(tie) else continue  // It has just fallen with its bundles.
     spec before = @ties
     spec left = left_after(old @ties, snaps)
-    snap = @strain(at, cause) else {
-      proof ties.remnant_holds_the_same(left, @ties)
-      continue
-    }
+    snap = @strain(at, cause) else continue
 
     snaps.push(snap)
     proof ties.snap_keeps_remnant(left, before, tie, left_after(old @ties, snaps), @ties)

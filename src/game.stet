@@ -62,8 +62,6 @@ pub fn Game.new(players: PlayerCount, seed: i128) -> Game {
 
   var bear = Bear.new()
   for at in 0..players * bundles_per_turn {
-    invariant bear.bundles.size == at and every bundle in bear.bundles { bundle.place is :worn }
-
     bear.dress(at / bundles_per_turn, layer_worths[0], [dancer])
   }
 
@@ -180,7 +178,6 @@ pub fn Game.forfeit_turn(edit self) -> List<Event> {
   while @turn == turn {
     decreases if @turn == turn { 2 - @bear.bundles.size % 2 } else { 0 }
     invariant knowledge_follows(old @bear, @bear, (old self).mover(), :stop)
-    invariant charges_are_earned(old @bear, @bear, none)
     invariant if @turn == turn {
       (every at, bundle in old @bear.bundles { @bear.bundles[at] == bundle })
         and every tie in @bear.all_ties() { not tie.is_loose or (old @bear).all_ties().has(tie) }
@@ -218,7 +215,6 @@ fn Game.feel(edit self, edit events: List<Event>, number: Int) {
   claim @results_from(old self, :feel(number))
 
   @bear.feel(@mover(), number)
-  prove (old self).moves_to(@bear, @mover(), :feel(number))
   @has_felt = true
   events.push(:felt(@mover(), number))
   @report_ties(edit events, number)
@@ -242,6 +238,7 @@ fn Game.pluck(edit self, edit events: List<Event>, number: Int) {
   proved require @round() >= layer_worths.size
   claim @results_from(old self, :pluck(number))
   claim @follows(old self)
+  claim @handful.is_empty() or (@turn == old @turn and @handful == old @handful + [number])
 
   seat = @mover()
   fallen = @bear.pluck(seat, number)
@@ -257,15 +254,18 @@ fn Game.pluck(edit self, edit events: List<Event>, number: Int) {
   }
 
   if @bear.is_bare() { return @stop(edit events) }
+
+  // The turn goes on from here, unless a tug spills the handful.
+  prove @turn == old @turn and @handful == old @handful + [number]
   if @handful.size > 1 {
     events.push(:tugged)
     has_fallen = @shake(edit events, :tug(seat))
+    proof quiet_change_keeps_knowledge(old @bear, plucked, @bear, seat, :pluck(number))
     proof tug_is_part_of_pluck(old self, plucked, @bear, number)
     prove (old self).moves_to(@bear, seat, :pluck(number))
     if not has_fallen { return }
 
     spec tugged = @bear
-    prove @handful == old @handful + [number]
     prove every at, bundle in old @bear.bundles {
       bundle.place is :worn or tugged.bundles[at] == bundle
     }
@@ -277,7 +277,7 @@ fn Game.pluck(edit self, edit events: List<Event>, number: Int) {
 
 fn Game.spill(edit self, edit events: List<Event>) {
   proved require @round() >= layer_worths.size
-  claim @follows(old self)
+  claim @follows(old self) and @handful.is_empty()
   claim any spilled: Bear {
     is_spilled(old @bear, spilled, (old self).mover()) and @ends_turn_from(spilled, old @turn)
   }
@@ -296,6 +296,7 @@ fn Game.stop(edit self, edit events: List<Event>) {
 // The bear dances to each door, and home from the last.
 fn Game.end_turn(edit self, edit events: List<Event>) {
   claim @ends_turn_from(old @bear, old @turn)
+  claim @turn == old @turn + 1 and @handful.is_empty()
 
   @turn += 1
   @handful = []
@@ -314,6 +315,7 @@ fn Game.end_turn(edit self, edit events: List<Event>) {
 fn Game.shake(edit self, edit events: List<Event>, cause: Shake) -> Bool {
   proved require @round() >= layer_worths.size
   claim is_settled_from(old @bear.bundles, @bear.bundles)
+  claim reveals_nothing((old @bear).all_ties(), @bear.all_ties())
   claim identical(self, Game { ..old self, bear: @bear, rng: @rng })
   claim any snaps: List<Snap> { @bear.is_shaken_from(old @bear, cause, snaps) }
 

@@ -48,5 +48,4 @@ proof fn looks_the_same(one: Game, other: Game, names: [Text], viewer: Seat) {
   claim prompt(one, names, viewer) == prompt(other, names, viewer)
 
   prove every number in 1..=one.bear.bundles.size { cell(one, number) == cell(other, number) }
-  prove every seat: Seat { one.score(seat) == other.score(seat) }
 }

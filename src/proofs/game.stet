@@ -50,12 +50,24 @@ spec fn loosens_nothing(before: Bear, after: Bear) -> Bool {
   every tie in after.all_ties() { not tie.is_loose or before.all_ties().has(tie) }
 }
 
+proof fn quiet_change_keeps_knowledge(
+  before: Bear,
+  moved: Bear,
+  after: Bear,
+  seat: Seat,
+  move: Move,
+) {
+  require knowledge_follows(before, moved, seat, move)
+  require reveals_nothing(moved.all_ties(), after.all_ties())
+  claim knowledge_follows(before, after, seat, move)
+}
+
 proof fn move_then_dance(before: Game, moved: Bear, after: Game, move: Move) {
   require before.moves_to(moved, before.mover(), move) and loosens_nothing(before.bear, moved)
   require after.ends_turn_from(moved, before.turn)
   claim after.results_from(before, move)
 
-  prove knowledge_follows(before.bear, after.bear, before.mover(), move)
+  quiet_change_keeps_knowledge(before.bear, moved, after.bear, before.mover(), move)
 }
 
 proof fn spill_is_part_of_pluck(before: Game, plucked: Bear, after: Game, number: Int) {
@@ -66,12 +78,4 @@ proof fn spill_is_part_of_pluck(before: Game, plucked: Bear, after: Game, number
   }
 
   claim after.results_from(before, :pluck(number))
-
-  prove every spilled: Bear {
-    if is_spilled(plucked, spilled, before.mover()) and after.ends_turn_from(spilled, before.turn) {
-      after.results_from(before, :pluck(number))
-    }
-  } by {
-    move_then_dance(before, spilled, after, :pluck(number))
-  }
 }

@@ -157,44 +157,12 @@ pub spec fn is_remnant(all: [Tie], rest: [Tie]) -> Bool {
     }
 }
 
-proof fn chain_stays_in_remnant(all: [Tie], rest: [Tie], end: Int, length: Int) {
-  require is_remnant(all, rest)
-  claim if has_chain(all, end, length) { is_connected(rest, end) }
-
-  if end == dancer { chain_connects(rest, end, 0) }
-  if length > 0 {
-    prove every kept in rest {
-      is_connected(rest, kept.bundle) == is_connected(rest, kept.anchor)
-    } by {
-      ends_hold_each_other(rest, kept)
-    }
-
-    prove every tie in all {
-      if has_chain(all, tie.anchor, length - 1) or has_chain(all, tie.bundle, length - 1) {
-        is_connected(rest, tie.bundle) and is_connected(rest, tie.anchor)
-      }
-    } by {
-      chain_stays_in_remnant(all, rest, tie.anchor, length - 1)
-      chain_stays_in_remnant(all, rest, tie.bundle, length - 1)
-    }
-  }
-}
-
 // Dropping the ties of what has fallen doesn't change what's held on.
 pub proof fn remnant_holds_the_same(all: [Tie], rest: [Tie]) {
   require is_remnant(all, rest)
   claim every end: Int { is_connected(rest, end) == is_connected(all, end) }
 
   chains_survive(rest, all)
-  prove every end: Int {
-    if is_connected(all, end) { is_connected(rest, end) }
-  } by {
-    prove every chain: Chain {
-      if has_chain(all, end, chain.length) { is_connected(rest, end) }
-    } by {
-      chain_stays_in_remnant(all, rest, end, chain.length)
-    }
-  }
 }
 
 // A remnant that loses a tie, and then what fell for it, is a remnant of the whole without that
