@@ -343,3 +343,13 @@ test "when several rejoin one seat at once, just one connection keeps it" with s
     expect receive("bob") == "ann is back.\n".repeat(3)
   })
 }
+
+test "a seat is kept although the connections that want it each ask more than once" with scenarios {
+  with_server(() => {
+    rejoin = start_game_for_rejoining()
+    lines = "{rejoin}\n".repeat(3)
+    replies = simulate(only: [], () => tasks.map_index(2, i => write_bytes("new-{i}", lines, 1s)))
+    expect replies.count(reply => reply.is_closed()) == 1
+    expect not receive("bob").contains("ann leaves.")
+  })
+}
