@@ -94,6 +94,9 @@ pub fn Village.obey(edit self, edit tx: Tx, client: ClientId, command: Command) 
   claim before Party.look(_, viewer) { viewer == client }
   claim before Village.tell(_, _, reader, _) { Party.look never called or reader == client }
 
+  // A client that has been told goodbye couldn't hear the answer, so it can change nothing more.
+  claim if (old @clients).get(client)?.outbox.is_last == true { identical(self, old self) }
+
   match command {
     :join(party_name, name) => @join(edit tx, client, party_name, name)
     :rejoin(party_name, key) => @rejoin(edit tx, client, party_name, key)
