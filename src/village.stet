@@ -97,6 +97,7 @@ pub fn Village.obey(edit self, edit tx: Tx, client: ClientId, command: Command) 
   // A client that has been told goodbye couldn't hear the answer, so it can change nothing more.
   claim if (old @clients).get(client)?.outbox.is_last == true { identical(self, old self) }
 
+  if @clients.at(client).outbox.is_last { return }
   match command {
     :join(party_name, name) => @join(edit tx, client, party_name, name)
     :rejoin(party_name, key) => @rejoin(edit tx, client, party_name, key)
