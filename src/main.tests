@@ -353,3 +353,14 @@ test "a seat is kept although the connections that want it each ask more than on
     expect not receive("bob").contains("ann leaves.")
   })
 }
+
+test "a stranger who keeps joining and leaving can't get a slow player cut off" with scenarios {
+  with_server(() => {
+    gather("oak", ["ann", "bob"])
+    for _ in 0..20 {
+      _ = send("eve", "join oak eve-the-stranger\nleave\n".repeat(100))
+    }
+
+    expect send("ann", "look").ends_with("Waiting to start: ann, bob.\n")
+  })
+}

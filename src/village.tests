@@ -210,3 +210,13 @@ test "some of those pairs of games are compared to their very end" {
   endings = List.filled_by(30, seed => compare_worlds(3, u32(seed)))
   expect endings.count(has_ended => has_ended) >= 5
 }
+
+test "an opponent who keeps leaving and rejoining can't get a slow player cut off" {
+  var world = World(3, 0)
+  for _ in 0..3000 {
+    world.act(:drop(1))
+    world.act(:come_back(1))
+  }
+
+  expect not world.state.take_outbox(world.clients[0]).is_last
+}
