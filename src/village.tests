@@ -220,3 +220,40 @@ test "an opponent who keeps leaving and rejoining can't get a slow player cut of
 
   expect not world.state.take_outbox(world.clients[0]).is_last
 }
+
+type Nuisance = join | leave | come_back | drop | start | play | send(Command)
+type Routine = List<(Visit, Nuisance)> where it.size <= 8
+
+fn World.pester(edit self, routine: Routine, victim: Int) {
+  for (visit, nuisance) in routine {
+    who = visit % @clients.size
+    if who == victim { continue }
+    @act(match nuisance {
+      :join => :command(who, :join("oak", "a-long-long-name"))
+      :leave => :command(who, :leave)
+      :come_back => :come_back(who)
+      :drop => :drop(who)
+      :start => :command(who, :start)
+      :play => :command(who, :move(:tie(1, none)))
+      :send(command) => :command(who, command)
+    })
+
+    _ = @state.take_outbox(@clients[who])
+  }
+}
+
+test "whatever the others keep doing, a player is sent only a little until some time has passed" (
+  routine: Routine,
+  is_between_games: Bool,
+) {
+  var world = World(3, 0)
+  while is_between_games and world.game() is not none { world.act(:stall) }
+
+  victim = 2
+  _ = world.take_seen(victim)
+  for _ in 0..50 { world.pester(routine, victim) }
+  expect world.take_seen(victim).0.size < 8 << 10
+
+  for _ in 0..50 { world.pester(routine, victim) }
+  expect world.take_seen(victim).0 == ""
+}
