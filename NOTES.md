@@ -41,6 +41,9 @@ SPEC.md is a brief, so these were decided here. The owner may want them otherwis
   earlier connection. A party and its game are forgotten once nobody in it is connected.
 - A key lasts for as long as its player has a seat in the party, so it's the same in the next game.
 - Parties aren't listed, and anyone who knows a party's name may join it between games.
+- A party takes 20 joins in ten seconds, and each seat takes 20 rejoins. Any more are refused until
+  there's room, so that nobody can bury the others in notices.
 - A name is a letter and then letters, digits or hyphens, up to 16 in all. Case is ignored.
 - A mistake gets a line that begins with `!`, and the connection stays open. It's closed after a
-  wrong key, a line of over 256 bytes, 30 minutes of silence, or 64 KB of output piling up.
+  wrong key, a line of over 256 bytes, 30 minutes of silence, or 64 KB of output piling up. Once
+  a client has been told goodbye, the rest of its lines are ignored.

@@ -364,3 +364,30 @@ test "a stranger who keeps joining and leaving can't get a slow player cut off" 
     expect send("ann", "look").ends_with("Waiting to start: ann, bob.\n")
   })
 }
+
+const too_busy = "! There's too much coming and going. Try again in a few seconds.\n"
+
+test "a party takes twenty joins at once, and more ten seconds later" with scenarios {
+  with_server(() => {
+    gather("oak", ["ann"])
+    replies = send("bob", "{"join oak bob\nleave\n".repeat(19)}join oak bob")
+    expect replies.count("bob joins oak") == 19 and replies.ends_with(too_busy)
+
+    wait(10s)
+    expect send("bob", "join oak bob") == "bob joins oak: ann, bob.\n"
+  })
+}
+
+test "a player who rejoins too often has to wait, but nobody else does" with scenarios {
+  with_server(() => {
+    gather("oak", trio)
+    rejoins = [send("ann", "start"), receive("bob")].list()
+      .map(reply => "{reply.lines()[1].cut_text("type: ").1 else panic("no key was given")}")
+    replies = send("ann", "leave\n{rejoins[0]}\n".repeat(21))
+    expect replies.count("ann is back.") == 20 and replies.ends_with(too_busy)
+    expect send("phone", rejoins[1]).contains("bob is back.")
+
+    wait(10s)
+    expect send("ann", rejoins[0]).ends_with("(from 1 to 6).\n")
+  })
+}

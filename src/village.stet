@@ -1,5 +1,6 @@
 // The state that all connections share: who is connected, which party they're in, and what they
 // have yet to be sent. A change runs on a draft, so a command that's refused changes nothing.
+import rate_limit { Window, WindowLimit }
 import shared_state { SharedState, Table, Tx, Visitor }
 import tasks
 import ./commands { Command, Name }
@@ -13,6 +14,10 @@ const turn_limit = 2m
 const absent_turn_limit = 15s  // for a player who has left or lost their connection
 const output_added = tasks.Notify.new()
 
+// A whole party hears of each arrival, so without a limit anyone could fill the others' outboxes.
+// Each seat counts its own rejoins, so that nobody else can use them up.
+const arrival_limit = WindowLimit { n: 20, per: 10s }
+
 pub shared port Shared = SharedState<Village>
 
 pub type ClientId = Int
@@ -24,10 +29,15 @@ data Client { outbox: Outbox = Outbox {}, party: Name? = none }
 
 // A player who leaves a game keeps the seat, and can take it again with the key. A name isn't
 // enough for that, since the seat shows its player's ties.
-data Player { name: Name, key: SeatKey, client: ClientId? }
+data Player { name: Name, key: SeatKey, client: ClientId?, rejoins: Window = Window.new() }
 
 // The players are in seat order. A game that's over isn't kept.
-data Party { players: List<Player> = [], game: Game? = none, turn_began: MonotonicTime? = none }
+data Party {
+  players: List<Player> = [],
+  game: Game? = none,
+  turn_began: MonotonicTime? = none,
+  joins: Window = Window.new(),
+}
 
 // A party lasts only while a client is in it, so the listener's limit on clients limits both
 // tables.
@@ -139,6 +149,7 @@ fn Village.join(edit self, edit tx: Tx, client: ClientId, party_name: Name, name
     fail Refused { reason: "Someone in that party has that name." }
   }
 
+  count_arrival(edit party.joins)
   party.players.push(Player { name, key: SeatKey.new(), client })
   @clients.at_to_edit(client).party = party_name
   @tell_party(edit tx, party, "{name} joins {party_name}: {party.names().join(", ")}.")
@@ -157,7 +168,7 @@ fn Village.rejoin(edit self, edit tx: Tx, client: ClientId, party_name: Name, ke
       }
   }
 
-  // Without a key, nothing of the party is shown. With one, a client that's free gets in.
+  // Without a key, nothing of the party is shown. With one, a rejoin that isn't refused gets in.
   claim before Party.look(party, _) {
     any player in party.players { player.key.matches(key) }
   }
@@ -174,6 +185,8 @@ fn Village.rejoin(edit self, edit tx: Tx, client: ClientId, party_name: Name, ke
   seat = party.players.find_where(player => player.key.matches(key))
     else return @dismiss(edit tx, client, "No seat has that key. Goodbye.")
 
+  count_arrival(edit party.players[seat].rejoins)
+
   // The server may not have noticed yet that the old connection is dead.
   if replace(edit party.players[seat].client, client) is some(earlier) {
     @clients.at_to_edit(earlier).party = none
@@ -184,6 +197,12 @@ fn Village.rejoin(edit self, edit tx: Tx, client: ClientId, party_name: Name, ke
   @tell_party(edit tx, party, "{party.players[seat].name} is back.")
   @tell(edit tx, client, party.look(client))
   @parties.put(party_name, party)
+}
+
+fn count_arrival(edit arrivals: Window) {
+  if arrivals.try_take(arrival_limit, Clock.monotonic()) is not :allowed {
+    fail Refused { reason: "There's too much coming and going. Try again in a few seconds." }
+  }
 }
 
 fn Village.leave(edit self, edit tx: Tx, client: ClientId, party_name: Name) {

@@ -1,4 +1,5 @@
 import random
+import tasks
 import ./bear { Bundle }
 import ./ties { Tie }
 
@@ -8,6 +9,7 @@ test "a client that never reads is cut off, and the others hear everything" {
   busy = state.connect(edit tx)
   state.obey(edit tx, deaf, :join("oak", "ann"))
   for _ in 0..2000 {
+    _ = tasks.sleep(1s)
     state.obey(edit tx, busy, :join("oak", "bob"))
     state.obey(edit tx, busy, :leave)
     expect state.take_outbox(busy).text
