@@ -55,6 +55,13 @@ street. In a dance, that's whoever last tied the knot that snapped. As your turn
 - A turn is overdue after two minutes, and no sooner if its player is connected. A forfeit ends the
   turn, no move turns the game back, and the game is over after seven rounds or once the bear is bare.
 
+**Seats**
+- While a game goes on, no command or lost connection changes the order of its seats, or their names
+  or keys. You can give up only your own seat, and take one only by a rejoin with its key.
+- No command or lost connection changes a game, except a move by the player whose turn it is. None
+  removes a party in the middle of a game while somebody else is connected to it.
+- Once a client's last words are waiting to be sent, no command of theirs changes anything.
+
 **Secrets**
 - After any move or forfeit, a new tie is known only to its maker. An older one is known to the same
   players as before, and to the mover too if they felt or retied it.

@@ -94,6 +94,8 @@ pub fn Village.connect(edit self, edit tx: Tx) -> ClientId {
 
 // It's safe to call this twice, as a cleanup may.
 pub fn Village.disconnect(edit self, edit tx: Tx, client: ClientId) {
+  claim @respects_games_of(old self, client, :leave)
+
   if @clients.get(client)?.party is some(party_name) { @leave(edit tx, client, party_name) }
   @clients.remove(client)
 }
@@ -106,6 +108,8 @@ pub fn Village.obey(edit self, edit tx: Tx, client: ClientId, command: Command) 
 
   // A client that has been told goodbye couldn't hear the answer, so it can change nothing more.
   claim if (old @clients).get(client)?.outbox.is_last == true { identical(self, old self) }
+
+  claim @respects_games_of(old self, client, command)
 
   if @clients.at(client).outbox.is_last { return }
   match command {
@@ -121,6 +125,38 @@ pub fn Village.obey(edit self, edit tx: Tx, client: ClientId, command: Command) 
     :rules => @tell(edit tx, client, words.rules)
     :help => @tell(edit tx, client, words.help)
     :quit => @dismiss(edit tx, client, "Goodbye.")
+  }
+}
+
+// This is all that a client's command may do to any game that's under way, in any party.
+spec fn Village.respects_games_of(
+  self,
+  before: Village,
+  client: ClientId,
+  command: Command,
+) -> Bool {
+  every name: Name {
+    if before.parties.get(name) is some(party) and party.game is some(play) {
+      is_own_move = command is :move(_) and party.seats(client, play.turn % play.players)
+      match @parties.get(name) {
+        none => every player in party.players { player.client is none or player.client == client }
+        some(after) => (is_own_move or identical(after.game, party.game))
+          and (after.game is none or after.keeps_seats_of(party, client, command))
+      }
+    }
+  }
+}
+
+// Every seat has the same name, key and client as before, except that this client may have given up
+// its own, or taken one with its key.
+spec fn Party.keeps_seats_of(self, before: Party, client: ClientId, command: Command) -> Bool {
+  @players.size == before.players.size and every seat, player in before.players {
+    after = @players[seat]
+    after.name == player.name
+      and identical(after.key, player.key)
+      and (after.client == player.client
+        or (player.client == client and after.client is none)
+        or (after.client == client and command is :rejoin(_, key) and player.key.matches(key)))
   }
 }
 
