@@ -52,8 +52,9 @@ street. In a dance, that's whoever last tied the knot that snapped. As your turn
 - What falls at a pluck or a tug is charged to the plucker. In a dance, only knots that were already
   loose snap, oldest first, and a bundle is charged to whoever last tied the knot that held it last.
   So you're never charged unless you've just plucked, or a loose knot of yours has gone.
-- A turn is overdue after two minutes, and no sooner if its player is connected. A forfeit ends the
-  turn, no move turns the game back, and the game is over after seven rounds or once the bear is bare.
+- A turn is overdue after two minutes, and no sooner if its player is connected. Only the timer
+  forfeits a turn, and only one that's overdue. A forfeit ends the turn, no move turns the game
+  back, and the game is over after seven rounds or once the bear is bare.
 
 **Seats**
 - While a game goes on, no command or lost connection changes the order of its seats, or their names

@@ -27,6 +27,10 @@ claim never uses story.update except [village.Village.publish]
 claim never uses village.Party.look except [village.Village.obey]
 claim never uses game.Game.play except [village.Village.play]
 
+// Only the timer makes a move for someone else, and only through the check that they're overdue.
+claim never uses game.Game.forfeit_turn except [village.Village.hurry]
+claim never uses village.Village.hurry except [talk.keep_time]
+
 // Keys and games, too, come only from functions with claims about them.
 claim never uses seat_key.SeatKey.expose except [village.Village.give_key]
 claim never uses game.Game.new except [village.Village.start]
