@@ -67,10 +67,10 @@ street. In a dance, that's whoever last tied the knot that snapped. As your turn
 - After any move or forfeit, a new tie is known only to its maker. An older one is known to the same
   players as before, and to the mover too if they felt or retied it.
 - The text for a `look`, the text after a move and the reason for refusing a move are the same
-  whatever the ties that you don't know, and whatever chance has in store. That takes as given what
-  everyone sees: where each bundle is, which ones sag, and the public news.
-- The text that's made for a seat is addressed only to the client that holds it. News of a tie goes
-  only to those who know it.
+  whatever the ties that you don't know, and whatever chance has in store. That takes as given where
+  each bundle is, which ones sag, and the news that you may hear.
+- The text that's made for a seat is addressed only to the client that holds it. News that a tie
+  was uncovered or has snapped goes only to those who knew it, or who have just made, felt or retied it.
 - A seat's key is 16 random bytes, drawn when its player joins. It's put only in a message that's
   addressed to that player. A rejoin takes or shows a seat only if it has that seat's key.
 - Each game's chance starts from 64 random bits that are drawn for it.
@@ -81,7 +81,8 @@ These proofs stop where a message is addressed to a client, and say nothing of t
 - Random games are compared with a model that takes nothing from the game but its seed. That covers
   scores, when a turn ends, when a handful is spilled, when the bear dances or is tugged, how many
   knots are strained and which, that a bundle is tied where its player said, and that the news tells
-  of the falls and snaps that really happened.
+  of the falls and snaps that really happened. That the public news gives away no tie is only
+  tested too.
 - Whole games are played in two villages that differ in every key and in some hidden ties, and a
   player and an outsider have to be sent the same in both. That covers the other messages, such as
   those for leaving and for running out of time.

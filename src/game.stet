@@ -121,6 +121,7 @@ pub fn Game.play(edit self, seat: Seat, move: Move) -> List<Event> fails Refusal
 
   // This says who knows each tie afterward, and who pays for each fall, in a dance as well.
   claim if succeeds { @results_from(old self, move) }
+  claim if succeeds { news_follows(old @bear, result, seat, move) }
 
   // Nobody else is charged for a move, apart from in the dance at the end of a round.
   claim if @turn == old @turn or @turn % @players != 0 {
@@ -165,6 +166,7 @@ pub fn Game.forfeit_turn(edit self) -> List<Event> {
   claim @follows(old self)
   claim if (old self).stage() is not :dressing { @results_from(old self, :stop) }
   claim knowledge_follows(old @bear, @bear, (old self).mover(), :stop)
+  claim news_follows(old @bear, result, (old self).mover(), :stop)
   claim charges_are_earned(old @bear, @bear, none)
 
   var events = List<Event>()
@@ -178,6 +180,7 @@ pub fn Game.forfeit_turn(edit self) -> List<Event> {
   while @turn == turn {
     decreases if @turn == turn { 2 - @bear.bundles.size % 2 } else { 0 }
     invariant knowledge_follows(old @bear, @bear, (old self).mover(), :stop)
+    invariant news_follows(old @bear, events, (old self).mover(), :stop)
     invariant if @turn == turn {
       (every at, bundle in old @bear.bundles { @bear.bundles[at] == bundle })
         and every tie in @bear.all_ties() { not tie.is_loose or (old @bear).all_ties().has(tie) }
@@ -200,6 +203,11 @@ fn Game.dress(edit self, edit events: List<Event>, anchors: [Int]) {
 
   claim @results_from(old self, :tie(anchors[0], anchors.get(1)))
   claim @follows(old self)
+  claim every event in events {
+    if event is :uncovered(_, tie) | :snapped(tie) {
+      (old events).has(event) or is_rightly_known(tie, old @bear, (old self).mover(), :stop)
+    }
+  }
 
   seat = @mover()
   @bear.dress(seat, @next_worth(), anchors)
@@ -213,6 +221,9 @@ fn Game.dress(edit self, edit events: List<Event>, anchors: [Int]) {
 
 fn Game.feel(edit self, edit events: List<Event>, number: Int) {
   claim @results_from(old self, :feel(number))
+  claim if (old events).is_empty() {
+    news_follows(old @bear, events, (old self).mover(), :feel(number))
+  }
 
   @bear.feel(@mover(), number)
   @has_felt = true
@@ -222,6 +233,10 @@ fn Game.feel(edit self, edit events: List<Event>, number: Int) {
 
 fn Game.retie(edit self, edit events: List<Event>, number: Int) {
   claim @results_from(old self, :retie(number))
+  claim if (old events).is_empty() {
+    news_follows(old @bear, events, (old self).mover(), :retie(number))
+  }
+
   claim @follows(old self)
 
   @bear.retie(@mover(), number)
@@ -237,6 +252,10 @@ fn Game.retie(edit self, edit events: List<Event>, number: Int) {
 fn Game.pluck(edit self, edit events: List<Event>, number: Int) {
   proved require @round() >= layer_worths.size
   claim @results_from(old self, :pluck(number))
+  claim if (old events).is_empty() {
+    news_follows(old @bear, events, (old self).mover(), :pluck(number))
+  }
+
   claim @follows(old self)
   claim @handful.is_empty() or (@turn == old @turn and @handful == old @handful + [number])
 
@@ -278,6 +297,7 @@ fn Game.pluck(edit self, edit events: List<Event>, number: Int) {
 fn Game.spill(edit self, edit events: List<Event>) {
   proved require @round() >= layer_worths.size
   claim @follows(old self) and @handful.is_empty()
+  claim adds_news_of(old @bear, old events, events)
   claim any spilled: Bear {
     is_spilled(old @bear, spilled, (old self).mover()) and @ends_turn_from(spilled, old @turn)
   }
@@ -297,6 +317,7 @@ fn Game.stop(edit self, edit events: List<Event>) {
 fn Game.end_turn(edit self, edit events: List<Event>) {
   claim @ends_turn_from(old @bear, old @turn)
   claim @turn == old @turn + 1 and @handful.is_empty()
+  claim adds_news_of(old @bear, old events, events)
 
   @turn += 1
   @handful = []
@@ -318,6 +339,7 @@ fn Game.shake(edit self, edit events: List<Event>, cause: Shake) -> Bool {
   claim reveals_nothing((old @bear).all_ties(), @bear.all_ties())
   claim identical(self, Game { ..old self, bear: @bear, rng: @rng })
   claim any snaps: List<Snap> { @bear.is_shaken_from(old @bear, cause, snaps) }
+  claim adds_news_of(old @bear, old events, events)
 
   snaps = @bear.shake(edit @rng, cause)
   for snap in snaps {
@@ -330,6 +352,8 @@ fn Game.shake(edit self, edit events: List<Event>, cause: Shake) -> Bool {
 
 // Tells the player whose turn it is all that they know of the ties at this bundle.
 fn Game.report_ties(self, edit events: List<Event>, number: Int) {
+  claim adds_news_of(@bear, old events, events)
+
   for tie in @bear.ties_known_to(@mover()) {
     if tie.touches(number) { events.push(:uncovered(@mover(), tie)) }
   }

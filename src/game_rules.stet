@@ -57,12 +57,21 @@ pub spec fn Game.results_from(self, before: Game, move: Move) -> Bool {
 // as before, and to the mover too if they've just felt or retied it. Only a retie changes whose it
 // is.
 pub spec fn knowledge_follows(before: Bear, after: Bear, seat: Seat, move: Move) -> Bool {
-  every tie in after.all_ties() {
-    if tie.bundle > before.bundles.size {
-      tie.knotted_by == seat and tie.known_to == [seat]
-    } else {
-      any earlier in before.all_ties() { tie_follows(earlier, tie, seat, move) }
-    }
+  every tie in after.all_ties() { is_rightly_known(tie, before, seat, move) }
+}
+
+// The same goes for each tie in the news, which is what `news_for` goes by.
+pub spec fn news_follows(before: Bear, events: [Event], seat: Seat, move: Move) -> Bool {
+  every event in events {
+    if event is :uncovered(_, tie) | :snapped(tie) { is_rightly_known(tie, before, seat, move) }
+  }
+}
+
+pub spec fn is_rightly_known(tie: Tie, before: Bear, seat: Seat, move: Move) -> Bool {
+  if tie.bundle > before.bundles.size {
+    tie.knotted_by == seat and tie.known_to == [seat]
+  } else {
+    any earlier in before.all_ties() { tie_follows(earlier, tie, seat, move) }
   }
 }
 

@@ -306,7 +306,13 @@ fn Village.play(edit self, edit tx: Tx, client: ClientId, move: Move) {
       and identical(played, stored)
   }
 
+  // That party alone hears of it, and hears just what the game reported.
   claim never uses Village.tell except [Village.publish]
+  claim before Village.publish(_, _, told, _, news) {
+    last Game.play returned events
+      and identical(news, events[..])
+      and (old @clients).get(client)?.party == told
+  }
 
   party_name = @party_of(client)
   party = @parties.at(party_name)
@@ -327,6 +333,10 @@ pub fn Village.overdue_parties(self, now: MonotonicTime) -> List<Name> {
 pub fn Village.hurry(edit self, edit tx: Tx, party_name: Name, now: MonotonicTime) {
   claim Game.forfeit_turn called
     == ((old @parties).get(party_name) is some(waiting) and waiting.is_overdue(now))
+
+  claim before Village.publish(_, _, told, _, news) {
+    last Game.forfeit_turn returned events and identical(news, events[..]) and told == party_name
+  }
 
   party = copy @parties.get(party_name) else return
   if not party.is_overdue(now) { return }

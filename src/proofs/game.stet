@@ -38,6 +38,13 @@ spec fn Game.ends_turn_from(self, moved: Bear, earlier_turn: Int) -> Bool {
     and reveals_nothing(moved.all_ties(), @bear.all_ties())
 }
 
+// Any news of a tie that has been added is of one on this bear.
+spec fn adds_news_of(bear: Bear, before: [Event], after: [Event]) -> Bool {
+  every event in after {
+    if event is :uncovered(_, tie) | :snapped(tie) { before.has(event) or bear.all_ties().has(tie) }
+  }
+}
+
 spec fn is_spilled(before: Bear, after: Bear, seat: Seat) -> Bool {
   after.all_ties() == before.all_ties()
     and after.bundles.size == before.bundles.size
