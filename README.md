@@ -71,8 +71,8 @@ street. In a dance, that's whoever last tied the knot that snapped. As your turn
   each bundle is, which ones sag, and the news that you may hear.
 - The text that's made for a seat is addressed only to the client that holds it. News that a tie
   was uncovered or has snapped goes only to those who knew it, or who have just made, felt or retied it.
-- A seat's key is 16 random bytes, drawn when its player joins. It's put only in a message that's
-  addressed to that player. A rejoin takes or shows a seat only if it has that seat's key.
+- A seat's key is 16 random bytes, drawn when its player joins. No message with it is addressed to
+  anyone else. A rejoin takes or shows a seat only if it has that seat's key.
 - Each game's chance starts from 64 random bits that are drawn for it.
 
 These proofs stop where a message is addressed to a client, and say nothing of timing.

@@ -33,6 +33,7 @@ claim never uses village.Village.hurry except [talk.keep_time]
 
 // Keys and games, too, come only from functions with claims about them.
 claim never uses seat_key.SeatKey.expose except [village.Village.give_key]
+claim never uses village.Village.give_key except [village.Village.start]
 claim never uses game.Game.new except [village.Village.start]
 
 data Options is cli.Cli {

@@ -270,6 +270,12 @@ fn Village.start(edit self, edit tx: Tx, party_name: Name) {
     last Game.new returned fresh and identical(play, fresh)
   }
 
+  // Keys go to the party's players just as they're seated.
+  claim before Village.give_key(_, _, _, player) {
+    (old @parties).get(party_name) is some(own)
+      and any seated in own.players { identical(seated, player) }
+  }
+
   var party = copy @parties.at(party_name)
   if party.game is not none { fail Refused { reason: "The game has already started." } }
   count = PlayerCount.of(party.players.size)
