@@ -4,6 +4,11 @@ const cat = 2
 
 // Ann, Bob and Cat take turns to put on a bundle with each list of anchors.
 fn dressed(anchors: [List<Int>]) -> Bear {
+  proved require every at, each in anchors {
+    each.size > 0
+      and every i, anchor in each { dancer <= anchor <= at and not each[..i].has(anchor) }
+  }
+
   var bear = Bear {}
   for at, each in anchors { bear.dress(at % 3, 1, each) }
   bear
