@@ -89,7 +89,10 @@ These proofs stop where a message is addressed to a client, and say nothing of t
 - The rest of the server: the wording, that a client's messages reach its connection, that a client
   holds one seat at most, parties, and the timer that starts and watches each turn. So it's only
   tested that a stalled game really ends.
+- That the others can send a player only a little text at a time, and that a join or a rejoin
+  within the limits gets in.
 - That the server doesn't panic. If a command does, its change is dropped and its connection ends.
+  A panic in the search for overdue turns would end the whole server.
 
 Nothing checks that a game's chance can't be worked out from its dances. The generator is an ordinary
 one, and not one that's made for cryptography.

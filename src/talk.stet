@@ -9,7 +9,7 @@ import ./village { ClientId, Shared }
 const max_line_size = 256
 
 pub const options: listener.Options = listener.Options {
-  idle_timeout: 30m,  // This is longer than anyone has to wait for a turn.
+  idle_timeout: 30m,  // This is longer than the wait between a player's turns.
   shutdown_timeout: 4s,
   files_per_connection: 0,
   memory_per_connection: 160 << 10,  // a full outbox, and another that's being sent
@@ -54,7 +54,7 @@ fn refuse(client: ClientId, reason: Str) {
   shared_state.change(Shared, (state, tx) => state.tell(edit tx, client, "! {reason}"))
 }
 
-// Keeps every game moving. A panic in one party's turn doesn't stop the others.
+// Keeps every game moving. A panic in forfeiting one party's turn doesn't stop the others.
 pub fn keep_time() {
   while tasks.sleep(1s) is :woke {
     now = Clock.monotonic()
