@@ -53,8 +53,8 @@ street. In a dance, that's whoever last tied the knot that snapped. As your turn
   loose snap, oldest first, and a bundle is charged to whoever last tied the knot that held it last.
   So you're never charged unless you've just plucked, or a loose knot of yours has gone.
 - A turn is overdue after two minutes, and no sooner if its player is connected. Only the timer
-  forfeits a turn, and only one that's overdue. A forfeit ends the turn, no move turns the game
-  back, and the game is over after seven rounds or once the bear is bare.
+  forfeits a turn, and only one that's overdue by the time that it gives. A forfeit ends the turn,
+  no move turns the game back, and the game is over after seven rounds or once the bear is bare.
 
 **Seats**
 - While a game goes on, no command or lost connection changes the order of its seats, or their names
@@ -70,7 +70,8 @@ street. In a dance, that's whoever last tied the knot that snapped. As your turn
   whatever the ties that you don't know, and whatever chance has in store. That takes as given where
   each bundle is, which ones sag, and the news that you may hear.
 - The text that's made for a seat is addressed only to the client that holds it. News that a tie
-  was uncovered or has snapped goes only to those who knew it, or who have just made, felt or retied it.
+  was uncovered or has snapped goes only to those who knew it already, or who have just made, felt
+  or retied it.
 - A seat's key is 16 random bytes, drawn when its player joins. No message with it is addressed to
   anyone else. A rejoin takes or shows a seat only if it has that seat's key.
 - Each game's chance starts from 64 random bits that are drawn for it.

@@ -241,6 +241,7 @@ pub fn Bear.shake(edit self, edit rng: random.Rng, cause: Shake) -> List<Snap> {
       every later in done..strained.size { not is_older(strained[later], snap.tie) }
     }
 
+    // The snaps are in order, and the ties that are left hold just what they should after those.
     invariant is_oldest_first(snaps)
     invariant ties.is_remnant(left_after(old @ties, snaps), @ties)
     invariant every end: Int {

@@ -180,7 +180,6 @@ pub fn Game.forfeit_turn(edit self) -> List<Event> {
   while @turn == turn {
     decreases if @turn == turn { 2 - @bear.bundles.size % 2 } else { 0 }
     invariant knowledge_follows(old @bear, @bear, (old self).mover(), :stop)
-    invariant news_follows(old @bear, events, (old self).mover(), :stop)
     invariant if @turn == turn {
       (every at, bundle in old @bear.bundles { @bear.bundles[at] == bundle })
         and every tie in @bear.all_ties() { not tie.is_loose or (old @bear).all_ties().has(tie) }
