@@ -24,6 +24,9 @@ Games are kept in memory, and connections aren't encrypted.
 | `rejoin oak KEY` | take your seat again, with the key that you were given at the start |
 | `rules`, `help`, `leave`, `quit` | |
 
+Your key stays the same from one of a party's games to the next. Leaving and joining again between
+games gets you a new key, so do that if someone else has seen yours.
+
 You score the worth of the bundles that you hold, and lose a point for each that you put in the
 street. In a dance, that's whoever last tied the knot that snapped. As your turn begins, you see this:
 

@@ -275,10 +275,15 @@ test "a party that everyone has left is forgotten" with scenarios {
   })
 }
 
+// Returns the line to rejoin with, from what a player was told as their game started.
+fn rejoin_line(told: Str) -> Text {
+  told.lines()[1].cut_text("type: ").1 else panic("no key was given")
+}
+
 // Starts a game, and returns the line that Ann would rejoin it with.
 fn start_game_for_rejoining() -> Text {
   gather("oak", trio)
-  line = send("ann", "start").lines()[1].cut_text("type: ").1 else panic("no key was given")
+  line = rejoin_line(send("ann", "start"))
   for name in trio { expect not receive(name).contains(line) }
   line
 }
@@ -310,6 +315,22 @@ test "a key is never given twice, even to the same name in the same party" with 
 
       for name in trio { _ = send(name, "leave") }
     }
+  })
+}
+
+test "a key lasts into the next game, unless its player leaves and joins again" with scenarios {
+  with_server(() => {
+    gather("oak", trio)
+    before = [send("ann", "start"), receive("bob")].list().map(reply => rejoin_line(reply))
+    dress_bear()
+    for turn in 0..9 { _ = send(trio[turn % 3], "stop") }
+    _ = send("ann", "leave\njoin oak ann")
+    _ = receive("bob")
+
+    expect rejoin_line(send("ann", "start")) != before[0]
+    expect rejoin_line(receive("bob")) == before[1]
+    expect send("eve", before[0]).ends_with("No seat has that key. Goodbye.\n")
+    expect send("phone", before[1]).contains("bob is back.")
   })
 }
 
@@ -381,8 +402,7 @@ test "a party takes twenty joins at once, and more ten seconds later" with scena
 test "a player who rejoins too often has to wait, but nobody else does" with scenarios {
   with_server(() => {
     gather("oak", trio)
-    rejoins = [send("ann", "start"), receive("bob")].list()
-      .map(reply => "{reply.lines()[1].cut_text("type: ").1 else panic("no key was given")}")
+    rejoins = [send("ann", "start"), receive("bob")].list().map(reply => rejoin_line(reply))
     replies = send("ann", "leave\n{rejoins[0]}\n".repeat(21))
     expect replies.count("ann is back.") == 20 and replies.ends_with(too_busy)
     expect send("phone", rejoins[1]).contains("bob is back.")
