@@ -1,6 +1,6 @@
 // These tests run the real main on a simulated network and clock.
 import tasks
-import server/scenarios { checkpoint, close, send_sigterm, wait, write_bytes }
+import server/scenarios { Checkpoint, checkpoint, close, send_sigterm, wait, write_bytes }
 import ./words
 
 fn with_server(scenario: fn()) {
@@ -256,7 +256,7 @@ test "a game ends although two have gone and the third does nothing" with scenar
     start_game()
     close("ann")
     _ = send("bob", "leave")
-    wait(32s)
+    wait(77s)
     expect receive("cat").contains("> Put on bundle 11")
 
     wait(15m, jumps: 1000)
@@ -409,5 +409,92 @@ test "a player who rejoins too often has to wait, but nobody else does" with sce
 
     wait(10s)
     expect send("ann", rejoins[0]).ends_with("(from 1 to 6).\n")
+  })
+}
+
+fn time_since(start: Checkpoint) -> Duration { Duration.from_ms(checkpoint().at - start.at) }
+
+fn wait_until(start: Checkpoint, time: Duration) { wait(time - time_since(start), jumps: 2000) }
+
+// Starts a game. Returns when it started, and the line that each player would rejoin it with.
+fn start_timed_game() -> (Checkpoint, List<Text>) {
+  gather("oak", trio)
+  start = checkpoint()
+  told = [send("ann", "start"), receive("bob"), receive("cat")]
+  (start, told.list().map(reply => rejoin_line(reply)))
+}
+
+// Cat hears of no forfeit until `time`, and hears of this one within a second.
+fn expect_forfeit(name: Str, start: Checkpoint, time: Duration) {
+  wait_until(start, time - 300ms)
+  expect not receive("cat").contains("out of time")
+  wait_until(start, time + 1s)
+  expect receive("cat").starts_with("{name} has run out of time.\n")
+}
+
+type Departure = leave | quit | cut_off
+
+fn depart(connection: Str, departure: Departure) {
+  if departure is :cut_off { close(connection) } else { _ = send(connection, departure.name) }
+}
+
+test "a player who rejoins within a minute has the rest of their turn" with scenarios {
+  with_server(() => {
+    (start, rejoins) = start_timed_game()
+    wait_until(start, 20s)
+    depart("ann", each(Departure.all))
+    wait_until(start, 75s)
+    _ = send("phone", rejoins[0])
+    wait_until(start, 115s)
+    expect send("phone", "tie 1").starts_with("ann puts on bundle 7.\n")
+    expect receive("cat") == "ann leaves.\nann is back.\nann puts on bundle 7.\n"
+  })
+}
+
+test "a player who doesn't come back runs out of time a minute after leaving" with scenarios {
+  with_server(() => {
+    (start, _) = start_timed_game()
+    wait_until(start, 20s)
+    depart("ann", each(Departure.all))
+    expect_forfeit("ann", start, 80s)
+  })
+}
+
+test "leaving again starts a new minute, but adds nothing to the turn's two" with scenarios {
+  (back, gone_again, forfeit) = each((60s, 100s, 120s), (20s, 30s, 90s))
+  with_server(() => {
+    (start, rejoins) = start_timed_game()
+    wait_until(start, 10s)
+    _ = send("ann", "leave")
+    wait_until(start, back)
+    _ = send("ann", rejoins[0])
+    wait_until(start, gone_again)
+    close("ann")
+    expect_forfeit("ann", start, forfeit)
+  })
+}
+
+test "a player who left before their turn has their minute, and 15 seconds of the turn"
+    with scenarios {
+  (turn_ends, forfeit) = each((10s, 65s), (90s, 105s))
+  with_server(() => {
+    (start, _) = start_timed_game()
+    wait_until(start, 5s)
+    close("bob")
+    wait_until(start, turn_ends)
+    _ = send("ann", "tie 1\ntie 1")
+    expect_forfeit("bob", start, forfeit)
+  })
+}
+
+test "the minute isn't restarted by a connection that has left, or by the others" with scenarios {
+  with_server(() => {
+    (start, rejoins) = start_timed_game()
+    wait_until(start, 10s)
+    _ = send("ann", "leave")
+    wait_until(start, 40s)
+    _ = send("ann", "leave\nquit")
+    _ = send("bob", "leave\n{rejoins[1]}\nleave")
+    expect_forfeit("ann", start, 70s)
   })
 }

@@ -11,7 +11,8 @@ import ./words
 
 const max_outbox_size = 64 << 10  // A client that falls further behind than this is disconnected.
 const turn_limit = 2m
-const absent_turn_limit = 15s  // for a player who has left or lost their connection
+const absent_turn_limit = 15s  // for a player who is away, and has had their time to rejoin
+const time_to_rejoin = 60s
 const output_added = tasks.Notify.new()
 
 // A whole party hears of each arrival, so without a limit anyone could fill the others' outboxes.
@@ -29,7 +30,13 @@ data Client { outbox: Outbox = Outbox {}, party: Name? = none }
 
 // A player who leaves a game keeps the seat, and can take it again with the key. A name isn't
 // enough for that, since the seat shows its player's ties.
-data Player { name: Name, key: SeatKey, client: ClientId?, rejoins: Window = Window.new() }
+data Player {
+  name: Name,
+  key: SeatKey,
+  client: ClientId?,
+  last_left: MonotonicTime? = none,
+  rejoins: Window = Window.new(),
+}
 
 // The players are in seat order. A game that's over isn't kept.
 data Party {
@@ -124,7 +131,11 @@ pub fn Village.obey(edit self, edit tx: Tx, client: ClientId, command: Command) 
     :look => @tell(edit tx, client, @parties.at(@party_of(client)).look(client))
     :rules => @tell(edit tx, client, words.rules)
     :help => @tell(edit tx, client, words.help)
-    :quit => @dismiss(edit tx, client, "Goodbye.")
+    :quit => {
+      // The minute to rejoin starts now, however long the goodbye takes to send.
+      if @clients.at(client).party is some(party_name) { @leave(edit tx, client, party_name) }
+      @dismiss(edit tx, client, "Goodbye.")
+    }
   }
 }
 
@@ -249,6 +260,7 @@ fn Village.leave(edit self, edit tx: Tx, client: ClientId, party_name: Name) {
     _ = party.players.remove(seat)
   } else {
     party.players[seat].client = none
+    party.players[seat].last_left = Clock.monotonic()
   }
 
   @clients.at_to_edit(client).party = none
@@ -384,7 +396,12 @@ fn Party.is_overdue(self, now: MonotonicTime) -> Bool {
 
   play = @game else return false
   began = @turn_began else panic("a game is stored along with its turn's start")
-  now - began >= if @players[play.mover()].client is none { absent_turn_limit } else { turn_limit }
+  if now - began >= turn_limit { return true }
+
+  mover = @players[play.mover()]
+  if mover.client is not none { return false }
+  left = mover.last_left else panic("a seat is emptied only by leaving it")
+  now - began >= absent_turn_limit and now - left >= time_to_rejoin
 }
 
 spec fn Party.seats(self, client: ClientId, seat: Int) -> Bool {

@@ -259,3 +259,58 @@ test "whatever the others keep doing, a player is sent only a little until some 
   for _ in 0..50 { world.pester(routine, victim) }
   expect world.take_seen(victim).0 == ""
 }
+
+test "a player who quits has left, even before their goodbye has been sent" {
+  var world = World(3, 0)
+  _ = world.take_seen(1)
+  world.act(:command(0, :quit))
+  expect world.take_seen(1).0 == "p0 leaves.\n"
+  expect world.state.overdue_parties(Clock.monotonic() + 60s) == ["oak"]
+}
+
+type Pause = Int where 0 <= it <= 70  // in seconds
+type Errand = leave | quit | drop | come_back | play | look
+type Errands = List<(Pause, Visit, Errand)> where it.size <= 20  // so that no rejoin is refused
+
+test "however players come and go, each turn is forfeited at just the right second" (
+  players: PlayerCount,
+  errands: Errands,
+) {
+  var world = World(players, 0), tx = Tx.for_test()
+  var now = 0, began = 0, away_since = Map<Int, Int>()
+  for (pause, visit, errand) in errands + [(70, 0, :look), (70, 0, :look)] {
+    for _ in 0..pause {
+      before = world.game() else return
+      _ = tasks.sleep(1s)
+      now += 1
+      for party in world.state.overdue_parties(Clock.monotonic()) {
+        world.state.hurry(edit tx, party, Clock.monotonic())
+      }
+
+      is_due = now == began + 120
+        or (away_since.get(before.mover()) is some(left) and now == max(began + 15, left + 60))
+      expect (world.game()?.turn != before.turn) == is_due
+      if is_due { began = now }
+    }
+
+    // Half of the errands are the mover's.
+    play = world.game() else return
+    who = if visit < 3 { play.mover() } else { (play.mover() + visit) % players }
+    match errand {
+      :leave => world.act(:command(who, :leave))
+      :quit => world.act(:command(who, :quit))
+      :drop => world.act(:drop(who))
+      :come_back => {
+        // After a quit, that takes a new connection.
+        world.clients[who] = world.state.connect(edit tx)
+        world.act(:come_back(who))
+      }
+      :play => for move in [Move.tie(1, none), :stop] { world.act(:command(who, :move(move))) }
+      :look => world.act(:command(who, :look))
+    }
+
+    if errand is :leave | :quit | :drop { _ = away_since.get_or_insert(who, now) }
+    if errand is :come_back { _ = away_since.swap_remove(who) }
+    if world.game()?.turn != play.turn { began = now }
+  }
+}
