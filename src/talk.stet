@@ -9,7 +9,7 @@ import ./village { ClientId, Shared }
 const max_line_size = 256
 
 pub const options: listener.Options = listener.Options {
-  idle_timeout: 30m,  // This is longer than the wait between a player's turns.
+  idle_timeout: forever,  // It would count from the last byte, so read_line has its own deadline.
   shutdown_timeout: 4s,
   files_per_connection: 0,
   memory_per_connection: 160 << 10,  // a full outbox, and another that's being sent
@@ -26,20 +26,37 @@ fn disconnect(client: ClientId) {
 pub fn handle_connection(edit connection: listener.Connection) {
   presence = Presence { client: shared_state.change(Shared, (state, tx) => state.connect(edit tx)) }
   client = presence.client
+  var last_line = Clock.monotonic()
   loop {
     outbox = shared_state.change(Shared, (state, _) => state.take_outbox(client))
     connection.send(outbox.text)
     if outbox.is_last { return }
 
     connection.mark_idle()
-    line = connection.read_line_or(
+    line = read_line(edit connection, client, last_line) else continue
+    last_line = Clock.monotonic()
+    if not line.trim().is_empty() { handle_line(client, line) }
+  }
+}
+
+// Returns none if there's output to send first, and fails with :idle after too long a silence. The
+// start of a game sends output to all of its players, so each then gets its new deadline.
+fn read_line(
+  edit connection: listener.Connection,
+  client: ClientId,
+  last_line: MonotonicTime,
+) -> List<u8>? {
+  deadline = shared_state.read(Shared, state => state.silence_deadline(client, last_line))
+  time_left = deadline - Clock.monotonic()
+  if time_left <= 0s { fail listener.EndReason.idle }
+  tasks.limit_waits(
+    time_left,
+    () => connection.read_line_or(
       max_line_size,
       village.output_for(client),
       () => shared_state.read(Shared, state => state.has_output(client)),
-    ) else continue
-
-    if not line.trim().is_empty() { handle_line(client, line) }
-  }
+    ),
+  )
 }
 
 // People type these lines by hand, so a slip mustn't cost them their connection.

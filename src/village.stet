@@ -13,6 +13,7 @@ const max_outbox_size = 64 << 10  // A client that falls further behind than thi
 const turn_limit = 2m
 const absent_turn_limit = 15s  // for a player who is away, and has had their time to rejoin
 const time_to_rejoin = 60s
+const silence_limit = 30m  // This is longer than the wait between a player's turns.
 const output_added = tasks.Notify.new()
 
 // A whole party hears of each arrival, so without a limit anyone could fill the others' outboxes.
@@ -26,7 +27,11 @@ pub type ClientId = Int
 // If `is_last` is set, the connection ends once `text` has been sent.
 pub data Outbox { text: Text = "", is_last: Bool = false }
 
-data Client { outbox: Outbox = Outbox {}, party: Name? = none }
+data Client {
+  outbox: Outbox = Outbox {},
+  party: Name? = none,
+  game_began: MonotonicTime? = none,  // the latest that it was seated at the start of
+}
 
 // A player who leaves a game keeps the seat, and can take it again with the key. A name isn't
 // enough for that, since the seat shows its player's ties.
@@ -68,6 +73,12 @@ pub fn new() -> SharedState<Village> { shared_state.new(Village {}, Village.visi
 pub fn output_for(client: ClientId) -> tasks.Notify { output_added.derive(client) }
 
 pub fn Village.has_output(self, client: ClientId) -> Bool { @clients.at(client).outbox.text != "" }
+
+// Returns when a client that sends no more lines will have been silent for too long. Waiting for a
+// game isn't silence, so the count begins again when one starts.
+pub fn Village.silence_deadline(self, client: ClientId, last_line: MonotonicTime) -> MonotonicTime {
+  max(last_line, @clients.at(client).game_began else last_line) + silence_limit
+}
 
 pub fn Village.take_outbox(edit self, client: ClientId) -> Outbox {
   replace(edit @clients.at_to_edit(client).outbox, Outbox {})
@@ -299,6 +310,7 @@ fn Village.start(edit self, edit tx: Tx, party_name: Name) {
     "*** Time to dress the bear. The order of play is {party.names().join(", ")}.",
   )
   for player in party.players { @give_key(edit tx, party_name, player) }
+  for client in party.clients() { @clients.at_to_edit(client).game_began = Clock.monotonic() }
 
   @publish(edit tx, party_name, Game.new(count, Random.bytes(8).load_le64(0)), [])
 }
