@@ -609,3 +609,62 @@ test "a player who has typed part of a line gets the new 30 minutes too" with sc
     expect_silence_ends("ann", start_after_29_minutes(joined), 30m)
   })
 }
+
+// Starts a game, and ties 7 to 3 and each of 8 to 24 to 1. Returns all that Ann is told by then.
+fn hang_all_but_one_on_1() -> Text {
+  start_game()
+  for number in 7..=24 {
+    _ = send(trio[(number - 1) / 2 % 3], if number == 7 { "tie 3" } else { "tie 1" })
+  }
+
+  for name in trio[1..] { _ = receive(name) }
+  receive("ann")
+}
+
+test "everyone hears who is charged for a fall" with scenarios {
+  with_server(() => {
+    _ = hang_all_but_one_on_1()
+    _ = send("ann", "stop")
+    for name in trio { _ = receive(name) }
+    for told in [send("bob", "pluck 3"), receive("ann"), receive("cat")] {
+      expect told.lines()[..3] == [
+        "bob plucks bundle 3, worth 7.",
+        "The bear sheds bundle 7! bob is charged 1.",
+        "bob spills bundle 3, and is charged 1.",
+      ]
+    }
+  })
+}
+
+// Starts games until the first dance loosens 23 and not 24.
+fn reach_door_with_23_loose() {
+  for _ in 0..100 {
+    board = hang_all_but_one_on_1()
+    if board.contains(" 23~") and not board.contains(" 24~") { return }
+    for name in trio { _ = send(name, "leave") }
+  }
+
+  panic("no dance loosened 23 and not 24")
+}
+
+test "feeling a bundle tells you alone whether its knot is loose" with scenarios {
+  (number, secret) = each(
+    (23, "  (secret) 23 is tied to 1, by cat's loose knot."),
+    (24, "  (secret) 24 is tied to 1, by cat's tight knot."),
+  )
+  with_server(() => {
+    reach_door_with_23_loose()
+    expect send("ann", "feel {number}").lines()[..2] == ["ann feels bundle {number}.", secret]
+    for name in trio[1..] { expect receive(name) == "ann feels bundle {number}.\n" }
+  })
+}
+
+test "everyone's look accounts for a retie" with scenarios {
+  with_server(() => {
+    reach_door_with_23_loose()
+    _ = send("ann", "feel 23\nretie 23")
+    for name in trio {
+      expect send(name, "look").lines().has("  ann has 5: +5 for 1 retie")
+    }
+  })
+}

@@ -59,3 +59,14 @@ test "what a player is shown during the dressing doesn't depend on the others' t
 test "players who are level share the win" {
   expect ending(Game.new(3, 0), trio).contains("goes to ann, bob and cassiopeia!")
 }
+
+test explain {
+  :not_your_turn   => "It isn't your turn."
+  :still_dressing  => "The bear is still being dressed."
+  :already_dressed => "The bear is already dressed."
+  :not_worn(9)     => "The bear isn't wearing a bundle 9."
+  :same_anchor     => "Choose two different bundles, or just one."
+  :already_felt    => "You can feel only one bundle in a turn."
+  :already_plucked => "You can't retie in a turn when you've plucked."
+  :not_loose(9)    => "Bundle 9 isn't loose."
+}
