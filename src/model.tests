@@ -1,16 +1,19 @@
 // Plays random games beside a slow model that's written from the rules. The model takes nothing
-// from the game. It has its own generator, which starts from the same seed.
+// from the game. It has its own generator, which starts from the same seed. It also has its own
+// words, which village.tests compares with what each player is sent.
 import random
 import ./bear { Place }
 import ./game { Event, Game, Move, PlayerCount, Stage }
 
 data Knot { ends: (Int, Int), tied_by: Int, seen_by: Set<Int>, is_loose: Bool = false }
+data Line { text: Text, only_for: Set<Int>? = none }
 
-type Model {
+pub type Model {
   players: Int,
+  names: List<Text>,
   rng: random.Rng,
-  stage: Stage = :dressing,
-  mover: Int = 0,
+  pub readonly stage: Stage = :dressing,
+  pub readonly mover: Int = 0,
   has_felt: Bool = false,
   places: Map<Int, Place> = Map(),
   knots: List<Knot> = [],
@@ -18,6 +21,14 @@ type Model {
   retie_points: Map<Int, Int> = Map(),
   snapped: List<Knot> = [],            // in the latest move
   falls: List<(List<Int>, Int)> = [],  // in the latest move, each with who pays for it
+  news: List<Line> = [],               // of the latest move
+}
+
+// The names are in seat order.
+pub fn Model.new(take names: List<Text>, seed: u32) -> Model {
+  var model = Model { players: names.size, names, rng: random.new(seed) }
+  for number in 0..2 * model.players { model.put_on(number / 2, [0]) }
+  model
 }
 
 fn Knot.is_at(self, number: Int) -> Bool { @ends.0 == number or @ends.1 == number }
@@ -81,7 +92,9 @@ fn Model.settle(edit self, culprit: Int) {
     }
   }
 
-  if not fallen.is_empty() { @falls.push((fallen, culprit)) }
+  if fallen.is_empty() { return }
+  @say("The bear sheds {bundles(fallen)}! {@names[culprit]} is charged {fallen.size}.")
+  @falls.push((fallen, culprit))
 }
 
 // Strains `count` random knots, oldest first. If nobody tugged, whoever tied each pays for it.
@@ -90,6 +103,7 @@ fn Model.strain(edit self, count: Size, tugger: Int?) {
     at = @knots.find_where(knot => knot.ends == ends) else continue
     if @knots[at].is_loose {
       knot = @knots.remove(at)
+      @whisper(knot.seen_by, "The tie from {ends.0} to {knot.anchor("the dancer")} snaps.")
       @settle(tugger else knot.tied_by)
       @snapped.push(knot)
     } else {
@@ -105,12 +119,21 @@ fn Model.end_turn(edit self) {
   if @mover == @players {
     @mover = 0
     if @places.size < 8 * @players { return }
-    @strain((@knots.size + 3) / 4, none)
     @stage = match @stage {
       :dressing => :parade(1)
       :parade(3) | :over => :over
       :parade(door) => :parade(door + 1)
     }
+
+    destination = match @stage {
+      :parade(1) => "to the baker's, door 1 of 3"
+      :parade(2) => "to the forge, door 2 of 3"
+      :parade(_) => "to the inn, door 3 of 3"
+      :dressing | :over => "home"
+    }
+
+    if not @worn().is_empty() { @say("*** The bear dances {destination}.") }
+    @strain((@knots.size + 3) / 4, none)
   }
 
   if @worn().is_empty() { @stage = :over }
@@ -118,9 +141,12 @@ fn Model.end_turn(edit self) {
 
 fn Model.play(edit self, move: Move) {
   seat = @mover
+  name = copy @names[seat]
   match move {
     :tie(first, second) => {
       if second is some(other) { @put_on(seat, [first, other]) } else { @put_on(seat, [first]) }
+      @say("{name} puts on bundle {@places.size}.")
+      @show_knots(@places.size)
       if @places.size % 2 == 0 { @end_turn() }
     }
     :feel(number) => {
@@ -128,6 +154,9 @@ fn Model.play(edit self, move: Move) {
       for edit knot in @knots {
         if knot.is_at(number) { knot.seen_by.add(seat) }
       }
+
+      @say("{name} feels bundle {number}.")
+      @show_knots(number)
     }
     :retie(number) => {
       @retie_points.get_or_insert(seat, 0) += 5
@@ -139,25 +168,45 @@ fn Model.play(edit self, move: Move) {
         }
       }
 
+      @say("{name} reties bundle {number}, for 5 points.")
+      @show_knots(number)
       @end_turn()
     }
     :pluck(number) => {
+      @say("{name} plucks bundle {number}, worth {@worth(number)}.")
       @places[number] = :held(seat)
       @handful.push(number)
       @knots.retain(knot => not knot.is_at(number))
       @settle(seat)
-      if @falls.is_empty() and @handful.size > 1 { @strain(1, seat) }
-      if not @falls.is_empty() {
-        for spilled in @handful { @places[spilled] = :street(seat) }
+      if @falls.is_empty() and @handful.size > 1 and not @worn().is_empty() {
+        @say("The bear squirms, and one of its knots takes the strain.")
+        @strain(1, seat)
       }
 
-      if not @falls.is_empty() or @worn().is_empty() { @end_turn() }
+      if not @falls.is_empty() {
+        @say("{name} spills {bundles(@handful)}, and is charged {@handful.size}.")
+        for spilled in @handful { @places[spilled] = :street(seat) }
+        @end_turn()
+      } else if @worn().is_empty() {
+        @play(:stop)
+      }
     }
-    :stop => @end_turn()
+    :stop => {
+      @say(
+        if @handful.is_empty() {
+          "{name} passes."
+        } else {
+          "{name} keeps {bundles(@handful)}, for {@at_stake()} points."
+        }
+      )
+
+      @end_turn()
+    }
   }
 }
 
 fn Model.forfeit(edit self) {
+  @say("{@names[@mover]} has run out of time.")
   if @stage is not :dressing { return @play(:stop) }
   seat = @mover
   while @mover == seat {
@@ -165,14 +214,67 @@ fn Model.forfeit(edit self) {
   }
 }
 
+// Makes the move, or forfeits the turn if there's none.
+pub fn Model.step(edit self, move: Move?) {
+  @snapped = []
+  @falls = []
+  @news = []
+  if move is some(made) { @play(made) } else { @forfeit() }
+}
+
+fn Model.worth(self, number: Int) -> Int { 7 - (number - 1) / (2 * @players) }
+
+fn Model.at_stake(self) -> Int { @handful.sum(number => @worth(number)) }
+
 fn Model.score(self, seat: Int) -> Int {
   var total = @retie_points.get(seat) else 0
   for number, place in @places {
-    if place == :held(seat) { total += 7 - (number - 1) / (2 * @players) }
+    if place == :held(seat) { total += @worth(number) }
     if place == :street(seat) { total -= 1 }
   }
 
   total
+}
+
+fn Model.say(edit self, take text: Text) { @news.push(Line { text }) }
+
+fn Model.whisper(edit self, take seats: Set<Int>, text: Str) {
+  @news.push(Line { text: "  (secret) {text}", only_for: seats })
+}
+
+// Tells the mover of each knot that they know at this bundle.
+fn Model.show_knots(edit self, number: Int) {
+  for knot in @knots.filter(knot => knot.is_at(number) and knot.seen_by.has(@mover)) {
+    whose = "{@names[knot.tied_by]}'s {if knot.is_loose { "loose" } else { "tight" }} knot"
+    @whisper(Set.of([@mover]), "{knot.ends.0} is tied to {knot.anchor("the dancer")}, by {whose}.")
+  }
+}
+
+// Returns the lines that tell this seat what happened in the latest move.
+pub fn Model.heard_by(self, seat: Int) -> List<Text> {
+  @news.filter(line => line.only_for?.has(seat) != false).map(line => line.text)
+}
+
+fn Knot.anchor(self, dancer: Str) -> Text {
+  if @ends.1 == 0 { dancer } else { "{@ends.1}" }
+}
+
+fn bundles(numbers: [Int]) -> Text {
+  if numbers is [only] { return "bundle {only}" }
+  "bundles {in_a_row(numbers.map(number => "{number}"))}"
+}
+
+fn in_a_row(items: [Text]) -> Text {
+  var text = Text()
+  for at, item in items {
+    if at > 0 {
+      text.add(if at == items.size - 1 { " and " } else { ", " })
+    }
+
+    text.add(item)
+  }
+
+  text
 }
 
 // Tries every kind of move on every number, some of which no bundle has.
@@ -237,14 +339,14 @@ fn expect_no_secret(news: [Event], before: Model, viewer: Int, move: Move?) {
 
 // Timid players leave enough on the bear for several knots to snap in one dance, and greedy ones
 // strip it.
-table Temper | plucks_in_ten: Int {
-  timid      | 1
-  bold       | 5
-  greedy     | 9
+pub table Temper | plucks_in_ten: Int {
+  timid          | 1
+  bold           | 5
+  greedy         | 9
 }
 
 // Returns none for a forfeit.
-fn random_move(edit rng: random.Rng, model: Model, temper: Temper) -> Move? {
+pub fn random_move(edit rng: random.Rng, model: Model, temper: Temper) -> Move? {
   if rng.below(20) == 0 { return none }
   moves = model.moves()
   if model.stage is :dressing {
@@ -268,18 +370,16 @@ test "a game agrees with the model on moves, turns, places, charges, scores and 
   temper: Temper,
   seed: u32,
 ) {
-  var real = Game.new(players, seed), model = Model { players, rng: random.new(seed) }
+  var real = Game.new(players, seed)
+  var model = Model(List.filled_by(players, seat => "p{seat}"), seed)
   var rng = random.stream(seed, 1)
-  for number in 0..2 * players { model.put_on(number / 2, [0]) }
   while model.stage is not :over {
     expect_same_moves(real, model, rng.between(0, model.places.size + 1))
 
     before = copy model
-    model.snapped = []
-    model.falls = []
     move = random_move(edit rng, model, temper)
     events = if move is some(made) { real.play(model.mover, made) } else { real.forfeit_turn() }
-    if move is some(made) { model.play(made) } else { model.forfeit() }
+    model.step(move)
 
     expect_same_state(real, model)
     for viewer in 0..players {

@@ -1,6 +1,7 @@
 import random
 import tasks
 import ./bear { Bundle }
+import ./model { Model, Temper, random_move }
 import ./ties { Tie }
 
 test "a client that never reads is cut off, and the others hear everything" {
@@ -313,4 +314,39 @@ test "however players come and go, each turn is forfeited at just the right seco
     if errand is :come_back { _ = away_since.swap_remove(who) }
     if world.game()?.turn != play.turn { began = now }
   }
+}
+
+// Plays the game that has just started beside the model. `first` is the client in the first seat.
+fn World.play_beside_model(edit self, first: Int, temper: Temper, seed: u32) {
+  players = PlayerCount.of(@keys.size) else panic("each player has a key")
+  seated = List.filled_by(players, seat => (first + seat) % players)
+  var expected = Model(seated.map(who => "p{who}"), seed), rng = random.stream(seed, 1)
+  @state.parties.at_to_edit("oak").game = Game.new(players, seed)
+  for who in seated { _ = @take_lines(who) }
+
+  while expected.stage is not :over {
+    move = random_move(edit rng, expected, temper)
+    @act(if move is some(made) { :command(seated[expected.mover], :move(made)) } else { :stall })
+    expected.step(move)
+    for seat, who in seated {
+      news = expected.heard_by(seat)
+      expect @take_lines(who).first_items(news.size) == news
+    }
+  }
+}
+
+fn World.take_lines(edit self, who: Int) -> List<Text> {
+  @state.take_outbox(@clients[who]).text.lines().map(line => "{line}")
+}
+
+// In the second game, everyone has a different seat.
+test "every player is told what really happened, in each of a party's games" (
+  players: PlayerCount,
+  temper: Temper,
+  seed: u32,
+) {
+  var world = World(players, seed)
+  world.play_beside_model(0, temper, seed)
+  world.act(:command(0, :start))
+  world.play_beside_model(1, temper, ~seed)
 }
