@@ -22,6 +22,7 @@ pub type Model {
   snapped: List<Knot> = [],            // in the latest move
   falls: List<(List<Int>, Int)> = [],  // in the latest move, each with who pays for it
   news: List<Line> = [],               // of the latest move
+  is_new_turn: Bool = true,            // since the latest move
 }
 
 // The names are in seat order.
@@ -219,7 +220,9 @@ pub fn Model.step(edit self, move: Move?) {
   @snapped = []
   @falls = []
   @news = []
+  seat = @mover
   if move is some(made) { @play(made) } else { @forfeit() }
+  @is_new_turn = @mover != seat
 }
 
 fn Model.worth(self, number: Int) -> Int { 7 - (number - 1) / (2 * @players) }
@@ -250,9 +253,99 @@ fn Model.show_knots(edit self, number: Int) {
   }
 }
 
-// Returns the lines that tell this seat what happened in the latest move.
+// Returns all the lines that this seat is sent after the latest move.
 pub fn Model.heard_by(self, seat: Int) -> List<Text> {
-  @news.filter(line => line.only_for?.has(seat) != false).map(line => line.text)
+  var lines = @news.filter(line => line.only_for?.has(seat) != false).map(line => line.text)
+  if @stage is :over { return lines + @ending() }
+  if @is_new_turn and seat == @mover { lines.append(@board(seat)) }
+  if @is_new_turn or seat == @mover { lines.push(@prompt(seat)) }
+  lines
+}
+
+// Returns the lines that this seat is sent when it looks.
+pub fn Model.seen_by(self, seat: Int) -> List<Text> {
+  @board(seat) + List.filled_by(@players, other => @account(other)) + [@prompt(seat)]
+}
+
+fn Model.board(self, seat: Int) -> List<Text> {
+  var lines: List<Text> = ["  Dressed by   {@names.map(name => name.pad_end(9)).join("")}"]
+  for number, place in @places {
+    if (number - 1) % (2 * @players) == 0 { lines.push("  worth {@worth(number)}      ") }
+    drawn = match place {
+      :worn => "{"{number}".pad_start(2)}{if @is_loose(number) { "~" } else { "" }}"
+      :held(_) => " ."
+      :street(_) => " x"
+    }
+
+    lines[lines.size - 1].add(drawn.pad_end(if number % 2 == 1 { 4 } else { 5 }))
+  }
+
+  for (label, is_own) in [("Your knots", true), ("Other ties", false)] {
+    known = @knots.filter(knot => knot.seen_by.has(seat) and (knot.tied_by == seat) == is_own)
+    for at, knot in known {
+      if at % 8 == 0 { lines.push("  {label}   ") }
+      mark = if knot.is_loose { "~" } else { "-" }
+      lines[lines.size - 1].add("{knot.ends.0}{mark}{knot.anchor("dancer")}  ")
+    }
+  }
+
+  if @stage is :parade(door) {
+    scores = List.filled_by(@players, other => "{@names[other]} {@score(other)}").join(", ")
+    lines.push("  Door {door} of 3  {scores}   (~ loose, . held, x in the street)")
+  }
+
+  lines.map(line => "{line.trim_end()}")
+}
+
+fn Model.prompt(self, seat: Int) -> Text {
+  if seat != @mover { return "It's {@names[@mover]}'s turn." }
+  next = @places.size + 1
+  if @stage is :dressing {
+    return "> Put on bundle {next}, worth {@worth(next)}: tie A, or tie A B (from 1 to {next - 1})."
+  }
+
+  match (@handful.is_empty(), @has_felt) {
+    (true, false) => "> Your move: feel N, pluck N, retie N or stop."
+    (true, true) => "> Your move: pluck N, retie N or stop."
+    (false, false) => "> You have {@at_stake()} points at stake: feel N, pluck N or stop."
+    (false, true) => "> You have {@at_stake()} points at stake: pluck N or stop."
+  }
+}
+
+// The total is the sum of the parts that are listed, and doesn't come from `score`.
+fn Model.account(self, seat: Int) -> Text {
+  held = @places.keys().filter(number => @places.get(number) == :held(seat))
+  lost = @places.keys().filter(number => @places.get(number) == :street(seat))
+  retied = @retie_points.get(seat) else 0
+  all_parts: List<(Int, Text)> = [
+    (held.sum(number => @worth(number)), "holding {bundles(held)}"),
+    (retied, if retied == 5 { "1 retie" } else { "{retied / 5} reties" }),
+    (-lost.size, "losing {bundles(lost)}"),
+  ]
+  parts = all_parts.filter(part => part.0 != 0)
+  var line = "  {@names[seat]} has {parts.sum(part => part.0)}"
+  for at, (points, reason) in parts {
+    line.add(
+      "{if at == 0 { ":" } else { ";" }} {if points > 0 { "+" } else { "" }}{points} for {reason}"
+    )
+  }
+
+  line
+}
+
+fn Model.ending(self) -> List<Text> {
+  bare = if @worn().is_empty() { "bear is bare, and the " } else { "" }
+  var lines: List<Text> = ["*** The {bare}parade is over."], winners = List<Text>()
+  scores = List.filled_by(@players, seat => @score(seat))
+  for score in reverse Set.of(scores).keys().sorted() {
+    for seat in 0..@players {
+      if scores[seat] != score { continue }
+      lines.push(@account(seat))
+      if scores.all(other => other <= score) { winners.push(@names[seat]) }
+    }
+  }
+
+  lines + ["The year's luck goes to {in_a_row(winners)}! Type \"start\" to play again."]
 }
 
 fn Knot.anchor(self, dancer: Str) -> Text {

@@ -322,16 +322,21 @@ fn World.play_beside_model(edit self, first: Int, temper: Temper, seed: u32) {
   seated = List.filled_by(players, seat => (first + seat) % players)
   var expected = Model(seated.map(who => "p{who}"), seed), rng = random.stream(seed, 1)
   @state.parties.at_to_edit("oak").game = Game.new(players, seed)
-  for who in seated { _ = @take_lines(who) }
+  for seat, who in seated {
+    opening = expected.heard_by(seat)
+    expect @take_lines(who).last_items(opening.size) == opening
+  }
 
   while expected.stage is not :over {
+    for seat, who in seated {
+      @act(:command(who, :look))
+      expect @take_lines(who) == expected.seen_by(seat)
+    }
+
     move = random_move(edit rng, expected, temper)
     @act(if move is some(made) { :command(seated[expected.mover], :move(made)) } else { :stall })
     expected.step(move)
-    for seat, who in seated {
-      news = expected.heard_by(seat)
-      expect @take_lines(who).first_items(news.size) == news
-    }
+    for seat, who in seated { expect @take_lines(who) == expected.heard_by(seat) }
   }
 }
 
