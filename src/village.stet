@@ -77,6 +77,12 @@ pub fn Village.has_output(self, client: ClientId) -> Bool { @clients.at(client).
 // Returns when a client that sends no more lines will have been silent for too long. Waiting for a
 // game isn't silence, so the count begins again when one starts.
 pub fn Village.silence_deadline(self, client: ClientId, last_line: MonotonicTime) -> MonotonicTime {
+  claim if @clients.get(client)?.game_began is some(began) and began > last_line {
+    result == began + 30m
+  } else {
+    result == last_line + 30m
+  }
+
   max(last_line, @clients.at(client).game_began else last_line) + silence_limit
 }
 
@@ -164,18 +170,20 @@ spec fn Village.respects_games_of(
         none => every player in party.players { player.client is none or player.client == client }
         some(after) => (is_own_move or identical(after.game, party.game))
           and (after.game is none or after.keeps_seats_of(party, client, command))
+          and (after.game?.turn != play.turn or after.turn_began == party.turn_began)
       }
     }
   }
 }
 
 // Every seat has the same name, key and client as before, except that this client may have given up
-// its own, or taken one with its key.
+// its own, or taken one with its key. Nobody else's minute to rejoin has changed.
 spec fn Party.keeps_seats_of(self, before: Party, client: ClientId, command: Command) -> Bool {
   @players.size == before.players.size and every seat, player in before.players {
     after = @players[seat]
     after.name == player.name
       and identical(after.key, player.key)
+      and (after.last_left == player.last_left or player.client == client)
       and (after.client == player.client
         or (player.client == client and after.client is none)
         or (after.client == client and command is :rejoin(_, key) and player.key.matches(key)))
@@ -264,6 +272,17 @@ fn count_arrival(edit arrivals: Window) {
 }
 
 fn Village.leave(edit self, edit tx: Tx, client: ClientId, party_name: Name) {
+  // Each time that a player leaves a game, their minute to rejoin starts afresh.
+  claim if (old @parties).get(party_name) is some(before)
+      and before.game is not none
+      and @parties.get(party_name) is some(after) {
+    last Clock.monotonic returned now
+      and after.players.size == before.players.size
+      and every seat, player in after.players {
+        identical(player, before.players[seat]) or player.last_left == now
+      }
+  }
+
   var party = copy @parties.at(party_name)
   seat = party.seat_of(client)
   name = party.players[seat].name
@@ -387,6 +406,16 @@ fn Village.publish(edit self, edit tx: Tx, party_name: Name, play: Game, events:
       and told.seats(client, seat)
   }
 
+  // A turn's two minutes start as it's announced, and the moves in it add nothing to them.
+  claim if (old @parties).get(party_name) is some(before)
+      and @parties.get(party_name) is some(after) {
+    if before.game?.turn == play.turn {
+      after.turn_began == before.turn_began
+    } else {
+      last Clock.monotonic returned now and after.turn_began == now
+    }
+  }
+
   var party = copy @parties.at(party_name)
   names = party.names()
   is_new_turn = party.game?.turn != play.turn
@@ -401,9 +430,14 @@ fn Village.publish(edit self, edit tx: Tx, party_name: Name, play: Game, events:
 }
 
 fn Party.is_overdue(self, now: MonotonicTime) -> Bool {
-  // No turn outlasts two minutes, and a player who is connected gets all of them.
+  // No turn outlasts two minutes, and it's cut short only for a player who has been away a minute.
   claim if @game is some(play) and @turn_began is some(began) {
-    if now - began >= 2m { result } else { not result or @players[play.mover()].client is none }
+    if now - began >= 2m { result } else { not result or @is_away_for(60s, play.mover(), now) }
+  }
+
+  // Such a player gets 15 seconds.
+  claim if @game is some(play) and @turn_began is some(began) {
+    if now - began < 15s { not result } else { result or not @is_away_for(60s, play.mover(), now) }
   }
 
   play = @game else return false
@@ -414,6 +448,13 @@ fn Party.is_overdue(self, now: MonotonicTime) -> Bool {
   if mover.client is not none { return false }
   left = mover.last_left else panic("a seat is emptied only by leaving it")
   now - began >= absent_turn_limit and now - left >= time_to_rejoin
+}
+
+spec fn Party.is_away_for(self, time: Duration, seat: Int, now: MonotonicTime) -> Bool {
+  0 <= seat < @players.size
+    and @players[seat].client is none
+    and @players[seat].last_left is some(left)
+    and now - left >= time
 }
 
 spec fn Party.seats(self, client: ClientId, seat: Int) -> Bool {
