@@ -35,13 +35,15 @@ data Client {
 
 // A player who leaves a game keeps the seat, and can take it again with the key. A name isn't
 // enough for that, since the seat shows its player's ties.
-data Player {
+type Player {
   name: Name,
   key: SeatKey,
   client: ClientId?,
   last_left: MonotonicTime? = none,
   rejoins: Window = Window.new(),
 }
+  // The timer relies on this, and a panic there would end the server.
+  claim @client is not none or @last_left is not none
 
 // The players are in seat order. A game that's over isn't kept.
 data Party {
@@ -289,8 +291,8 @@ fn Village.leave(edit self, edit tx: Tx, client: ClientId, party_name: Name) {
   if party.game is none {
     _ = party.players.remove(seat)
   } else {
-    party.players[seat].client = none
     party.players[seat].last_left = Clock.monotonic()
+    party.players[seat].client = none
   }
 
   @clients.at_to_edit(client).party = none
