@@ -24,6 +24,9 @@ Games are kept in memory, and connections aren't encrypted.
 | `rejoin oak KEY` | take your seat again, with the key that you were given at the start |
 | `rules`, `help`, `leave`, `quit` | |
 
+You have two minutes for each turn. If you leave or are cut off, you have a minute of them to rejoin.
+You're disconnected after 30 minutes without typing, counted afresh when your game starts.
+
 Your key stays the same from one of a party's games to the next. Leaving and joining again between
 games gets you a new key, so do that if someone else has seen yours.
 
@@ -55,9 +58,19 @@ street. In a dance, that's whoever last tied the knot that snapped. As your turn
 - What falls at a pluck or a tug is charged to the plucker. In a dance, only knots that were already
   loose snap, oldest first, and a bundle is charged to whoever last tied the knot that held it last.
   So you're never charged unless you've just plucked, or a loose knot of yours has gone.
-- A turn is overdue after two minutes, and no sooner if its player is connected. Only the timer
-  forfeits a turn, and only one that's overdue by the time that it gives. A forfeit ends the turn,
-  no move turns the game back, and the game is over after seven rounds or once the bear is bare.
+- Only the timer forfeits a turn, and only one that's overdue by the time that it gives. A forfeit
+  ends the turn, no move turns the game back, and the game is over after seven rounds or once the
+  bear is bare.
+
+**Time**
+- A turn is overdue after two minutes. It's overdue sooner exactly when it has lasted 15 seconds, and
+  its player is away and last left at least a minute ago.
+- A turn's start is read from the clock as the turn is announced. No command or lost connection moves
+  it during that turn, so coming and going adds nothing to the two minutes.
+- Whenever leaving empties a seat in a game, the time is read afresh. Nobody else's command or lost
+  connection changes it.
+- A client's deadline for silence is 30 minutes after its last line or the start of its latest game,
+  whichever is later. Noting those two times, and keeping to the deadline, are only tested.
 
 **Seats**
 - While a game goes on, no command or lost connection changes the order of its seats, or their names
@@ -79,7 +92,8 @@ street. In a dance, that's whoever last tied the knot that snapped. As your turn
   anyone else. A rejoin takes or shows a seat only if it has that seat's key.
 - Each game's chance starts from 64 random bits that are drawn for it.
 
-These proofs stop where a message is addressed to a client, and say nothing of timing.
+These proofs stop where a message is addressed to a client, and say nothing of how long the server
+takes to act.
 
 ## What's only tested
 - Random games are compared with a model that takes nothing from the game but its seed. That covers
@@ -87,12 +101,18 @@ These proofs stop where a message is addressed to a client, and say nothing of t
   knots are strained and which, that a bundle is tied where its player said, and that the news tells
   of the falls and snaps that really happened. That the public news gives away no tie is only
   tested too.
+- That the words agree with the game. The model has its own words, and every line that each seat is
+  sent after a move, a forfeit or a `look` has to match them, in a party's first and second games.
+  That covers who is named and charged, whether a knot is loose, the board, the winners, and that an
+  account's parts add up to its score.
+- That `leave`, `quit` and a lost connection all empty a seat, and that each forfeit comes at the right
+  second as players come and go at random.
 - Whole games are played in two villages that differ in every key and in some hidden ties, and a
   player and an outsider have to be sent the same in both. That covers the other messages, such as
   those for leaving and for running out of time.
-- The rest of the server: the wording, that a client's messages reach its connection, that a client
-  holds one seat at most, parties, and the timer that starts and watches each turn. So it's only
-  tested that a stalled game really ends.
+- The rest of the server: the other wording, that a client's messages reach its connection, that a
+  client holds one seat at most, parties, and the timer that watches each turn. So it's only tested
+  that a stalled game really ends.
 - That the others can send a player only a little text at a time, and that a join or a rejoin
   within the limits gets in.
 - That the server doesn't panic. If a command does, its change is dropped and its connection ends.
