@@ -24,8 +24,9 @@ Games are kept in memory, and connections aren't encrypted.
 | `rejoin oak KEY` | take your seat again, with the key that you were given at the start |
 | `rules`, `help`, `leave`, `quit` | |
 
-You have two minutes for each turn. If you leave or are cut off, you have a minute of them to rejoin.
-You're disconnected after 30 minutes without typing, counted afresh when your game starts.
+You have two minutes for each turn. If you leave or are cut off, your turn isn't cut short until
+you've been away for a minute, but a game is forgotten once all of its players are away. You're
+disconnected after 30 minutes without typing, counted afresh when your game starts.
 
 Your key stays the same from one of a party's games to the next. Leaving and joining again between
 games gets you a new key, so do that if someone else has seen yours.
