@@ -1,9 +1,10 @@
 # Notes
 
 ## Open questions about the spec
-- **Should a game wait when all of its players are away at once?** It doesn't. A party is forgotten
-  once nobody in it is connected, so friends who share one link lose their game when it drops, with
-  no minute to rejoin. The party could be kept for that minute.
+- **Should one client be able to use up the 1,000 places for waiting games?** It can, by starting
+  games with computers and leaving each one. For the next minute, anyone else's game is then
+  forgotten as soon as its last person leaves. A share for each connection or address would make
+  that harder, but the ticket gives no such limit.
 
 ## What must always hold
 1. A bundle stays on exactly as long as some chain of ties connects it to the dancer.
@@ -18,6 +19,10 @@
 10. I don't lose a turn until I've had its two minutes, or have been away for a whole minute.
 11. No turn outlasts two minutes, however its player comes and goes.
 12. What I'm told of falls, charges, knots and scores is what really happened.
+13. A computer can't cheat. It never peeks at a tie that its seat doesn't know, or at which knots
+    chance will strain.
+14. A computer never holds up a game.
+15. No party lasts beyond a minute with no person connected to it.
 
 ## Other rules
 - Each player dresses eight bundles, two in each layer. The layers are worth 7, 6, 5 and 4. The
@@ -46,13 +51,31 @@
 - Typing `leave` or `quit` and losing the connection all count as leaving. A player who rejoins has
   what remains of the two minutes. Leaving again starts a new 60 seconds, but adds nothing to those.
 - A player who leaves a game keeps their seat and score until it ends. Rejoining ends the seat's
-  earlier connection. A party and its game are forgotten once nobody in it is connected.
+  earlier connection.
+- A game with no person connected waits until 60 seconds after the last one left. Its party is then
+  forgotten, up to a second late. Any rejoin ends the wait, unless it's refused. Meanwhile computers
+  play, turns are forfeited and joins are refused, and if the game ends, the party is forgotten then.
+- At most 1,000 games wait at a time. While that many do, another is forgotten at once.
+- Between games, a party is forgotten as soon as its last person leaves, whatever computers it has.
 - A key lasts for as long as its player has a seat in the party, so it's the same in the next game,
   and anyone who has seen it can take the seat then.
 - Parties aren't listed, and anyone who knows a party's name may join it between games.
 - A party takes 20 joins in ten seconds, and each seat takes 20 rejoins. Any more are refused until
   there's room.
+- `invite` seats a computer last, is announced as a join is, and counts as one of the 20 joins. It's
+  refused if a game is on, the party has five players, the name is taken or the joins are used up,
+  in that order. Between games, anyone in the party may `dismiss` any of its computers.
+- When a person joins a party of five between games, the computer that's last in the order gives way.
+  Its name still counts as taken, and a join that's refused removes nobody.
+- A computer has " (computer)" after its name in the list after a join, in "Waiting to start" and in
+  the order of play, and nowhere else.
+- Computers count toward the three to five players, stay for the next game and move round in the
+  order. They have no key, and are never away.
+- A computer moves under a person's rules and charges, and the others are told of it in the same
+  words. It finishes its turn within two seconds, and the next person has their full two minutes.
+  Where it ties its bundles varies by chance from game to game.
 - A name is a letter and then letters, digits or hyphens, up to 16 in all. Case is ignored.
+  A `join`, `invite` or `dismiss` with anything else for a name isn't a command.
 - A mistake gets a line that begins with `!`, and the connection stays open. It's closed after a
   wrong key, a line of over 256 bytes, 30 minutes of silence, or 64 KB of output piling up. Once
   a client has been told goodbye, the rest of its lines are ignored.
