@@ -90,6 +90,12 @@ fn start_game() {
   for name in trio { _ = receive(name) }
 }
 
+// Everyone leaves, and stays away until the party has been forgotten.
+fn abandon_game() {
+  for name in trio { _ = send(name, "leave") }
+  wait(61s)
+}
+
 // Hangs 7 to 23 on the innermost bundles, and 24 on 23.
 fn dress_bear() {
   for number in 7..=24 {
@@ -214,7 +220,7 @@ test "games that are played alike don't dance alike" with scenarios {
       start_game()
       dress_bear()
       expect boards.add(send("ann", "look"))
-      for name in trio { _ = send(name, "leave") }
+      abandon_game()
     }
   })
 }
@@ -266,11 +272,16 @@ test "a game ends although two have gone and the third does nothing" with scenar
   })
 }
 
-test "a party that everyone has left is forgotten" with scenarios {
+test "a party that everyone has left is forgotten a minute after the last of them" with scenarios {
   with_server(() => {
-    start_game()
-    for name in trio { close(name) }
-    wait(1s)
+    (start, _) = start_timed_game()
+    departure = each(Departure.all)
+    for name in ["ann", "cat"] { depart(name, departure) }
+    wait_until(start, 30s)
+    depart("bob", departure)
+    wait_until(start, 90s - 300ms)
+    expect send("dan", "join oak ann").ends_with("! That party is in the middle of a game.\n")
+    wait_until(start, 91s)
     expect send("dan", "join oak ann").ends_with("ann joins oak: ann.\n")
   })
 }
@@ -313,7 +324,7 @@ test "a key is never given twice, even to the same name in the same party" with 
         expect key.size == 32 and keys.add(key)
       }
 
-      for name in trio { _ = send(name, "leave") }
+      abandon_game()
     }
   })
 }
@@ -499,6 +510,25 @@ test "the minute isn't restarted by a connection that has left, or by the others
   })
 }
 
+test "a game waits when everyone is away, and its turns are forfeited as usual" with scenarios {
+  with_server(() => {
+    (start, rejoins) = start_timed_game()
+    for (name, time) in [("ann", 5s), ("bob", 10s), ("cat", 40s)] {
+      wait_until(start, time)
+      close(name)
+    }
+
+    wait_until(start, 90s)
+    told = send("phone", rejoins[0])
+    expect told.contains("  worth 6       7   8    9  10\n  Your knots")
+    expect told.ends_with("It's cat's turn.\n")
+
+    // The rejoin has ended the wait.
+    wait_until(start, 3m)
+    expect send("phone", "tie 1").contains("ann puts on bundle 13.\n")
+  })
+}
+
 // The connection is open until `time`, and has then been told goodbye and closed.
 fn expect_silence_ends(connection: Str, start: Checkpoint, time: Duration) {
   wait_until(start, time - 500ms)
@@ -641,7 +671,7 @@ fn reach_door_with_23_loose() {
   for _ in 0..100 {
     board = hang_all_but_one_on_1()
     if board.contains(" 23~") and not board.contains(" 24~") { return }
-    for name in trio { _ = send(name, "leave") }
+    abandon_game()
   }
 
   panic("no dance loosened 23 and not 24")

@@ -3,7 +3,7 @@ import net
 import shared_state
 import tasks
 import server/listener
-import ./commands
+import ./commands { Name }
 import ./village { ClientId, Shared }
 
 const max_line_size = 256
@@ -71,17 +71,27 @@ fn refuse(client: ClientId, reason: Str) {
   shared_state.change(Shared, (state, tx) => state.tell(edit tx, client, "! {reason}"))
 }
 
-// Keeps every game moving. A panic in forfeiting one party's turn doesn't stop the others.
+// Keeps every game moving, and forgets those that nobody has come back to.
 pub fn keep_time() {
   while tasks.sleep(1s) is :woke {
     now = Clock.monotonic()
-    for party in shared_state.read(Shared, state => state.overdue_parties(now)) {
-      tasks.isolated(() => {
-        shared_state.change(Shared, (state, tx) => state.hurry(edit tx, party, now))
-      }) catch why {
-        Log.line("couldn't end an overdue turn: {why}")
-      }
-    }
+    tend(
+      shared_state.read(Shared, state => state.abandoned_parties(now)),
+      "forget a party",
+      party => shared_state.change(Shared, (state, _) => state.stop_waiting(party, now)),
+    )
+    tend(
+      shared_state.read(Shared, state => state.overdue_parties(now)),
+      "end an overdue turn",
+      party => shared_state.change(Shared, (state, tx) => state.hurry(edit tx, party, now)),
+    )
+  }
+}
+
+// Does a chore for each party. A panic in one party's doesn't stop the others.
+fn tend(parties: [Name], purpose: LogLine, chore: fn(Name)) {
+  for party in parties {
+    tasks.isolated(() => chore(party)) catch why { Log.line("couldn't {purpose}: {why}") }
   }
 }
 

@@ -13,6 +13,7 @@ const max_outbox_size = 64 << 10  // A client that falls further behind than thi
 const turn_limit = 2m
 const absent_turn_limit = 15s  // for a player who is away, and has had their time to rejoin
 const time_to_rejoin = 60s
+const max_waiting_games = 1000
 const silence_limit = 30m  // This is longer than the wait between a player's turns.
 const output_added = tasks.Notify.new()
 
@@ -53,11 +54,12 @@ data Party {
   joins: Window = Window.new(),
 }
 
-// A party lasts only while a client is in it, so the listener's limit on clients limits both
-// tables.
+// Apart from the games that wait, a party lasts only while a client is in it. So the listener's
+// limit on clients limits both tables.
 pub type Village {
   clients: Table<ClientId, Client> = Table(),
   parties: Table<Name, Party> = Table(),
+  waiting_games: Size = 0,  // how many parties are deserted, as `keep` and `forget` count them
   next_client: ClientId = 0,
 }
 
@@ -222,7 +224,7 @@ fn Village.join(edit self, edit tx: Tx, client: ClientId, party_name: Name, name
   @clients.at_to_edit(client).party = party_name
   @tell_party(edit tx, party, "{name} joins {party_name}: {party.names().join(", ")}.")
   if party.players.size >= min_players { @tell_party(edit tx, party, "Anyone may type \"start\".") }
-  @parties.put(party_name, party)
+  @keep(party_name, party)
 }
 
 fn Village.rejoin(edit self, edit tx: Tx, client: ClientId, party_name: Name, key: Str) {
@@ -264,7 +266,7 @@ fn Village.rejoin(edit self, edit tx: Tx, client: ClientId, party_name: Name, ke
   @clients.at_to_edit(client).party = party_name
   @tell_party(edit tx, party, "{party.players[seat].name} is back.")
   @tell(edit tx, client, party.look(client))
-  @parties.put(party_name, party)
+  @keep(party_name, party)
 }
 
 fn count_arrival(edit arrivals: Window) {
@@ -297,11 +299,41 @@ fn Village.leave(edit self, edit tx: Tx, client: ClientId, party_name: Name) {
 
   @clients.at_to_edit(client).party = none
   @tell_party(edit tx, party, "{name} leaves.")
-  if party.clients().is_empty() {
-    @parties.remove(party_name)
-  } else {
-    @parties.put(party_name, party)
+  @keep(party_name, party)
+}
+
+// Stores a party that has changed. One that's deserted is forgotten instead, unless it has a game
+// and there's room for that to wait.
+fn Village.keep(edit self, party_name: Name, take party: Party) {
+  was_waiting = @is_waiting(party_name)
+  if party.is_deserted() {
+    has_room = was_waiting or @waiting_games < max_waiting_games
+    if party.game is none or not has_room { return @forget(party_name) }
+    if not was_waiting { @waiting_games += 1 }
+  } else if was_waiting {
+    @waiting_games -= 1
   }
+
+  @parties.put(party_name, party)
+}
+
+fn Village.forget(edit self, party_name: Name) {
+  if @is_waiting(party_name) { @waiting_games -= 1 }
+  @parties.remove(party_name)
+}
+
+fn Village.is_waiting(self, party_name: Name) -> Bool {
+  @parties.get(party_name) is some(party) and party.is_deserted()
+}
+
+// Returns the parties whose games have waited for long enough.
+pub fn Village.abandoned_parties(self, now: MonotonicTime) -> List<Name> {
+  @parties.keys_where((_, party) => party.is_abandoned(now))
+}
+
+// Forgets the party, if it's still abandoned.
+pub fn Village.stop_waiting(edit self, party_name: Name, now: MonotonicTime) {
+  if @parties.get(party_name)?.is_abandoned(now) == true { @forget(party_name) }
 }
 
 fn Village.start(edit self, edit tx: Tx, party_name: Name) {
@@ -428,7 +460,15 @@ fn Village.publish(edit self, edit tx: Tx, party_name: Name, play: Game, events:
   }
 
   if play.stage() is :over { party.finish_game() } else { party.game = play }
-  @parties.put(party_name, party)
+  @keep(party_name, party)
+}
+
+fn Party.is_deserted(self) -> Bool { @players.all(player => player.client is none) }
+
+// Whether everyone has gone, and has had their time to rejoin.
+fn Party.is_abandoned(self, now: MonotonicTime) -> Bool {
+  @is_deserted()
+    and not @players.any(player => player.last_left is some(left) and now - left < time_to_rejoin)
 }
 
 fn Party.is_overdue(self, now: MonotonicTime) -> Bool {

@@ -25,7 +25,7 @@ test "a client that never reads is cut off, and the others hear everything" {
 type Visit = Int where 0 <= it < 6
 type Step = send(Visit, Command) | join(Visit) | take_seat(Visit, of: Visit) | drop(Visit) | stall
 
-test "whatever clients do, seats and connections match, and nothing outlasts them" (
+test "whatever clients do, seats and connections match, and nothing outlasts them by over a minute" (
   steps: List<Step>,
 ) {
   var state = Village {}, tx = Tx.for_test()
@@ -58,10 +58,57 @@ test "whatever clients do, seats and connections match, and nothing outlasts the
       == clients
         .filter_map(client => state.clients.at(client).party.map(name => (client, name)))
         .sorted()
+    expect state.waiting_games == state.parties.count((_, party) => party.clients().is_empty())
   }
 
   for client in clients { state.disconnect(edit tx, client) }
-  expect state.clients.is_empty() and state.parties.is_empty()
+  state.forget_abandoned(Clock.monotonic() + 60s)
+  expect state.clients.is_empty() and state.parties.is_empty() and state.waiting_games == 0
+}
+
+fn Village.forget_abandoned(edit self, now: MonotonicTime) {
+  for party in @abandoned_parties(now) { @stop_waiting(party, now) }
+}
+
+// Three people start a game and are cut off. Returns the command that the first would rejoin with.
+fn Village.desert_game(edit self, party: Name) -> Command {
+  var tx = Tx.for_test()
+  clients = List.filled_by(3, _ => @connect(edit tx))
+  for seat, client in clients { @obey(edit tx, client, :join(party, "p{seat}")) }
+  @obey(edit tx, clients[0], :start)
+  told = @take_outbox(clients[0]).text
+  for client in clients { @disconnect(edit tx, client) }
+  :rejoin(party, (told.cut_text("rejoin {party} ").1 else panic("no key")).cut('\n').0)
+}
+
+type WaitEnding = rejoin | game_over | minute_up
+
+test "a thousand games may wait, and there's room for one more when a wait ends" {
+  var state = Village {}, tx = Tx.for_test()
+  began = Clock.monotonic()
+  rejoin = state.desert_game("oak")
+  _ = tasks.sleep(10s)
+  for number in 2..=1001 { _ = state.desert_game("elm-{number}") }
+  expect state.parties.size() == 1000 and not state.parties.has("elm-1001")
+
+  // A game that's waiting already keeps its place as it goes on.
+  state.hurry(edit tx, "oak", began + 1h)
+  expect state.parties.has("oak")
+
+  ending = each(WaitEnding.all)
+  match ending {
+    :rejoin => {
+      client = state.connect(edit tx)
+      state.obey(edit tx, client, rejoin)
+      state.stop_waiting("oak", began + 60s)  // The timer may have listed it just before.
+    }
+    :game_over => for _ in 0..17 { state.hurry(edit tx, "oak", began + 1h) }
+    :minute_up => state.forget_abandoned(began + 60s)
+  }
+
+  expect state.parties.has("oak") == (ending is :rejoin)
+  for party in ["ash", "yew"] { _ = state.desert_game(party) }
+  expect state.parties.has("ash") and not state.parties.has("yew")
 }
 
 // The tests below play the same commands in two villages, which differ in every key and in some of
@@ -195,7 +242,7 @@ fn compare_worlds(players: PlayerCount, seed: u32) -> Bool {
     other.act(other_act)
     expect one.take_seen(viewer) == other.take_seen(viewer)
     if act != other_act { has_differed = true }
-    if not one.state.parties.has("oak") { return false }  // Everyone has left.
+    if not one.state.parties.has("oak") { return false }  // It ended with everyone away.
   }
 
   has_differed
@@ -273,7 +320,7 @@ type Pause = Int where 0 <= it <= 70  // in seconds
 type Errand = leave | quit | drop | come_back | play | look
 type Errands = List<(Pause, Visit, Errand)> where it.size <= 20  // so that no rejoin is refused
 
-test "however players come and go, each turn is forfeited at just the right second" (
+test "however players come and go, each turn and each wait ends at just the right second" (
   players: PlayerCount,
   errands: Errands,
 ) {
@@ -284,6 +331,11 @@ test "however players come and go, each turn is forfeited at just the right seco
       before = world.game() else return
       _ = tasks.sleep(1s)
       now += 1
+      world.state.forget_abandoned(Clock.monotonic())
+      is_abandoned = away_since.size == players and away_since.values().max() == now - 60
+      expect world.state.parties.has("oak") == not is_abandoned
+      if is_abandoned { return }
+
       for party in world.state.overdue_parties(Clock.monotonic()) {
         world.state.hurry(edit tx, party, Clock.monotonic())
       }
