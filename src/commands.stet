@@ -16,6 +16,7 @@ pub type Command =
   | join(party: Name, player: Name)
   | rejoin(party: Name, key: Text)
   | leave
+  | invite(Name)
   | start
   | move(Move)
   | look
@@ -30,6 +31,7 @@ pub fn parse(line: [u8]) -> Command? {
     ["join", party, player] => :join(try Name.of(party), try Name.of(player))
     ["rejoin", party, key] => :rejoin(try Name.of(party), key)
     ["leave"] => :leave
+    ["invite", name] => :invite(try Name.of(name))
     ["start"] => :start
     ["tie", anchor] => :move(:tie(try anchor.to_int(), none))
     ["tie", first, second] => :move(:tie(try first.to_int(), try second.to_int()))

@@ -7,17 +7,21 @@ import net
 import tasks
 import server/listener
 import ./bear
+import ./computer
 import ./game
 import ./seat_key
 import ./story
 import ./talk
+import ./view
 import ./village { Shared }
 
-// Ties leave the rules only in the two texts that story_secrecy.stet covers, and those are made
-// only by functions that claim whose seat they're for. The same goes for making a move.
+// Ties leave the rules only in the two texts that story_secrecy.stet covers, and in a computer's
+// view. Those are made only by functions that claim whose seat they're for. The same goes for
+// making a move.
 claim never uses bear.Bear.ties_known_to except [
   story.overview,
   story.update,
+  view.View.new,
   game.Game.play,
   game.Game.forfeit_turn,
 ]
@@ -25,11 +29,15 @@ claim never uses bear.Bear.ties_known_to except [
 claim never uses story.overview except [village.Party.look]
 claim never uses story.update except [village.Village.publish]
 claim never uses village.Party.look except [village.Village.obey]
-claim never uses game.Game.play except [village.Village.play]
+claim never uses view.View.new except [computer.take_turn]
+claim never uses game.Game.play except [village.Village.play, computer.take_turn]
 
-// Only the timer makes a move for someone else, and only through the check that they're overdue.
+// Only the timer makes a move for someone else, and only through the check that they're overdue,
+// or are a computer.
 claim never uses game.Game.forfeit_turn except [village.Village.hurry]
 claim never uses village.Village.hurry except [talk.keep_time]
+claim never uses computer.take_turn except [village.Village.play_computer]
+claim never uses village.Village.play_computer except [talk.keep_time]
 
 // Keys and games, too, come only from functions with claims about them.
 claim never uses seat_key.SeatKey.expose except [village.Village.give_key]

@@ -698,3 +698,151 @@ test "everyone's look accounts for a retie" with scenarios {
     }
   })
 }
+
+const may_start = "Anyone may type \"start\".\n"
+const mid_game = "! That party is in the middle of a game.\n"
+const name_taken = "! Someone in that party has that name.\n"
+
+// Ann starts a game with two computers. Returns when she did, and the line that she'd rejoin with.
+fn start_alone() -> (Checkpoint, Text) {
+  _ = send("ann", "join oak ann\ninvite dot\ninvite eve")
+  start = checkpoint()
+  (start, rejoin_line(send("ann", "start")))
+}
+
+// Returns all that arrives in the four seconds after a line is sent.
+fn send_and_wait(connection: Str, line: Str) -> Text {
+  sent = checkpoint()
+  reply = send(connection, line)
+  wait_until(sent, 4s - 200ms)
+  reply + receive(connection)
+}
+
+test "computers make up the numbers" with scenarios {
+  with_server(() => {
+    gather("oak", ["ann"])
+    expect send("ann", "invite dot") == "dot joins oak: ann, dot (computer).\n"
+    expect send("ann", "start") == "! A game needs at least 3 players.\n"
+    expect send("ann", "invite eve")
+      == "eve joins oak: ann, dot (computer), eve (computer).\n{may_start}"
+    expect send("ann", "start").count("rejoin oak") == 1
+  })
+}
+
+test "computers dress the bear by themselves, and their ties are secret" with scenarios {
+  with_server(() => {
+    _ = start_alone()
+    _ = send("ann", "tie 1")
+    expect send_and_wait("ann", "tie 1").lines() == [
+      "ann puts on bundle 8.",
+      "  (secret) 8 is tied to 1, by ann's tight knot.",
+      "It's dot's turn.",
+      "dot puts on bundle 9.",
+      "dot puts on bundle 10.",
+      "It's eve's turn.",
+      "eve puts on bundle 11.",
+      "eve puts on bundle 12.",
+      "  Dressed by   ann      dot      eve",
+      "  worth 7       1   2    3   4    5   6",
+      "  worth 6       7   8    9  10   11  12",
+      "  Your knots   1-dancer  2-dancer  7-1  8-1",
+      "> Put on bundle 13, worth 5: tie A, or tie A B (from 1 to 12).",
+    ]
+  })
+}
+
+test "computers play to the end, and move round for the next game" with scenarios {
+  with_server(() => {
+    _ = start_alone()
+    var told = ""
+    for round in 1..=6 {
+      told.add(send_and_wait("ann", if round <= 3 { "tie 1\ntie 1" } else { "stop" }))
+    }
+
+    ending = told.cut_text("parade is over.").1 else panic("it didn't end")
+    for name in ["ann", "dot", "eve"] { expect ending.contains("\n  {name} has ") }
+    expect not told.contains("out of time") and not told.contains("(computer)")
+
+    next = send_and_wait("ann", "start")
+    expect next.lines()[0]
+      == "*** Time to dress the bear. The order of play is dot (computer), eve (computer), ann."
+    expect next.contains("> Put on bundle 11,")
+  })
+}
+
+test "a computer's turn takes under two seconds, and the next person has two minutes"
+    with scenarios {
+  with_server(() => {
+    _ = send("ann", "join oak ann\ninvite dot")
+    _ = send("cat", "join oak cat\nstart")
+    wait(100s)
+    moved = checkpoint()
+    _ = send("ann", "tie 1\ntie 1")
+    while not write_bytes("cat", "", 10ms).bytes().contains("> Put on bundle 11,") {
+      expect time_since(moved) < 2s
+    }
+
+    // The prompt came 100 ms before `write_bytes` returned it.
+    expect_forfeit("cat", checkpoint(), 2m - 100ms)
+  })
+}
+
+test "someone who plays alone has a minute to come back" with scenarios {
+  is_in_time = each(true, false)
+  with_server(() => {
+    (start, rejoin) = start_alone()
+    wait_until(start, 20s)
+    close("ann")
+    wait_until(start, 50s)
+    expect send("bob", "join oak bob").ends_with(mid_game)
+    if is_in_time {
+      wait_until(start, 75s)
+      expect send("phone", rejoin).contains("> Put on bundle 7,")
+    } else {
+      wait_until(start, 82s)
+      expect send("phone", rejoin).ends_with("No seat has that key. Goodbye.\n")
+      expect send("bob", "join oak bob") == "bob joins oak: bob.\n"
+    }
+  })
+}
+
+test "computers play on during the wait, and a game that they finish is forgotten" with scenarios {
+  with_server(() => {
+    (_, rejoin) = start_alone()
+    _ = send_and_wait("ann", "tie 1\ntie 1\nleave")
+    expect send("ann", rejoin).contains("> Put on bundle 13,")
+
+    for line in ["tie 1\ntie 1", "tie 1\ntie 1", "stop", "stop", "stop\nleave"] {
+      _ = send_and_wait("ann", line)
+    }
+
+    expect send("ann", "join oak bob") == "bob joins oak: bob.\n"
+  })
+}
+
+test "between games, computers don't keep a party from being forgotten" with scenarios {
+  with_server(() => {
+    _ = send("ann", "join oak ann\ninvite dot\ninvite eve")
+    depart("ann", each(Departure.all))
+    expect send("bob", "join oak bob").ends_with("\nbob joins oak: bob.\n")
+  })
+}
+
+test "an invitation is refused as a join is, and for the first reason that applies" with scenarios {
+  with_server(() => {
+    expect send("ann", "invite dot").ends_with("! Join a party first.\n")
+    _ = send("ann", "join oak ann\ninvite dot\ninvite eve\ninvite fay\ninvite gus")
+    for name in ["hal", "gus"] {
+      expect send("ann", "invite {name}") == "! That party is full.\n"
+    }
+
+    _ = send("ann", "start")
+    expect send("ann", "invite gus") == mid_game
+
+    _ = send("bob", "join elm bob\ninvite dot")
+    _ = send("cat", "join elm cat\nleave\n".repeat(18))
+    _ = receive("bob")
+    for name in ["bob", "dot"] { expect send("bob", "invite {name}") == name_taken }
+    expect send("bob", "invite eve") == too_busy
+  })
+}

@@ -85,6 +85,11 @@ pub fn keep_time() {
       "end an overdue turn",
       party => shared_state.change(Shared, (state, tx) => state.hurry(edit tx, party, now)),
     )
+    tend(
+      shared_state.read(Shared, state => state.parties_awaiting_computers()),
+      "play a computer's turn",
+      party => shared_state.change(Shared, (state, tx) => state.play_computer(edit tx, party)),
+    )
   }
 }
 

@@ -4,6 +4,7 @@ import rate_limit { Window, WindowLimit }
 import shared_state { SharedState, Table, Tx, Visitor }
 import tasks
 import ./commands { Command, Name }
+import ./computer
 import ./game { Event, Game, Move, PlayerCount, max_players, min_players }
 import ./seat_key { SeatKey }
 import ./story
@@ -34,10 +35,12 @@ data Client {
   game_began: MonotonicTime? = none,  // the latest that it was seated at the start of
 }
 
-// A player who leaves a game keeps the seat, and can take it again with the key. A name isn't
+// A player with no person is a computer.
+data Player { name: Name, person: Person? }
+
+// A person who leaves a game keeps the seat, and can take it again with the key. A name isn't
 // enough for that, since the seat shows its player's ties.
-type Player {
-  name: Name,
+type Person {
   key: SeatKey,
   client: ClientId?,
   last_left: MonotonicTime? = none,
@@ -147,6 +150,7 @@ pub fn Village.obey(edit self, edit tx: Tx, client: ClientId, command: Command) 
       @leave(edit tx, client, @party_of(client))
       @tell(edit tx, client, "You leave the party.")
     }
+    :invite(name) => @seat_player(edit tx, @party_of(client), Player { name, person: none })
     :start => @start(edit tx, @party_of(client))
     :move(move) => @play(edit tx, client, move)
     :look => @tell(edit tx, client, @parties.at(@party_of(client)).look(client))
@@ -171,7 +175,9 @@ spec fn Village.respects_games_of(
     if before.parties.get(name) is some(party) and party.game is some(play) {
       is_own_move = command is :move(_) and party.seats(client, play.turn % play.players)
       match @parties.get(name) {
-        none => every player in party.players { player.client is none or player.client == client }
+        none => every player in party.players {
+          player.client() is none or player.client() == client
+        }
         some(after) => (is_own_move or identical(after.game, party.game))
           and (after.game is none or after.keeps_seats_of(party, client, command))
           and (after.game?.turn != play.turn or after.turn_began == party.turn_began)
@@ -186,11 +192,11 @@ spec fn Party.keeps_seats_of(self, before: Party, client: ClientId, command: Com
   @players.size == before.players.size and every seat, player in before.players {
     after = @players[seat]
     after.name == player.name
-      and identical(after.key, player.key)
-      and (after.last_left == player.last_left or player.client == client)
-      and (after.client == player.client
-        or (player.client == client and after.client is none)
-        or (after.client == client and command is :rejoin(_, key) and player.key.matches(key)))
+      and identical(after.person?.key, player.person?.key)
+      and (after.person?.last_left == player.person?.last_left or player.client() == client)
+      and (after.client() == player.client()
+        or (player.client() == client and after.client() is none)
+        or (after.client() == client and command is :rejoin(_, key) and player.has_key(key)))
   }
 }
 
@@ -202,27 +208,32 @@ fn Village.join(edit self, edit tx: Tx, client: ClientId, party_name: Name, name
   // Each player gets a new key of their own.
   claim if succeeds {
     last SeatKey.new returned key
-      and @parties.get(party_name)?.players.last() is some(player)
-      and player.client == client
-      and identical(player.key, key)
+      and @parties.get(party_name)?.players.last()?.person is some(person)
+      and person.client == client
+      and identical(person.key, key)
   }
 
   if @clients.at(client).party is not none { fail Refused { reason: "Leave your party first." } }
 
+  @seat_player(edit tx, party_name, Player { name, person: Person { key: SeatKey.new(), client } })
+  @clients.at_to_edit(client).party = party_name
+}
+
+// Seats a person or a computer last in the party.
+fn Village.seat_player(edit self, edit tx: Tx, party_name: Name, newcomer: Player) {
   var party = @parties.get(party_name) else Party {}
   if party.game is not none {
     fail Refused { reason: "That party is in the middle of a game." }
   }
 
   if party.players.size == max_players { fail Refused { reason: "That party is full." } }
-  if party.players.any(player => player.name == name) {
+  if party.players.any(player => player.name == newcomer.name) {
     fail Refused { reason: "Someone in that party has that name." }
   }
 
   count_arrival(edit party.joins)
-  party.players.push(Player { name, key: SeatKey.new(), client })
-  @clients.at_to_edit(client).party = party_name
-  @tell_party(edit tx, party, "{name} joins {party_name}: {party.names().join(", ")}.")
+  party.players.push(newcomer)
+  @tell_party(edit tx, party, "{newcomer.name} joins {party_name}: {party.roster()}.")
   if party.players.size >= min_players { @tell_party(edit tx, party, "Anyone may type \"start\".") }
   @keep(party_name, party)
 }
@@ -234,31 +245,32 @@ fn Village.rejoin(edit self, edit tx: Tx, client: ClientId, party_name: Name, ke
       and after.players.size == before.players.size
       and every seat, player in before.players {
         identical(after.players[seat], player)
-          or (player.key.matches(key) and after.seats(client, seat))
+          or (player.has_key(key) and after.seats(client, seat))
       }
   }
 
   // Without a key, nothing of the party is shown. With one, a rejoin that isn't refused gets in.
   claim before Party.look(party, _) {
-    any player in party.players { player.key.matches(key) }
+    any player in party.players { player.has_key(key) }
   }
 
   claim if succeeds
       and (old @parties).get(party_name) is some(before)
-      and before.players.any(player => player.key.matches(key)) {
+      and before.players.any(player => player.has_key(key)) {
     Party.look called
   }
 
   if @clients.at(client).party is not none { fail Refused { reason: "Leave your party first." } }
 
   var party = @parties.get(party_name) else Party {}
-  seat = party.players.find_where(player => player.key.matches(key))
+  seat = party.players.find_where(player => player.has_key(key))
     else return @dismiss(edit tx, client, "No seat has that key. Goodbye.")
 
-  count_arrival(edit party.players[seat].rejoins)
+  edit person = party.players[seat].person else panic("only a person has a key")
+  count_arrival(edit person.rejoins)
 
   // The server may not have noticed yet that the old connection is dead.
-  if replace(edit party.players[seat].client, client) is some(earlier) {
+  if replace(edit person.client, client) is some(earlier) {
     @clients.at_to_edit(earlier).party = none
     @dismiss(edit tx, earlier, "You've rejoined from somewhere else. Goodbye.")
   }
@@ -283,7 +295,7 @@ fn Village.leave(edit self, edit tx: Tx, client: ClientId, party_name: Name) {
     last Clock.monotonic returned now
       and after.players.size == before.players.size
       and every seat, player in after.players {
-        identical(player, before.players[seat]) or player.last_left == now
+        identical(player, before.players[seat]) or player.person?.last_left == now
       }
   }
 
@@ -293,8 +305,9 @@ fn Village.leave(edit self, edit tx: Tx, client: ClientId, party_name: Name) {
   if party.game is none {
     _ = party.players.remove(seat)
   } else {
-    party.players[seat].last_left = Clock.monotonic()
-    party.players[seat].client = none
+    edit person = party.players[seat].person else panic("only a person has a client")
+    person.last_left = Clock.monotonic()
+    person.client = none
   }
 
   @clients.at_to_edit(client).party = none
@@ -347,9 +360,9 @@ fn Village.start(edit self, edit tx: Tx, party_name: Name) {
   }
 
   // Keys go to the party's players just as they're seated.
-  claim before Village.give_key(_, _, _, player) {
+  claim before Village.give_key(_, _, _, person) {
     (old @parties).get(party_name) is some(own)
-      and any seated in own.players { identical(seated, player) }
+      and any seated in own.players { seated.person is some(holder) and identical(holder, person) }
   }
 
   var party = copy @parties.at(party_name)
@@ -357,24 +370,23 @@ fn Village.start(edit self, edit tx: Tx, party_name: Name) {
   count = PlayerCount.of(party.players.size)
     else fail Refused { reason: "A game needs at least {min_players} players." }
 
-  @tell_party(
-    edit tx,
-    party,
-    "*** Time to dress the bear. The order of play is {party.names().join(", ")}.",
-  )
-  for player in party.players { @give_key(edit tx, party_name, player) }
+  @tell_party(edit tx, party, "*** Time to dress the bear. The order of play is {party.roster()}.")
+  for player in party.players {
+    if player.person is some(person) { @give_key(edit tx, party_name, person) }
+  }
+
   for client in party.clients() { @clients.at_to_edit(client).game_began = Clock.monotonic() }
 
   @publish(edit tx, party_name, Game.new(count, Random.bytes(8).load_le64(0)), [])
 }
 
-fn Village.give_key(edit self, edit tx: Tx, party_name: Name, player: Player) {
+fn Village.give_key(edit self, edit tx: Tx, party_name: Name, person: Person) {
   // A key is sent only to the client that holds its seat.
-  claim before SeatKey.expose(key) { identical(key, player.key) }
-  claim before Village.tell(_, _, client, _) { player.client == client }
+  claim before SeatKey.expose(key) { identical(key, person.key) }
+  claim before Village.tell(_, _, client, _) { person.client == client }
 
-  client = player.client else panic("between games, every player is connected")
-  key = player.key.expose()
+  client = person.client else panic("between games, every person is connected")
+  key = person.key.expose()
   @tell(edit tx, client, "  (secret) If you're cut off, type: rejoin {party_name} {key}")
 }
 
@@ -430,6 +442,21 @@ pub fn Village.hurry(edit self, edit tx: Tx, party_name: Name, now: MonotonicTim
   @publish(edit tx, party_name, play, events)
 }
 
+// Returns the parties where it's a computer's turn.
+pub fn Village.parties_awaiting_computers(self) -> List<Name> {
+  @parties.keys_where((_, party) => party.awaits_computer())
+}
+
+// Plays the party's turn, if that's still a computer's.
+pub fn Village.play_computer(edit self, edit tx: Tx, party_name: Name) {
+  party = @parties.get(party_name) else return
+  if not party.awaits_computer() { return }
+
+  var play = copy party.game else panic("only a game has turns")
+  events = computer.take_turn(edit play, Random.bytes(8).load_le64(0))
+  @publish(edit tx, party_name, play, events)
+}
+
 // Stores the game as it now stands, and tells each player their share of what has happened.
 fn Village.publish(edit self, edit tx: Tx, party_name: Name, play: Game, events: [Event]) {
   // Each client is sent only the text that was made for its own seat.
@@ -455,7 +482,7 @@ fn Village.publish(edit self, edit tx: Tx, party_name: Name, play: Game, events:
   is_new_turn = party.game?.turn != play.turn
   if is_new_turn { party.turn_began = Clock.monotonic() }
   for seat, player in party.players {
-    client = player.client else continue
+    client = player.client() else continue
     @tell(edit tx, client, story.update(play, names, seat, events, is_new_turn))
   }
 
@@ -463,12 +490,18 @@ fn Village.publish(edit self, edit tx: Tx, party_name: Name, play: Game, events:
   @keep(party_name, party)
 }
 
-fn Party.is_deserted(self) -> Bool { @players.all(player => player.client is none) }
+fn Party.awaits_computer(self) -> Bool {
+  @game is some(play) and @players[play.mover()].is_computer()
+}
 
-// Whether everyone has gone, and has had their time to rejoin.
+fn Party.is_deserted(self) -> Bool { @players.all(player => player.client() is none) }
+
+// Whether every person has gone, and has had their time to rejoin.
 fn Party.is_abandoned(self, now: MonotonicTime) -> Bool {
   @is_deserted()
-    and not @players.any(player => player.last_left is some(left) and now - left < time_to_rejoin)
+    and not @players.any(
+      player => player.person?.last_left is some(left) and now - left < time_to_rejoin
+    )
 }
 
 fn Party.is_overdue(self, now: MonotonicTime) -> Bool {
@@ -486,7 +519,7 @@ fn Party.is_overdue(self, now: MonotonicTime) -> Bool {
   began = @turn_began else panic("a game is stored along with its turn's start")
   if now - began >= turn_limit { return true }
 
-  mover = @players[play.mover()]
+  mover = @players[play.mover()].person else return false
   if mover.client is not none { return false }
   left = mover.last_left else panic("a seat is emptied only by leaving it")
   now - began >= absent_turn_limit and now - left >= time_to_rejoin
@@ -494,21 +527,20 @@ fn Party.is_overdue(self, now: MonotonicTime) -> Bool {
 
 spec fn Party.is_away_for(self, time: Duration, seat: Int, now: MonotonicTime) -> Bool {
   0 <= seat < @players.size
-    and @players[seat].client is none
-    and @players[seat].last_left is some(left)
+    and @players[seat].client() is none
+    and @players[seat].person?.last_left is some(left)
     and now - left >= time
 }
 
 spec fn Party.seats(self, client: ClientId, seat: Int) -> Bool {
-  0 <= seat < @players.size and @players[seat].client == client
+  0 <= seat < @players.size and @players[seat].client() == client
 }
 
 fn Party.look(self, client: ClientId) -> Text {
   claim before story.overview(_, _, viewer) { @seats(client, viewer) }
 
-  names = @names()
-  play = @game else return "Waiting to start: {names.join(", ")}."
-  story.overview(play, names, @seat_of(client))
+  play = @game else return "Waiting to start: {@roster()}."
+  story.overview(play, @names(), @seat_of(client))
 }
 
 // Whoever went first will go last in the next game.
@@ -516,13 +548,26 @@ fn Party.finish_game(edit self) {
   @game = none
   first = @players.remove(0)
   @players.push(first)
-  @players.retain(player => player.client is not none)
+  @players.retain(player => player.is_computer() or player.client() is not none)
 }
 
-fn Party.clients(self) -> List<ClientId> { @players.filter_map(player => player.client) }
+fn Party.clients(self) -> List<ClientId> { @players.filter_map(player => player.client()) }
 
 fn Party.names(self) -> List<Text> { @players.map(player => player.name) }
 
-fn Party.seat_of(self, client: ClientId) -> Int {
-  @players.find_where(player => player.client == client) else panic("a client is in its own party")
+fn Party.roster(self) -> Text {
+  @players
+    .map(player => "{player.name}{if player.is_computer() { " (computer)" } else { "" }}")
+    .join(", ")
 }
+
+fn Party.seat_of(self, client: ClientId) -> Int {
+  @players.find_where(player => player.client() == client)
+    else panic("a client is in its own party")
+}
+
+fn Player.is_computer(self) -> Bool { @person is none }
+
+fn Player.client(self) -> ClientId? { @person?.client }
+
+fn Player.has_key(self, key: Str) -> Bool { @person is some(person) and person.key.matches(key) }

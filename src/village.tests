@@ -38,7 +38,8 @@ test "whatever clients do, seats and connections match, and nothing outlasts the
         :send(visit, command) => draft.obey(edit tx, clients[visit], command)
         :join(visit) => draft.obey(edit tx, clients[visit], :join("oak", "p{visit}"))
         :take_seat(visit, seat) => {
-          key = (draft.parties.get("oak")?.players else []).get(seat)?.key.expose() else "none"
+          key = (draft.parties.get("oak")?.players else []).get(seat)?.person?.key.expose()
+            else "none"
           draft.obey(edit tx, clients[visit], :rejoin("oak", key))
         }
         :drop(visit) => {

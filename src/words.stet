@@ -5,10 +5,12 @@ import ./game { doors, layer_worths, retie_points, street_charge }
 pub const welcome = """
   THE SHEDDING STRAW BEAR, for three to five players.
   Type "join PARTY NAME" to play, or "rules" or "help".
+  To play alone, join and then type "invite NAME" for each computer player.
   """
 
 pub const help = """
   join PARTY NAME   join a party, or found one
+  invite NAME       seat a computer player in your party
   start             start a game, once your party has three to five players
   tie A, tie A B    put on the next bundle, tied to one or two earlier ones
   feel N            uncover the ties at a bundle, once in a turn
