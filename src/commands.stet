@@ -17,6 +17,7 @@ pub type Command =
   | rejoin(party: Name, key: Text)
   | leave
   | invite(Name)
+  | dismiss(Name)
   | start
   | move(Move)
   | look
@@ -32,6 +33,7 @@ pub fn parse(line: [u8]) -> Command? {
     ["rejoin", party, key] => :rejoin(try Name.of(party), key)
     ["leave"] => :leave
     ["invite", name] => :invite(try Name.of(name))
+    ["dismiss", name] => :dismiss(try Name.of(name))
     ["start"] => :start
     ["tie", anchor] => :move(:tie(try anchor.to_int(), none))
     ["tie", first, second] => :move(:tie(try first.to_int(), try second.to_int()))

@@ -1,6 +1,7 @@
 expect parse("  JOIN Oak  ann-2 ") == :join("oak", "ann-2")
 expect parse("join oak abcdefghijklmnop") is some(:join(_, _))
 expect parse("Invite DOT") == :invite("dot")
+expect parse("dismiss dot") == :dismiss("dot")
 expect parse("tie 3") == :move(:tie(3, none))
 expect parse("tie 3 12") == :move(:tie(3, 12))
 
@@ -19,6 +20,7 @@ test "a name can't pass for a number or carry a control character" {
   expect parse("join oak {name}") is none
   expect parse("join {name} ann") is none
   expect parse("invite {name}") is none
+  expect parse("dismiss {name}") is none
 }
 
 test "no line makes the parser panic" (line: List<u8>) { _ = parse(line) }

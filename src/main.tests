@@ -846,3 +846,31 @@ test "an invitation is refused as a join is, and for the first reason that appli
     expect send("bob", "invite eve") == too_busy
   })
 }
+
+test "anyone in a party may dismiss its computers between games, but no person" with scenarios {
+  with_server(() => {
+    expect send("ann", "dismiss dot").ends_with("! Join a party first.\n")
+    _ = send("cat", "join elm cat\ninvite fay")
+    gather("oak", ["ann", "bob"])
+    _ = send("ann", "invite dot")
+    expect receive("bob") == "dot joins oak: ann, bob, dot (computer).\n{may_start}"
+    expect send("ann", "invite bob") == name_taken
+    for name in ["ann", "bob", "fay"] {
+      expect send("ann", "dismiss {name}") == "! No computer in your party has that name.\n"
+    }
+
+    expect send("bob", "dismiss dot") == "dot leaves.\n"
+    expect send("ann", "look") == "dot leaves.\nWaiting to start: ann, bob.\n"
+
+    _ = send("ann", "invite dot")
+    _ = send("bob", "start")
+    for line in ["dismiss dot", "dismiss ann", "invite eve"] {
+      expect send("bob", line) == mid_game
+    }
+  })
+}
+
+test "the welcome and the help tell of computers" {
+  expect words.welcome.contains("play alone") and words.welcome.contains("invite NAME")
+  expect words.help.contains("\ninvite NAME ") and words.help.contains("\ndismiss NAME ")
+}

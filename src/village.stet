@@ -106,7 +106,7 @@ pub fn Village.tell(edit self, edit tx: Tx, client: ClientId, lines: Str) {
 }
 
 // Tells a client its last words, after which its connection ends.
-fn Village.dismiss(edit self, edit tx: Tx, client: ClientId, lines: Str) {
+fn Village.send_off(edit self, edit tx: Tx, client: ClientId, lines: Str) {
   @tell(edit tx, client, lines)
   @clients.at_to_edit(client).outbox.is_last = true
 }
@@ -151,6 +151,7 @@ pub fn Village.obey(edit self, edit tx: Tx, client: ClientId, command: Command) 
       @tell(edit tx, client, "You leave the party.")
     }
     :invite(name) => @seat_player(edit tx, @party_of(client), Player { name, person: none })
+    :dismiss(name) => @dismiss(edit tx, @party_of(client), name)
     :start => @start(edit tx, @party_of(client))
     :move(move) => @play(edit tx, client, move)
     :look => @tell(edit tx, client, @parties.at(@party_of(client)).look(client))
@@ -159,7 +160,7 @@ pub fn Village.obey(edit self, edit tx: Tx, client: ClientId, command: Command) 
     :quit => {
       // The minute to rejoin starts now, however long the goodbye takes to send.
       if @clients.at(client).party is some(party_name) { @leave(edit tx, client, party_name) }
-      @dismiss(edit tx, client, "Goodbye.")
+      @send_off(edit tx, client, "Goodbye.")
     }
   }
 }
@@ -222,10 +223,7 @@ fn Village.join(edit self, edit tx: Tx, client: ClientId, party_name: Name, name
 // Seats a person or a computer last in the party.
 fn Village.seat_player(edit self, edit tx: Tx, party_name: Name, newcomer: Player) {
   var party = @parties.get(party_name) else Party {}
-  if party.game is not none {
-    fail Refused { reason: "That party is in the middle of a game." }
-  }
-
+  party.refuse_during_game()
   if party.players.size == max_players { fail Refused { reason: "That party is full." } }
   if party.players.any(player => player.name == newcomer.name) {
     fail Refused { reason: "Someone in that party has that name." }
@@ -236,6 +234,23 @@ fn Village.seat_player(edit self, edit tx: Tx, party_name: Name, newcomer: Playe
   @tell_party(edit tx, party, "{newcomer.name} joins {party_name}: {party.roster()}.")
   if party.players.size >= min_players { @tell_party(edit tx, party, "Anyone may type \"start\".") }
   @keep(party_name, party)
+}
+
+fn Village.dismiss(edit self, edit tx: Tx, party_name: Name, name: Name) {
+  var party = copy @parties.at(party_name)
+  party.refuse_during_game()
+  seat = party.players.find_where(player => player.is_computer() and player.name == name)
+    else fail Refused { reason: "No computer in your party has that name." }
+
+  _ = party.players.remove(seat)
+  @tell_party(edit tx, party, "{name} leaves.")
+  @keep(party_name, party)
+}
+
+fn Party.refuse_during_game(self) {
+  if @game is not none {
+    fail Refused { reason: "That party is in the middle of a game." }
+  }
 }
 
 fn Village.rejoin(edit self, edit tx: Tx, client: ClientId, party_name: Name, key: Str) {
@@ -264,7 +279,7 @@ fn Village.rejoin(edit self, edit tx: Tx, client: ClientId, party_name: Name, ke
 
   var party = @parties.get(party_name) else Party {}
   seat = party.players.find_where(player => player.has_key(key))
-    else return @dismiss(edit tx, client, "No seat has that key. Goodbye.")
+    else return @send_off(edit tx, client, "No seat has that key. Goodbye.")
 
   edit person = party.players[seat].person else panic("only a person has a key")
   count_arrival(edit person.rejoins)
@@ -272,7 +287,7 @@ fn Village.rejoin(edit self, edit tx: Tx, client: ClientId, party_name: Name, ke
   // The server may not have noticed yet that the old connection is dead.
   if replace(edit person.client, client) is some(earlier) {
     @clients.at_to_edit(earlier).party = none
-    @dismiss(edit tx, earlier, "You've rejoined from somewhere else. Goodbye.")
+    @send_off(edit tx, earlier, "You've rejoined from somewhere else. Goodbye.")
   }
 
   @clients.at_to_edit(client).party = party_name

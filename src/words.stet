@@ -11,6 +11,7 @@ pub const welcome = """
 pub const help = """
   join PARTY NAME   join a party, or found one
   invite NAME       seat a computer player in your party
+  dismiss NAME      remove a computer player from your party
   start             start a game, once your party has three to five players
   tie A, tie A B    put on the next bundle, tied to one or two earlier ones
   feel N            uncover the ties at a bundle, once in a turn
