@@ -701,6 +701,7 @@ test "everyone's look accounts for a retie" with scenarios {
 
 const may_start = "Anyone may type \"start\".\n"
 const mid_game = "! That party is in the middle of a game.\n"
+const fill_oak = "join oak ann\ninvite dot\ninvite eve\ninvite fay\ninvite gus"
 const name_taken = "! Someone in that party has that name.\n"
 
 // Ann starts a game with two computers. Returns when she did, and the line that she'd rejoin with.
@@ -831,7 +832,7 @@ test "between games, computers don't keep a party from being forgotten" with sce
 test "an invitation is refused as a join is, and for the first reason that applies" with scenarios {
   with_server(() => {
     expect send("ann", "invite dot").ends_with("! Join a party first.\n")
-    _ = send("ann", "join oak ann\ninvite dot\ninvite eve\ninvite fay\ninvite gus")
+    _ = send("ann", fill_oak)
     for name in ["hal", "gus"] {
       expect send("ann", "invite {name}") == "! That party is full.\n"
     }
@@ -873,4 +874,44 @@ test "anyone in a party may dismiss its computers between games, but no person" 
 test "the welcome and the help tell of computers" {
   expect words.welcome.contains("play alone") and words.welcome.contains("invite NAME")
   expect words.help.contains("\ninvite NAME ") and words.help.contains("\ndismiss NAME ")
+}
+
+test "the last computer in a full party gives way to a person" with scenarios {
+  with_server(() => {
+    _ = send("ann", fill_oak)
+    expect send("ann", "invite hal") == "! That party is full.\n"
+    expect send("bob", "join oak gus").ends_with(name_taken)
+    expect receive("ann") == ""
+
+    joined = "bob joins oak: ann, dot (computer), eve (computer), fay (computer), bob.\n{may_start}"
+    expect send("bob", "join oak bob") == joined
+    expect receive("ann") == "gus leaves.\n{joined}"
+    _ = send("cat", "join oak cat")
+    expect receive("bob")
+      == "fay leaves.\ncat joins oak: ann, dot (computer), eve (computer), bob, cat.\n{may_start}"
+
+    _ = send("ann", "start")
+    expect send("dan", "join oak dan").ends_with(mid_game)
+  })
+}
+
+test "invitations use up a party's joins, and a join that's refused removes nobody" with scenarios {
+  with_server(() => {
+    expect not send("ann", fill_oak + "\ndismiss gus\ninvite gus".repeat(15)).contains("!")
+    expect send("bob", "join oak bob").ends_with(too_busy)
+    expect send("ann", "look")
+      == "Waiting to start: ann, dot (computer), eve (computer), fay (computer), gus (computer).\n"
+  })
+}
+
+test "of six who join and invite at once, four get in, and no computer keeps one out"
+    with scenarios {
+  with_server(() => {
+    _ = send("ann", "join oak ann\ninvite dot")
+    replies =
+      simulate(only: [], () => tasks.map_index(6, i => send("p{i}", "join oak p{i}\ninvite c{i}")))
+    expect replies.count(reply => reply.contains("joins oak")) == 4
+    waiting = send("ann", "look").cut_text("Waiting to start: ").1 else panic("no list")
+    expect waiting.count(", p") == 4 and not waiting.contains("(computer)")
+  })
 }

@@ -220,16 +220,22 @@ fn Village.join(edit self, edit tx: Tx, client: ClientId, party_name: Name, name
   @clients.at_to_edit(client).party = party_name
 }
 
-// Seats a person or a computer last in the party.
+// Seats a person or a computer last in the party. If it's full, a computer gives way to a person.
 fn Village.seat_player(edit self, edit tx: Tx, party_name: Name, newcomer: Player) {
   var party = @parties.get(party_name) else Party {}
   party.refuse_during_game()
-  if party.players.size == max_players { fail Refused { reason: "That party is full." } }
+  is_full = party.players.size == max_players
+  spare_seat = party.players.find_last_where(player => player.is_computer())
+  if is_full and (newcomer.is_computer() or spare_seat is none) {
+    fail Refused { reason: "That party is full." }
+  }
+
   if party.players.any(player => player.name == newcomer.name) {
     fail Refused { reason: "Someone in that party has that name." }
   }
 
   count_arrival(edit party.joins)
+  if is_full and spare_seat is some(seat) { @unseat(edit tx, edit party, seat) }
   party.players.push(newcomer)
   @tell_party(edit tx, party, "{newcomer.name} joins {party_name}: {party.roster()}.")
   if party.players.size >= min_players { @tell_party(edit tx, party, "Anyone may type \"start\".") }
@@ -242,9 +248,13 @@ fn Village.dismiss(edit self, edit tx: Tx, party_name: Name, name: Name) {
   seat = party.players.find_where(player => player.is_computer() and player.name == name)
     else fail Refused { reason: "No computer in your party has that name." }
 
-  _ = party.players.remove(seat)
-  @tell_party(edit tx, party, "{name} leaves.")
+  @unseat(edit tx, edit party, seat)
   @keep(party_name, party)
+}
+
+fn Village.unseat(edit self, edit tx: Tx, edit party: Party, seat: Int) {
+  gone = party.players.remove(seat)
+  @tell_party(edit tx, party, "{gone.name} leaves.")
 }
 
 fn Party.refuse_during_game(self) {
