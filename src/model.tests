@@ -43,7 +43,7 @@ fn Model.is_loose(self, number: Int) -> Bool {
 }
 
 // Lists every move that the player whose turn it is may make.
-fn Model.moves(self) -> List<Move> {
+pub fn Model.moves(self) -> List<Move> {
   var moves = List<Move>()
   worn = @worn()
   for number in worn {

@@ -23,7 +23,14 @@ test "a client that never reads is cut off, and the others hear everything" {
 }
 
 type Visit = Int where 0 <= it < 6
-type Step = send(Visit, Command) | join(Visit) | take_seat(Visit, of: Visit) | drop(Visit) | stall
+
+type Step =
+  | send(Visit, Command)
+  | join(Visit)
+  | play_alone(Visit)
+  | take_seat(Visit, of: Visit)
+  | drop(Visit)
+  | stall
 
 test "whatever clients do, seats and connections match, and nothing outlasts them by over a minute" (
   steps: List<Step>,
@@ -37,6 +44,11 @@ test "whatever clients do, seats and connections match, and nothing outlasts the
       match step {
         :send(visit, command) => draft.obey(edit tx, clients[visit], command)
         :join(visit) => draft.obey(edit tx, clients[visit], :join("oak", "p{visit}"))
+        :play_alone(visit) => {
+          for command in [Command.join("elm", "ann"), :invite("dot"), :invite("eve"), :start] {
+            draft.obey(edit tx, clients[visit], command)
+          }
+        }
         :take_seat(visit, seat) => {
           key = (draft.parties.get("oak")?.players else []).get(seat)?.person?.key.expose()
             else "none"
@@ -46,7 +58,12 @@ test "whatever clients do, seats and connections match, and nothing outlasts the
           for _ in 0..2 { draft.disconnect(edit tx, clients[visit]) }
           clients[visit] = draft.connect(edit tx)
         }
-        :stall => for _ in 0..8 { draft.hurry(edit tx, "oak", Clock.monotonic() + 1h) }
+        :stall => for _ in 0..8 {
+          for party in draft.parties.keys() {
+            draft.play_computer(edit tx, party)
+            draft.hurry(edit tx, party, Clock.monotonic() + 1h)
+          }
+        }
       }
     } catch _ {
       continue
@@ -120,15 +137,30 @@ test "a thousand games may wait, and there's room for one more when a wait ends"
 type World { state: Village, clients: List<ClientId>, keys: List<Text> = [] }
 type Act = command(Int, Command) | come_back(Int) | drop(Int) | stall
 
-// Returns a world whose game has just started, with the given seed.
-fn World.new(players: PlayerCount, seed: u32) -> World {
+// Returns a world whose game has just started, with the given seed. The first player invites those
+// in `computers`, whose clients stay outside.
+fn World.new(players: PlayerCount, seed: u32, computers: [Int] = []) -> World {
   var state = Village {}, tx = Tx.for_test()
   clients = List.filled_by(players + 1, _ => state.connect(edit tx))
   var world = World { state, clients }
-  for seat in 0..players { world.act(:command(seat, :join("oak", "p{seat}"))) }
+  for seat in 0..players {
+    world.act(
+      if computers.has(seat) {
+        :command(0, :invite("p{seat}"))
+      } else {
+        :command(seat, :join("oak", "p{seat}"))
+      }
+    )
+  }
+
   world.act(:command(0, :start))
   world.state.parties.at_to_edit("oak").game = Game.new(players, seed)
-  for client in world.clients[..players].list() {
+  for seat, client in world.clients[..players].list() {
+    if computers.has(seat) {
+      world.keys.push("guess")
+      continue
+    }
+
     told = world.state.clients.at(client).outbox.text.cut_text("rejoin oak ").1 else panic("no key")
     world.keys.push(told.cut('\n').0)
   }
@@ -272,7 +304,7 @@ test "an opponent who keeps leaving and rejoining can't get a slow player cut of
   expect not world.state.take_outbox(world.clients[0]).is_last
 }
 
-type Nuisance = join | leave | come_back | drop | start | play | send(Command)
+type Nuisance = join | invite | dismiss | leave | come_back | drop | start | play | send(Command)
 type Routine = List<(Visit, Nuisance)> where it.size <= 8
 
 fn World.pester(edit self, routine: Routine, victim: Int) {
@@ -281,6 +313,8 @@ fn World.pester(edit self, routine: Routine, victim: Int) {
     if who == victim { continue }
     @act(match nuisance {
       :join => :command(who, :join("oak", "a-long-long-name"))
+      :invite => :command(who, :invite("a-long-long-bot{visit}"))
+      :dismiss => :command(who, :dismiss("a-long-long-bot{visit}"))
       :leave => :command(who, :leave)
       :come_back => :come_back(who)
       :drop => :drop(who)
@@ -370,26 +404,76 @@ test "however players come and go, each turn and each wait ends at just the righ
 }
 
 // Plays the game that has just started beside the model. `first` is the client in the first seat.
-fn World.play_beside_model(edit self, first: Int, temper: Temper, seed: u32) {
+fn World.play_beside_model(
+  edit self,
+  first: Int,
+  temper: Temper,
+  seed: u32,
+  computers: [Int] = [],
+) {
   players = PlayerCount.of(@keys.size) else panic("each player has a key")
   seated = List.filled_by(players, seat => (first + seat) % players)
   var expected = Model(seated.map(who => "p{who}"), seed), rng = random.stream(seed, 1)
   @state.parties.at_to_edit("oak").game = Game.new(players, seed)
-  for seat, who in seated {
+  people = List
+    .filled_by(players, seat => (seat, seated[seat]))
+    .filter(((_, who)) => not computers.has(who))
+  for (seat, who) in people {
     opening = expected.heard_by(seat)
     expect @take_lines(who).last_items(opening.size) == opening
   }
 
   while expected.stage is not :over {
-    for seat, who in seated {
+    for (seat, who) in people {
       @act(:command(who, :look))
       expect @take_lines(who) == expected.seen_by(seat)
+    }
+
+    // On a person's turn, this has to do nothing.
+    var tx = Tx.for_test()
+    @state.play_computer(edit tx, "oak")
+    if computers.has(seated[expected.mover]) {
+      @follow_computer(edit expected, people)
+      continue
     }
 
     move = random_move(edit rng, expected, temper)
     @act(if move is some(made) { :command(seated[expected.mover], :move(made)) } else { :stall })
     expected.step(move)
-    for seat, who in seated { expect @take_lines(who) == expected.heard_by(seat) }
+    for (seat, who) in people { expect @take_lines(who) == expected.heard_by(seat) }
+  }
+}
+
+// Makes a computer's moves in the model, which knows only people. They have to be allowed, to make
+// up one whole turn, and to be told in the same words. `people` has each person's seat and client.
+fn World.follow_computer(edit self, edit expected: Model, people: [(Int, Int)]) {
+  heard = people.map(((_, who)) => @take_lines(who))
+  mover = expected.mover
+  var owed = people.map(_ => List<Text>())
+  for line in heard[0] {
+    if expected.mover != mover { break }
+    move = @move_in(line, mover) else continue
+    expect expected.moves().has(move)
+    expected.step(move)
+    for at, (seat, _) in people { owed[at].append(expected.heard_by(seat)) }
+  }
+
+  expect heard == owed and expected.mover != mover
+}
+
+// Returns the move that a line tells of. Nobody is told a tie's anchors, so those come from the
+// game.
+fn World.move_in(self, line: Str, mover: Int) -> Move? {
+  match line.words().list() {
+    [_, "puts", "on", "bundle", number] => {
+      ties = (try @game()).bear.ties_known_to(mover).filter(tie => "{tie.bundle}." == number)
+      :tie(ties[0].anchor, ties.get(1)?.anchor)
+    }
+    [_, "feels", "bundle", number] => :feel(try number.trim_suffix(".").to_int())
+    [_, "plucks", "bundle", number, ..] => :pluck(try number.trim_suffix(",").to_int())
+    [_, "reties", "bundle", number, ..] => :retie(try number.trim_suffix(",").to_int())
+    [_, "keeps" | "passes.", ..] => :stop
+    else => none
   }
 }
 
@@ -407,4 +491,17 @@ test "every player is told what really happened, in each of a party's games" (
   world.play_beside_model(0, temper, seed)
   world.act(:command(0, :start))
   world.play_beside_model(1, temper, ~seed)
+}
+
+test "a computer plays by a person's rules, and is told of in the same words" (
+  players: PlayerCount,
+  temper: Temper,
+  seed: u32,
+) {
+  var rng = random.stream(seed, 2)
+  computers = rng.sample(List.filled_by(players - 1, at => at + 1), rng.between(1, players - 1))
+  var world = World(players, seed, computers)
+  world.play_beside_model(0, temper, seed, computers)
+  world.act(:command(0, :start))
+  world.play_beside_model(1, temper, ~seed, computers)
 }
