@@ -73,7 +73,9 @@ fn refuse(client: ClientId, reason: Str) {
 
 // Keeps every game moving, and forgets those that nobody has come back to.
 pub fn keep_time() {
-  while tasks.sleep(1s) is :woke {
+  // The computers' turns take time, which mustn't add to the second between rounds.
+  var now = Clock.monotonic()
+  while tasks.sleep(max(now + 1s - Clock.monotonic(), 0s)) is :woke {
     now = Clock.monotonic()
     tend(
       shared_state.read(Shared, state => state.abandoned_parties(now)),

@@ -7,14 +7,21 @@ import unix
 import server/listener
 
 const parties = 60
+const lone_players = 200
 const players = 5
 const bundles = 40
 
-// Plays one seat to the end, and returns the final accounts as that player was told them.
+// Plays one seat to the end, and returns the final accounts as that player was told them. Each
+// party after the first `parties` is one person's, who fills it with computers.
 fn play(port: net.Port, party: Int, player: Int) -> Text {
   socket = net.connect("127.0.0.1", port)
   var connection = listener.wrap_outgoing(socket.id(), 60s), accounts = ""
   connection.send("join party-{party} player-{player}\n")
+  if party >= parties {
+    for other in 1..players { connection.send("invite player-{other}\n") }
+    connection.send("start\n")
+  }
+
   loop {
     line = connection.read_line(1000).utf8_lossy()
     if line.starts_with("The year's luck") { return accounts }
@@ -51,6 +58,10 @@ fn main() {
   for party in endings.chunks(players) {
     if party[0].lines().size != players { panic("someone has no score: {party[0]}") }
     if party.any(ending => ending != party[0]) { panic("players were told different scores") }
+  }
+
+  for ending in tasks.map_index(lone_players, i => play(port, parties + i, 0)) {
+    if ending.lines().size != players { panic("a computer has no score: {ending}") }
   }
 
   // On Windows, :term is a kill.
