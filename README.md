@@ -15,6 +15,7 @@ Games are kept in memory, and connections aren't encrypted.
 
 | Type | To |
 |-|-|
+| `invite dot`, `dismiss dot` | seat or remove a computer player, between games |
 | `tie 3` or `tie 3 5` | put on the next bundle, tied to one or two earlier ones |
 | `feel 9` | uncover the ties at a bundle, once in a turn |
 | `pluck 9` | add a bundle to your handful. Each pluck after the first strains a random knot |
@@ -25,7 +26,7 @@ Games are kept in memory, and connections aren't encrypted.
 | `rules`, `help`, `leave`, `quit` | |
 
 You have two minutes for each turn. If you leave or are cut off, your turn isn't cut short until
-you've been away for a minute, but a game is forgotten once all of its players are away. You're
+you've been away for a minute. A game waits that long even if every person is away. You're
 disconnected after 30 minutes without typing, counted afresh when your game starts.
 
 Your key stays the same from one of a party's games to the next. Leaving and joining again between
@@ -45,6 +46,21 @@ street. In a dance, that's whoever last tied the knot that snapped. As your turn
     > Your move: feel N, pluck N, retie N or stop.
 
 `9-5` is a tight knot from 9 to 5, and `9~2` is a loose one. NOTES.md has the finer rules.
+
+## Playing alone
+Computers can fill the empty seats, and one gives way when a person joins a full party.
+
+    join oak ann
+    invite dot
+    invite eve
+    start
+
+A computer sees only its own board. It ties each bundle to two random earlier ones. At a door, it
+guesses how likely each pluck is to bring something down, from the ties that it knows and those that
+are likely to be hidden. It feels the bundle that looks best, and then keeps plucking the best for
+as long as the likely gain outweighs a spill. It reties instead if no first pluck looks worth 5
+points, and one time in ten anyway. It wins about 55% of games against two players who tie at random
+and always pluck the two highest bundles.
 
 ## What's proved
 **The bear**
@@ -116,8 +132,11 @@ takes to act.
   that a stalled game really ends.
 - That the others can send a player only a little text at a time, and that a join or a rejoin
   within the limits gets in.
+- That computers play within two seconds, win often enough, and are told of in a person's words.
+  Inviting, dismissing and giving way.
+- Counting the games that wait, and that the timer finds each one when its minute is up.
 - That the server doesn't panic. If a command does, its change is dropped and its connection ends.
-  A panic in the search for overdue turns would end the whole server.
+  A panic in the timer's searches of the parties would end the whole server.
 
 Nothing checks that a game's chance can't be worked out from its dances. The generator is an ordinary
 one, and not one that's made for cryptography.
@@ -126,6 +145,7 @@ one, and not one that's made for cryptography.
 src/ties.stet finds chains, src/bear.stet is the costume, and src/game.stet has the turns and scores.
 src/story.stet and src/words.stet have the wording, src/village.stet keeps the parties,
 src/seat_key.stet has the keys, and src/commands.stet and src/talk.stet handle a connection.
+src/computer.stet plays a computer's turn, which src/strategy.stet chooses from a src/view.stet.
 
 src/game_rules.stet states the rules that moves are proved to follow, src/story_secrecy.stet proves
 that the texts keep secrets, and the claims in src/main.stet rule out other ways to reach a secret.
