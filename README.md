@@ -93,7 +93,10 @@ and always pluck the two highest bundles.
 - While a game goes on, no command or lost connection changes the order of its seats, or their names
   or keys. You can give up only your own seat, and take one only by a rejoin with its key.
 - No command or lost connection changes a game, except a move by the player whose turn it is. None
-  removes a party in the middle of a game while somebody else is connected to it.
+  removes a party in the middle of a game while somebody else is connected to it, or while fewer than
+  1,000 games are counted as waiting.
+- A party with nobody connected is stored only if it has a game and room to wait. When the timer comes
+  to end its wait, it's forgotten exactly if each of its people has been away for a minute.
 - Once a client's last words are waiting to be sent, no command of theirs changes anything.
 
 **Secrets**
@@ -108,6 +111,12 @@ and always pluck the two highest bundles.
 - A seat's key is 16 random bytes, drawn when its player joins. No message with it is addressed to
   anyone else. A rejoin takes or shows a seat only if it has that seat's key.
 - Each game's chance starts from 64 random bits that are drawn for it.
+
+**Computers**
+- A computer's view is the same whatever the ties that its seat doesn't know, and whatever chance has
+  in store. Each of its moves is chosen from a view, and its luck is drawn afresh for each turn.
+- Every move that it makes is allowed, and it can't go on forever. Unless it panics, it ends its turn
+  or the game. It never takes a person's turn.
 
 These proofs stop where a message is addressed to a client, and say nothing of how long the server
 takes to act.

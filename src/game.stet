@@ -135,6 +135,9 @@ pub fn Game.play(edit self, seat: Seat, move: Move) -> List<Event> fails Refusal
   // No move turns the game back, or skips anyone's turn.
   claim @players == old @players and old @turn <= @turn <= old @turn + 1
 
+  // No turn can go on forever.
+  claim if succeeds { @is_further_than(old self) }
+
   // A handful holds only what was plucked in this turn.
   claim every number in @handful {
     @turn == old @turn and ((old @handful).has(number) or move == :pluck(number))
@@ -201,6 +204,7 @@ fn Game.dress(edit self, edit events: List<Event>, anchors: [Int]) {
   }
 
   claim @results_from(old self, :tie(anchors[0], anchors.get(1)))
+  claim @is_further_than(old self)
   claim @follows(old self)
   claim every event in events {
     if event is :uncovered(_, tie) | :snapped(tie) {
@@ -257,6 +261,7 @@ fn Game.pluck(edit self, edit events: List<Event>, number: Int) {
 
   claim @follows(old self)
   claim @handful.is_empty() or (@turn == old @turn and @handful == old @handful + [number])
+  claim @is_further_than(old self)
 
   seat = @mover()
   fallen = @bear.pluck(seat, number)
@@ -295,7 +300,7 @@ fn Game.pluck(edit self, edit events: List<Event>, number: Int) {
 
 fn Game.spill(edit self, edit events: List<Event>) {
   proved require @round() >= layer_worths.size
-  claim @follows(old self) and @handful.is_empty()
+  claim @follows(old self) and @handful.is_empty() and @turn == old @turn + 1
   claim adds_news_of(old @bear, old events, events)
   claim any spilled: Bear {
     is_spilled(old @bear, spilled, (old self).mover()) and @ends_turn_from(spilled, old @turn)

@@ -22,6 +22,19 @@ pub spec fn Game.allows(self, seat: Seat, move: Move) -> Bool {
   }
 }
 
+// The turn has ended, or else it's nearer its end.
+pub spec fn Game.is_further_than(self, before: Game) -> Bool {
+  @turn > before.turn or @most_moves_left() < before.most_moves_left()
+}
+
+// A turn has two ties, or else at most a feel, a pluck of each worn bundle and a stop.
+pub spec fn Game.most_moves_left(self) -> Int {
+  claim result >= 0
+
+  if @turn < 4 * @players { return 2 - @bear.bundles.size % 2 }
+  (if @has_felt { 1 } else { 2 }) + @bear.bundles.count(bundle => bundle.place is :worn)
+}
+
 pub spec fn wears(bear: Bear, number: Int) -> Bool {
   1 <= number <= bear.bundles.size and bear.bundles[number - 1].place is :worn
 }

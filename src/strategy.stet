@@ -8,8 +8,11 @@ const supposed_ties = 1.5  // for each of the others' bundles, since they make o
 // A pluck nearly always looks better than a retie, so this is the chance that it reties anyway.
 const retie_whim = 0.1
 
-// `felt` is the bundle that it has felt in this turn. The game mustn't be over.
+// `felt` is the bundle that it has felt in this turn.
 pub fn choose(view: View, felt: Int?, luck: u64) -> Move {
+  proved require view.worn.size > 0
+  claim view.allows(result)
+
   // Chance picks the anchors, and decides between bundles that look equally good.
   var rng = random.new(luck), worn = copy view.worn
   rng.shuffle(edit worn)

@@ -1,5 +1,5 @@
 // What the player whose turn it is can see of a game: their board and their prompt, as data.
-import ./game { Game, bundles_per_turn }
+import ./game { Game, Move, bundles_per_turn }
 
 // A bundle that's still worn.
 pub data Straw { number: Int, worth: Int, is_innermost: Bool, is_own: Bool, is_loose: Bool }
@@ -17,22 +17,76 @@ pub data View {
 }
 
 pub fn View.new(play: Game) -> View {
+  claim if play.stage() is not :over {
+    result.worn.size > 0 and every move: Move {
+      if result.allows(move) { play.allows(play.mover(), move) }
+    }
+  }
+
   bear = play.bear
   View {
     is_dressing: play.stage() is :dressing,
     dressed: bear.bundles.size,
-    worn: bear.numbers_at(:worn).map(number => Straw {
-      number,
-      worth: bear.bundles[number - 1].worth,
-      is_innermost: number <= bundles_per_turn * play.players,
-      is_own: bear.bundles[number - 1].dressed_by == play.mover(),
-      is_loose: bear.is_loose(number),
-    }),
+    worn: worn_straw(play),
     knots: bear.ties_known_to(play.mover())
       .map(tie => Knot { bundle: tie.bundle, anchor: tie.anchor, is_loose: tie.is_loose }),
     handful: play.handful.map(number => bear.bundles[number - 1].worth),
     has_felt: play.has_felt,
   }
+}
+
+fn worn_straw(play: Game) -> List<Straw> {
+  play.bear.numbers_at(:worn).map(number => straw_at(play, number))
+}
+
+fn straw_at(play: Game, number: Int) -> Straw {
+  bundle = play.bear.bundles[number - 1]
+  Straw {
+    number,
+    worth: bundle.worth,
+    is_innermost: number <= bundles_per_turn * play.players,
+    is_own: bundle.dressed_by == play.mover(),
+    is_loose: play.bear.is_loose(number),
+  }
+}
+
+// A view is the same whatever the ties that its player doesn't know, and whatever chance has in
+// store.
+// Nothing calls this.
+pub fn view_keeps_secrets(one: Game, other: Game) -> Bool {
+  proved require one.looks_like(other, one.turn % one.players)
+  claim result
+
+  first = View.new(one)
+  second = View.new(other)
+  prove one.stage() == other.stage() and one.mover() == other.mover()
+  prove identical(one.bear.ties_known_to(one.mover()), other.bear.ties_known_to(one.mover()))
+  prove identical(one.bear.numbers_at(:worn), other.bear.numbers_at(:worn))
+  prove every number in 1..=one.bear.bundles.size {
+    straw_at(one, number) == straw_at(other, number)
+  }
+
+  prove identical(worn_straw(one), worn_straw(other))
+  first == second
+}
+
+// Whether the player can tell from their view that a move is allowed.
+pub spec fn View.allows(self, move: Move) -> Bool {
+  match move {
+    :tie(first, none) => @is_dressing and @shows(first)
+    :tie(first, some(second)) =>
+      @is_dressing and @shows(first) and @shows(second) and first != second
+    :feel(number) => not @is_dressing and @shows(number) and not @has_felt
+    :pluck(number) => not @is_dressing and @shows(number)
+    :retie(number) => not @is_dressing
+      and @handful.size == 0
+      and any straw in @worn { straw.number == number and straw.is_loose }
+    :stop => not @is_dressing
+  }
+}
+
+pub spec fn View.shows(self, number: Int) -> Bool {
+  any straw in @worn { straw.number == number }
 }
 
 pub fn Knot.touches(self, end: Int) -> Bool { @bundle == end or @anchor == end }

@@ -176,13 +176,21 @@ spec fn Village.respects_games_of(
     if before.parties.get(name) is some(party) and party.game is some(play) {
       is_own_move = command is :move(_) and party.seats(client, play.turn % play.players)
       match @parties.get(name) {
-        none => every player in party.players {
-          player.client() is none or player.client() == client
-        }
+        none => before.waiting_games >= 1000
+          and every player in party.players { player.client() is none or player.client() == client }
         some(after) => (is_own_move or identical(after.game, party.game))
           and (after.game is none or after.keeps_seats_of(party, client, command))
           and (after.game?.turn != play.turn or after.turn_began == party.turn_began)
       }
+    }
+  }
+}
+
+// No party with a game has changed at all.
+spec fn Village.leaves_games_of(self, before: Village) -> Bool {
+  every name: Name {
+    if before.parties.get(name) is some(party) and party.game is not none {
+      @parties.get(name) is some(after) and identical(after, party)
     }
   }
 }
@@ -206,6 +214,8 @@ fn Village.party_of(self, client: ClientId) -> Name {
 }
 
 fn Village.join(edit self, edit tx: Tx, client: ClientId, party_name: Name, name: Name) {
+  claim @leaves_games_of(old self)
+
   // Each player gets a new key of their own.
   claim if succeeds {
     last SeatKey.new returned key
@@ -222,6 +232,12 @@ fn Village.join(edit self, edit tx: Tx, client: ClientId, party_name: Name, name
 
 // Seats a person or a computer last in the party. If it's full, a computer gives way to a person.
 fn Village.seat_player(edit self, edit tx: Tx, party_name: Name, newcomer: Player) {
+  claim if succeeds and newcomer.client() is not none {
+    @parties.get(party_name)?.players.last() is some(player) and identical(player, newcomer)
+  }
+
+  claim @leaves_games_of(old self)
+
   var party = @parties.get(party_name) else Party {}
   party.refuse_during_game()
   is_full = party.players.size == max_players
@@ -243,6 +259,8 @@ fn Village.seat_player(edit self, edit tx: Tx, party_name: Name, newcomer: Playe
 }
 
 fn Village.dismiss(edit self, edit tx: Tx, party_name: Name, name: Name) {
+  claim @leaves_games_of(old self)
+
   var party = copy @parties.at(party_name)
   party.refuse_during_game()
   seat = party.players.find_where(player => player.is_computer() and player.name == name)
@@ -313,6 +331,8 @@ fn count_arrival(edit arrivals: Window) {
 }
 
 fn Village.leave(edit self, edit tx: Tx, client: ClientId, party_name: Name) {
+  claim @respects_games_of(old self, client, :leave)
+
   // Each time that a player leaves a game, their minute to rejoin starts afresh.
   claim if (old @parties).get(party_name) is some(before)
       and before.game is not none
@@ -343,6 +363,16 @@ fn Village.leave(edit self, edit tx: Tx, client: ClientId, party_name: Name) {
 // Stores a party that has changed. One that's deserted is forgotten instead, unless it has a game
 // and there's room for that to wait.
 fn Village.keep(edit self, party_name: Name, take party: Party) {
+  spec has_person = any player in (old party).players { player.client() is not none }
+  spec may_wait = (old party).game is not none
+    and ((old self).is_waiting(party_name) or old @waiting_games < 1000)
+  claim @parties.has(party_name) == (has_person or may_wait)
+  claim @waiting_games <= max(old @waiting_games, 1000)
+  claim if @parties.get(party_name) is some(kept) { identical(kept, old party) }
+  claim every name: Name {
+    name == party_name or identical(@parties.get(name), (old @parties).get(name))
+  }
+
   was_waiting = @is_waiting(party_name)
   if party.is_deserted() {
     has_room = was_waiting or @waiting_games < max_waiting_games
@@ -371,10 +401,23 @@ pub fn Village.abandoned_parties(self, now: MonotonicTime) -> List<Name> {
 
 // Forgets the party, if it's still abandoned.
 pub fn Village.stop_waiting(edit self, party_name: Name, now: MonotonicTime) {
+  // A party goes just when each of its people has been away for a minute, and no other party does.
+  claim if (old @parties).get(party_name) is some(party) {
+    @parties.has(party_name) == any seat, player in party.players {
+      player.person is not none and not party.is_away_for(60s, seat, now)
+    }
+  }
+
+  claim every name: Name {
+    name == party_name or @parties.has(name) == (old @parties).has(name)
+  }
+
   if @parties.get(party_name)?.is_abandoned(now) == true { @forget(party_name) }
 }
 
 fn Village.start(edit self, edit tx: Tx, party_name: Name) {
+  claim @leaves_games_of(old self)
+
   // Each game's chance comes from 64 bits that are drawn for it alone.
   claim before Game.new(_, seed) {
     last Random.bytes(8) returned bytes and seed == bytes.load_le64(0)
@@ -416,6 +459,8 @@ fn Village.give_key(edit self, edit tx: Tx, party_name: Name, person: Person) {
 }
 
 fn Village.play(edit self, edit tx: Tx, client: ClientId, move: Move) {
+  claim @respects_games_of(old self, client, :move(move))
+
   // A move is made for the seat that this client holds, in its own party's game.
   claim before Game.play(played, seat, made) {
     made == move
@@ -474,6 +519,26 @@ pub fn Village.parties_awaiting_computers(self) -> List<Name> {
 
 // Plays the party's turn, if that's still a computer's.
 pub fn Village.play_computer(edit self, edit tx: Tx, party_name: Name) {
+  // It moves for a computer whenever it's that one's turn, and never for a person.
+  claim computer.take_turn called
+    == ((old @parties).get(party_name) is some(own)
+      and own.game is some(stored)
+      and own.players.get(stored.turn % stored.players) is some(mover)
+      and mover.person is none)
+
+  // The computer's luck is drawn for this turn alone.
+  claim before computer.take_turn(played, seed) {
+    last Random.bytes(8) returned bytes
+      and seed == bytes.load_le64(0)
+      and (old @parties).get(party_name)?.game is some(stored)
+      and identical(played, stored)
+  }
+
+  claim never uses Village.tell except [Village.publish]
+  claim before Village.publish(_, _, told, _, news) {
+    last computer.take_turn returned events and identical(news, events[..]) and told == party_name
+  }
+
   party = @parties.get(party_name) else return
   if not party.awaits_computer() { return }
 
