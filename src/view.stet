@@ -60,13 +60,10 @@ pub fn view_keeps_secrets(one: Game, other: Game) -> Bool {
   first = View.new(one)
   second = View.new(other)
   prove one.stage() == other.stage() and one.mover() == other.mover()
-  prove identical(one.bear.ties_known_to(one.mover()), other.bear.ties_known_to(one.mover()))
-  prove identical(one.bear.numbers_at(:worn), other.bear.numbers_at(:worn))
   prove every number in 1..=one.bear.bundles.size {
     straw_at(one, number) == straw_at(other, number)
   }
 
-  prove identical(worn_straw(one), worn_straw(other))
   first == second
 }
 
