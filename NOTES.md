@@ -1,10 +1,11 @@
 # Notes
 
 ## Open questions about the spec
-- **Should one client be able to use up the 1,000 places for waiting games?** It can, by starting
-  games with computers and leaving each one. For the next minute, anyone else's game is then
-  forgotten as soon as its last person leaves. A share for each connection or address would make
-  that harder, but the ticket gives no such limit.
+- **Is it right that someone who has fallen far behind misses talk?** The ticket has everyone hear
+  every `say`, but a flood of it would then get a slow reader cut off, against rule 9, or hold up
+  their board while their turn ran out. So they miss that talk, and nobody is told. The other way is
+  to limit how fast people may talk, which would also refuse talk that harms nobody. As it is, nothing
+  stops a player from filling the others' screens.
 
 ## What must always hold
 1. A bundle stays on exactly as long as some chain of ties connects it to the dancer.
@@ -15,7 +16,7 @@
 6. A game always reaches its end, even if someone stalls or walks away.
 7. Nobody else is shown the key to my seat, and nobody can take my seat without it.
 8. Which knots will be strained is left to chance, afresh in each game.
-9. Nobody can get me cut off by flooding me with notices.
+9. Nobody can get me cut off by flooding me with notices or talk.
 10. I don't lose a turn until I've had its two minutes, or have been away for a whole minute.
 11. No turn outlasts two minutes, however its player comes and goes.
 12. What I'm told of falls, charges, knots and scores is what really happened.
@@ -23,6 +24,8 @@
     chance will strain.
 14. A computer never holds up a game.
 15. No party lasts beyond a minute with no person connected to it.
+16. What I say is heard only in my party, and only under my own name.
+17. Talking never changes a game, or the time that anyone has for a turn.
 
 ## Other rules
 - Each player dresses eight bundles, two in each layer. The layers are worth 7, 6, 5 and 4. The
@@ -55,7 +58,8 @@
 - A game with no person connected waits until 60 seconds after the last one left. Its party is then
   forgotten, up to a second late. Any rejoin ends the wait, unless it's refused. Meanwhile computers
   play, turns are forfeited and joins are refused, and if the game ends, the party is forgotten then.
-- At most 1,000 games wait at a time. While that many do, another is forgotten at once.
+- At most 1,000 games wait at a time. While that many do, another is forgotten at once. The places
+  are first come, first served, with no share for a connection or an address.
 - Between games, a party is forgotten as soon as its last person leaves, whatever computers it has.
 - A key lasts for as long as its player has a seat in the party, so it's the same in the next game,
   and anyone who has seen it can take the seat then.
@@ -76,6 +80,13 @@
   Where it ties its bundles varies by chance from game to game.
 - A name is a letter and then letters, digits or hyphens, up to 16 in all. Case is ignored.
   A `join`, `invite` or `dismiss` with anything else for a name isn't a command.
+- `say TEXT` sends "NAME says: TEXT" to everyone who's connected to the party, at any time, with no
+  board or prompt after it. It isn't kept for those who are away. Spaces and tabs at TEXT's ends are
+  dropped, and each run of them inside it becomes one space.
+- `say` is refused outside a party, with no text, or with a control character other than a tab
+  (U+0000 to U+001F or U+007F to U+009F), in that order. Only the speaker hears of that.
+- Someone who has fallen far behind in reading misses talk until they catch up, and is still sent
+  everything else. Talk doesn't count toward the 64 KB that may pile up.
 - A mistake gets a line that begins with `!`, and the connection stays open. It's closed after a
   wrong key, a line of over 256 bytes, 30 minutes of silence, or 64 KB of output piling up. Once
   a client has been told goodbye, the rest of its lines are ignored.
