@@ -26,8 +26,10 @@ Games are kept in memory, and connections aren't encrypted.
 | `rules`, `help`, `leave`, `quit` | |
 
 You have two minutes for each turn. If you leave or are cut off, your turn isn't cut short until
-you've been away for a minute. A game waits that long even if every person is away. You're
-disconnected after 30 minutes without typing, counted afresh when your game starts.
+you've been away for a minute. A game waits that long even if every person is away, unless 1,000
+games are waiting already. Those places are first come, first served, and a game that finds none is
+forgotten at once. You're disconnected after 30 minutes without typing, counted afresh when your game
+starts.
 
 Your key stays the same from one of a party's games to the next. Leaving and joining again between
 games gets you a new key, so do that if someone else has seen yours.
