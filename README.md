@@ -22,6 +22,7 @@ Games are kept in memory, and connections aren't encrypted.
 | `stop` | keep your handful and end your turn. If anything falls before that, you spill it |
 | `retie 9` | tighten a loose bundle for 5 points, in place of plucking. Its loose knots become yours |
 | `look` | see the bear, the ties that you know, and the scores |
+| `say Ready, Bob?` | talk to everyone who's connected to your party, at any time |
 | `rejoin oak KEY` | take your seat again, with the key that you were given at the start |
 | `rules`, `help`, `leave`, `quit` | |
 

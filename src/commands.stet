@@ -2,6 +2,8 @@
 import ./game { Move }
 
 pub const max_name_size = 16
+const whitespace = ascii_set(" \t\n\r\u{c}")  // what `words` splits at
+const blanks = ascii_set(" \t")
 
 // The name of a player or a party. Others see it, so it can't be made to pass for a message.
 pub type Name = Text where is_name(it)
@@ -20,14 +22,20 @@ pub type Command =
   | dismiss(Name)
   | start
   | move(Move)
+  | say(Text)
   | look
   | rules
   | help
   | quit
 
-// Returns none if the line isn't a command. Case and extra spaces don't matter.
+// Returns none if the line isn't a command. Extra spaces don't matter, and nor does case, except in
+// what's said.
 pub fn parse(line: [u8]) -> Command? {
-  text = (try line.utf8()).lower_ascii()
+  typed = (try line.utf8()).trim_start()
+  verb = typed.cut_in(whitespace).0
+  if verb.equals_no_case_ascii("say") { return :say(tidy(typed[verb.size..])) }
+
+  text = typed.lower_ascii()
   match text.words().list() {
     ["join", party, player] => :join(try Name.of(party), try Name.of(player))
     ["rejoin", party, key] => :rejoin(try Name.of(party), key)
@@ -48,3 +56,6 @@ pub fn parse(line: [u8]) -> Command? {
     else => none
   }
 }
+
+// Other whitespace is left in, so that it's refused as any control character is.
+fn tidy(text: Str) -> Text { text.split_in(blanks).filter(word => word != "").join(" ") }

@@ -4,6 +4,17 @@ expect parse("Invite DOT") == :invite("dot")
 expect parse("dismiss dot") == :dismiss("dot")
 expect parse("tie 3") == :move(:tie(3, none))
 expect parse("tie 3 12") == :move(:tie(3, 12))
+expect parse(" \tSaY\t Grüß \t DICH!\u{a0} \t") == :say("Grüß DICH!\u{a0}")
+expect parse("say \t ") == :say("")
+
+test "talk keeps the whitespace that isn't a space or a tab, wherever it is" {
+  text = each("\r", "\ra", "a\r", "a\u{c}b", "\u{b}")
+  expect parse("say {text}") == :say(text)
+}
+
+test "say has to be a word of its own" {
+  expect parse(each("sayhi", "says hi", "say: hi", "say\u{1b}[2J", "say\u{a0}hi")) is none
+}
 
 test "a move needs the right count of whole numbers" {
   expect parse(each("tie", "tie 1 x", "tie 1 2 3", "pluck 1.5", "feel 99999999999999999999"))

@@ -915,3 +915,120 @@ test "of six who join and invite at once, four get in, and no computer keeps one
     expect waiting.count(", p") == 4 and not waiting.contains("(computer)")
   })
 }
+
+// Each of them has been sent just this since they last read.
+fn expect_heard(connections: [Str], lines: Str) {
+  for connection in connections { expect receive(connection) == lines }
+}
+
+test "talk is heard in the speaker's party, and nowhere else" with scenarios {
+  with_server(() => {
+    gather("oak", ["ann", "bob"])
+    gather("elm", ["cat"])
+    _ = receive("dan")
+    expect send("ann", "say Ready, Bob?") == "ann says: Ready, Bob?\n"
+    expect_heard(["bob"], "ann says: Ready, Bob?\n")
+    for line in ["say hello", "say", "say \u{1b}"] {
+      expect send("dan", line) == "! Join a party first.\n"
+    }
+
+    expect_heard(["ann", "bob", "cat"], "")
+  })
+}
+
+test "talk keeps its capitals and accents, but not its extra spaces" with scenarios {
+  with_server(() => {
+    gather("oak", ["ann", "bob"])
+    expect send("bob", "  SAY\tGrüß   DICH! \r") == "bob says: Grüß DICH!\n"
+    expect_heard(["ann"], "bob says: Grüß DICH!\n")
+  })
+}
+
+test "only the speaker hears that talk was refused" with scenarios {
+  with_server(() => {
+    gather("oak", ["ann", "bob"])
+    for line in ["say", "say   ", "say\r"] { expect send("ann", line) == "! Say what?\n" }
+    for line in ["say a\rb", "say \u{1b}[2J", "say\rb", "say a\r\r", "say \u{c}"] {
+      expect send("ann", line) == "! Use plain text only.\n"
+    }
+
+    expect write_bytes("ann", concat(["say ", [0xff], "\n"]), 200ms).bytes()
+      == "! That isn't a command. Try \"help\".\n"
+    expect_heard(["bob"], "")
+    expect send("ann", "say sorry") == "ann says: sorry\n"
+  })
+}
+
+test "talk isn't a move, and adds nothing to a turn" with scenarios {
+  with_server(() => {
+    (start, _) = start_timed_game()
+    wait_until(start, 60s)
+    expect send("bob", "say tie 1") == "bob says: tie 1\n"
+    expect_heard(["ann", "cat"], "bob says: tie 1\n")
+    wait_until(start, 110s)
+    expect send("ann", "say thinking") == "ann says: thinking\n"
+    expect_heard(["bob", "cat"], "ann says: thinking\n")
+    expect send("ann", "look")
+      .ends_with("> Put on bundle 7, worth 6: tie A, or tie A B (from 1 to 6).\n")
+    expect_forfeit("ann", start, 2m)
+  })
+}
+
+test "talk isn't kept for a player who is away" with scenarios {
+  departure = each(Departure.all)
+  with_server(() => {
+    (start, rejoins) = start_timed_game()
+    look = send("cat", "look")
+    wait_until(start, 5s)
+    depart("cat", departure)
+    wait_until(start, 10s)
+    expect send("ann", "say Where is cat?") == "cat leaves.\nann says: Where is cat?\n"
+    expect_heard(["bob"], "cat leaves.\nann says: Where is cat?\n")
+    if departure is :leave { expect send("cat", "say here") == "! Join a party first.\n" }
+
+    wait_until(start, 20s)
+    _ = receive("phone")
+    expect send("phone", rejoins[2]) == "cat is back.\n{look}"
+    expect send("phone", "say here") == "cat says: here\n"
+    expect_heard(["ann", "bob"], "cat is back.\ncat says: here\n")
+  })
+}
+
+test "talk may fill a line, and computers don't answer it" with scenarios {
+  ending = each("", "\r")
+  with_server(() => {
+    _ = send("ann", "join oak ann\ninvite dot\ninvite eve")
+    expect send_and_wait("ann", "say {"a".repeat(252)}{ending}") == "ann says: {"a".repeat(252)}\n"
+    reply = write_bytes("ann", "say {"a".repeat(253)}{ending}\n", 1s)
+    expect reply.bytes() == "That line is too long. Goodbye.\n" and reply.is_closed()
+  })
+}
+
+test "talk ends the speaker's silence, and nobody else's" with scenarios {
+  with_server(() => {
+    ann_joined = checkpoint()
+    _ = send("ann", "join oak ann")
+    bob_joined = checkpoint()
+    _ = send("bob", "join oak bob")
+    wait_until(ann_joined, 20m)
+    _ = send("ann", "say anyone?")
+    expect_silence_ends("bob", bob_joined, 30m)
+    expect_silence_ends("ann", ann_joined, 50m)
+  })
+}
+
+test "when several talk at once, everyone hears all of it in the same order" with scenarios {
+  with_server(() => {
+    gather("oak", trio)
+    lines = List.filled_by(50, number => "say {number}").join("\n")
+    replies = simulate(only: [], () => tasks.map(trio, name => send(name, lines)))
+    heard = List.filled_by(3, at => replies[at] + receive(trio[at]))
+    expect heard.all(text => text == heard[0]) and heard[0].lines().size == 150
+    for name in trio {
+      expect heard[0].lines().filter_map(line => line.strip_prefix("{name} says: ")).join(" ")
+        == List.filled_by(50, number => "{number}").join(" ")
+    }
+  })
+}
+
+expect words.help.contains("\nsay TEXT ")

@@ -12,7 +12,7 @@ pub const options: listener.Options = listener.Options {
   idle_timeout: forever,  // It would count from the last byte, so read_line has its own deadline.
   shutdown_timeout: 4s,
   files_per_connection: 0,
-  memory_per_connection: 160 << 10,  // a full outbox, and another that's being sent
+  memory_per_connection: 192 << 10,  // a full outbox with its talk, and another that's being sent
   limits: tasks.Limits { cpu: :per_slice(10s), memory: 4 << 20 },
 }
 
@@ -29,7 +29,7 @@ pub fn handle_connection(edit connection: listener.Connection) {
   var last_line = Clock.monotonic()
   loop {
     outbox = shared_state.change(Shared, (state, _) => state.take_outbox(client))
-    connection.send(outbox.text)
+    connection.send(outbox.text_with_talk())
     if outbox.is_last { return }
 
     connection.mark_idle()

@@ -11,6 +11,7 @@ import ./story
 import ./words
 
 const max_outbox_size = 64 << 10  // A client that falls further behind than this is disconnected.
+const max_talk_size = 16 << 10    // A client that has this much talk waiting misses any more.
 const turn_limit = 2m
 const absent_turn_limit = 15s  // for a player who is away, and has had their time to rejoin
 const time_to_rejoin = 60s
@@ -26,8 +27,25 @@ pub shared port Shared = SharedState<Village>
 
 pub type ClientId = Int
 
-// If `is_last` is set, the connection ends once `text` has been sent.
-pub data Outbox { text: Text = "", is_last: Bool = false }
+// If `is_last` is set, the connection ends once this has been sent. Talk waits apart from the rest,
+// since anyone can make any amount of it, and it mustn't get a slow reader cut off.
+pub data Outbox {
+  text: Text = "",
+  talk: Text = "",
+  talk_places: List<Size> = [],  // where in `text` each line of `talk` belongs
+  is_last: Bool = false,
+}
+
+pub fn Outbox.text_with_talk(self) -> Text {
+  var merged = "", done = 0
+  for index, line in @talk.lines() {
+    place = @talk_places[index]
+    merged.add("{@text[done..place]}{line}\n")
+    done = place
+  }
+
+  merged + @text[done..]
+}
 
 data Client {
   outbox: Outbox = Outbox {},
@@ -79,7 +97,10 @@ pub fn new() -> SharedState<Village> { shared_state.new(Village {}, Village.visi
 // This is woken whenever something is added to the client's outbox.
 pub fn output_for(client: ClientId) -> tasks.Notify { output_added.derive(client) }
 
-pub fn Village.has_output(self, client: ClientId) -> Bool { @clients.at(client).outbox.text != "" }
+pub fn Village.has_output(self, client: ClientId) -> Bool {
+  outbox = @clients.at(client).outbox
+  outbox.text != "" or outbox.talk != ""
+}
 
 // Returns when a client that sends no more lines will have been silent for too long. Waiting for a
 // game isn't silence, so the count begins again when one starts.
@@ -154,6 +175,7 @@ pub fn Village.obey(edit self, edit tx: Tx, client: ClientId, command: Command) 
     :dismiss(name) => @dismiss(edit tx, @party_of(client), name)
     :start => @start(edit tx, @party_of(client))
     :move(move) => @play(edit tx, client, move)
+    :say(text) => @say(edit tx, client, text)
     :look => @tell(edit tx, client, @parties.at(@party_of(client)).look(client))
     :rules => @tell(edit tx, client, words.rules)
     :help => @tell(edit tx, client, words.help)
@@ -487,6 +509,28 @@ fn Village.play(edit self, edit tx: Tx, client: ClientId, move: Move) {
   }
 
   @publish(edit tx, party_name, play, events)
+}
+
+fn Village.say(edit self, edit tx: Tx, client: ClientId, text: Str) {
+  party = @parties.at(@party_of(client))
+  if text.is_empty() { fail Refused { reason: "Say what?" } }
+
+  // With a control character, talk could pass for someone else's, or for the server's words.
+  if text.char_list().any(c => c is '\u{0}'..='\u{1f}' | '\u{7f}'..='\u{9f}') {
+    fail Refused { reason: "Use plain text only." }
+  }
+
+  line = "{party.players[party.seat_of(client)].name} says: {text}"
+  for listener in party.clients() { @pass_on(edit tx, listener, line) }
+}
+
+// Adds a line of talk to a client's outbox, unless it has fallen behind.
+fn Village.pass_on(edit self, edit tx: Tx, client: ClientId, line: Str) {
+  edit outbox = @clients.at_to_edit(client).outbox
+  if outbox.is_last or outbox.talk.size + line.size >= max_talk_size { return }
+  outbox.talk.add("{line}\n")
+  outbox.talk_places.push(outbox.text.size)
+  tx.wake_all(output_for(client))
 }
 
 // Returns the parties where the player whose turn it is has run out of time.

@@ -19,6 +19,7 @@ pub const help = """
   retie N           tighten a loose bundle, in place of plucking
   stop              keep your handful, and end your turn
   look              show the bear, the ties that you know, and the scores
+  say TEXT          talk to everyone in your party
   leave             leave your party
   rejoin PARTY KEY  take your seat again, with the key that you got at the start
   rules, help, quit
