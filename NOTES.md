@@ -85,8 +85,11 @@
   dropped, and each run of them inside it becomes one space.
 - `say` is refused outside a party, with no text, or with a control character other than a tab
   (U+0000 to U+001F or U+007F to U+009F), in that order. Only the speaker hears of that.
-- Someone who has fallen far behind in reading misses talk until they catch up, and is still sent
-  everything else. Talk doesn't count toward the 64 KB that may pile up.
+- Someone who has fallen far behind misses talk until they catch up, and is still sent everything
+  else. That's when 192 KB is on its way to them, or 16 KB of talk is waiting to be sent. Talk doesn't
+  count toward the 64 KB that may pile up.
+- A connection that can't be sent anything for a minute is closed. Once it has been sent talk, it
+  gets 30 minutes instead.
 - A mistake gets a line that begins with `!`, and the connection stays open. It's closed after a
   wrong key, a line of over 256 bytes, 30 minutes of silence, or 64 KB of output piling up. Once
   a client has been told goodbye, the rest of its lines are ignored.

@@ -1032,3 +1032,23 @@ test "when several talk at once, everyone hears all of it in the same order" wit
 }
 
 expect words.help.contains("\nsay TEXT ")
+
+test "a flood of talk can't get a player cut off, or cost them any news or time" with scenarios {
+  with_server(() => {
+    (start, _) = start_timed_game()
+    line = "a".repeat(252)
+    for _ in 0..10 {
+      expect send("cat", "say {line}\n".repeat(50)) == "cat says: {line}\n".repeat(50)
+      expect_heard(["bob"], "cat says: {line}\n".repeat(50))
+    }
+
+    // Ann has read nothing all this time.
+    _ = send("bob", "leave")
+    wait_until(start, 110s)
+    expect receive("ann").replace("cat says: {line}\n", "") == "bob leaves.\n"
+    expect send("ann", "tie 1").starts_with("ann puts on bundle 7.\n")
+    expect send("cat", "say sorry") == "bob leaves.\nann puts on bundle 7.\ncat says: sorry\n"
+    expect_heard(["ann"], "cat says: sorry\n")
+    expect_forfeit("ann", start, 2m)
+  })
+}

@@ -4,9 +4,12 @@ import shared_state
 import tasks
 import server/listener
 import ./commands { Name }
-import ./village { ClientId, Shared }
+import ./village { ClientId, Outbox, Shared }
 
 const max_line_size = 256
+
+// A client with this much on its way is sent no talk. On Linux, sends wait from about 256 KB.
+const max_backlog = 192 << 10
 
 pub const options: listener.Options = listener.Options {
   idle_timeout: forever,  // It would count from the last byte, so read_line has its own deadline.
@@ -29,7 +32,7 @@ pub fn handle_connection(edit connection: listener.Connection) {
   var last_line = Clock.monotonic()
   loop {
     outbox = shared_state.change(Shared, (state, _) => state.take_outbox(client))
-    connection.send(outbox.text_with_talk())
+    deliver(edit connection, outbox)
     if outbox.is_last { return }
 
     connection.mark_idle()
@@ -37,6 +40,18 @@ pub fn handle_connection(edit connection: listener.Connection) {
     last_line = Clock.monotonic()
     if not line.trim().is_empty() { handle_line(client, line) }
   }
+}
+
+// Talk mustn't make a send wait, since the client's own moves aren't read meanwhile.
+fn deliver(edit connection: listener.Connection, outbox: Outbox) {
+  if outbox.talk == "" or Net.unacked_bytes(connection.socket) >= max_backlog {
+    return connection.send(outbox.text)
+  }
+
+  // Where the system holds less than that, talk can still fill it. A pause in reading mustn't then
+  // end the connection any sooner than silence would.
+  connection.write_timeout = village.silence_limit
+  connection.send(outbox.text_with_talk())
 }
 
 // Returns none if there's output to send first, and fails with :idle after too long a silence. The

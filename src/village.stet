@@ -16,7 +16,7 @@ const turn_limit = 2m
 const absent_turn_limit = 15s  // for a player who is away, and has had their time to rejoin
 const time_to_rejoin = 60s
 const max_waiting_games = 1000
-const silence_limit = 30m  // This is longer than the wait between a player's turns.
+pub const silence_limit = 30m  // This is longer than the wait between a player's turns.
 const output_added = tasks.Notify.new()
 
 // A whole party hears of each arrival, so without a limit anyone could fill the others' outboxes.
