@@ -1,6 +1,7 @@
 import random
 import tasks
 import ./bear { Bundle }
+import ./commands
 import ./model { Model, Temper, random_move }
 import ./ties { Tie }
 
@@ -192,7 +193,7 @@ fn World.act(edit self, act: Act) {
 
 // Takes what the viewer and the outsider have been sent. Only the viewer's own key is blanked.
 fn World.take_seen(edit self, viewer: Int) -> (Text, Text) {
-  sent = @clients.list().map(client => @state.take_outbox(client).text)
+  sent = @clients.list().map(client => @state.take_outbox(client).text_with_talk())
   (sent[viewer].replace(@keys[viewer], "KEY"), sent[sent.size - 1])
 }
 
@@ -242,7 +243,7 @@ fn random_acts(edit rng: random.Rng, play: Game, viewer: Int) -> (Act, Act) {
     }
   }
 
-  act: Act = match rng.below(24) {
+  act: Act = match rng.below(25) {
     0..=3 => :command(viewer, :look)
     4 => :command(anyone, :look)
     5 => :command(anyone, :leave)
@@ -255,6 +256,7 @@ fn random_acts(edit rng: random.Rng, play: Game, viewer: Int) -> (Act, Act) {
     14..=15 => :command(mover, :move(:feel(number)))
     16..=18 => :command(mover, :move(:retie(number)))
     19..=22 => :command(mover, :move(:pluck(number)))
+    23 => :command(anyone, :say("look"))
     else => :command(mover, :move(:stop))
   }
 
@@ -304,7 +306,18 @@ test "an opponent who keeps leaving and rejoining can't get a slow player cut of
   expect not world.state.take_outbox(world.clients[0]).is_last
 }
 
-type Nuisance = join | invite | dismiss | leave | come_back | drop | start | play | send(Command)
+type Nuisance =
+  | join
+  | invite
+  | dismiss
+  | leave
+  | come_back
+  | drop
+  | start
+  | play
+  | say
+  | send(Command)
+
 type Routine = List<(Visit, Nuisance)> where it.size <= 8
 
 fn World.pester(edit self, routine: Routine, victim: Int) {
@@ -320,6 +333,7 @@ fn World.pester(edit self, routine: Routine, victim: Int) {
       :drop => :drop(who)
       :start => :command(who, :start)
       :play => :command(who, :move(:tie(1, none)))
+      :say => :command(who, :say("a".repeat(252)))
       :send(command) => :command(who, command)
     })
 
@@ -327,7 +341,7 @@ fn World.pester(edit self, routine: Routine, victim: Int) {
   }
 }
 
-test "whatever the others keep doing, a player is sent only a little until some time has passed" (
+test "whatever the others keep doing, a player is sent only a little besides talk until time passes" (
   routine: Routine,
   is_between_games: Bool,
 ) {
@@ -337,10 +351,11 @@ test "whatever the others keep doing, a player is sent only a little until some 
   victim = 2
   _ = world.take_seen(victim)
   for _ in 0..50 { world.pester(routine, victim) }
-  expect world.take_seen(victim).0.size < 8 << 10
+  outbox = world.state.take_outbox(world.clients[victim])
+  expect outbox.text.size < 8 << 10 and outbox.talk.size <= 16 << 10 and not outbox.is_last
 
   for _ in 0..50 { world.pester(routine, victim) }
-  expect world.take_seen(victim).0 == ""
+  expect world.state.take_outbox(world.clients[victim]).text == ""
 }
 
 test "a player who quits has left, even before their goodbye has been sent" {
@@ -352,7 +367,7 @@ test "a player who quits has left, even before their goodbye has been sent" {
 }
 
 type Pause = Int where 0 <= it <= 70  // in seconds
-type Errand = leave | quit | drop | come_back | play | look
+type Errand = leave | quit | drop | come_back | play | look | say
 type Errands = List<(Pause, Visit, Errand)> where it.size <= 20  // so that no rejoin is refused
 
 test "however players come and go, each turn and each wait ends at just the right second" (
@@ -395,6 +410,7 @@ test "however players come and go, each turn and each wait ends at just the righ
       }
       :play => for move in [Move.tie(1, none), :stop] { world.act(:command(who, :move(move))) }
       :look => world.act(:command(who, :look))
+      :say => world.act(:command(who, :say("stop")))
     }
 
     if errand is :leave | :quit | :drop { _ = away_since.get_or_insert(who, now) }
@@ -428,6 +444,10 @@ fn World.play_beside_model(
       @act(:command(who, :look))
       expect @take_lines(who) == expected.seen_by(seat)
     }
+
+    speaker = (rng.choice(people) else panic("someone is a person")).1
+    @act(:command(speaker, :say("pluck 1")))
+    for (_, who) in people { expect @take_lines(who) == ["p{speaker} says: pluck 1"] }
 
     // On a person's turn, this has to do nothing.
     var tx = Tx.for_test()
@@ -478,7 +498,7 @@ fn World.move_in(self, line: Str, mover: Int) -> Move? {
 }
 
 fn World.take_lines(edit self, who: Int) -> List<Text> {
-  @state.take_outbox(@clients[who]).text.lines().map(line => "{line}")
+  @state.take_outbox(@clients[who]).text_with_talk().lines().map(line => "{line}")
 }
 
 // In the second game, everyone has a different seat.
@@ -504,4 +524,64 @@ test "a computer plays by a person's rules, and is told of in the same words" (
   world.play_beside_model(0, temper, seed, computers)
   world.act(:command(0, :start))
   world.play_beside_model(1, temper, ~seed, computers)
+}
+
+// Returns what the first player hears for "say " and then `typed`, by the rules alone.
+fn answer_to_talk(typed: Str) -> Text {
+  var text = "", has_gap = false
+  for c in typed.chars {
+    if c == ' ' or c == '\t' {
+      has_gap = text != ""
+      continue
+    }
+
+    if Int(c) < 32 or 127 <= Int(c) < 160 { return "! Use plain text only." }
+    text.add("{if has_gap { " " } else { "" }}{c}")
+    has_gap = false
+  }
+
+  if text == "" { "! Say what?" } else { "p0 says: {text}" }
+}
+
+fn World.expect_talk(edit self, typed: Str) {
+  _ = @take_seen(0)
+  @act(:command(0, commands.parse("say {typed}") else panic("it's a command")))
+  answer = answer_to_talk(typed)
+  expect @take_lines(0) == [answer]
+  expect @take_seen(1) == (if answer.starts_with("!") { "" } else { "{answer}\n" }, "")
+}
+
+type Gap = nothing | space | tab
+type Phrase = List<(Gap, Gap, Char)> where it.size <= 42  // so that it fits in a line
+
+test "any talk is tidied or refused as the rules say" (phrase: Phrase) {
+  gaps = ["", " ", "\t"]
+  var world = World(3, 0)
+  world.expect_talk(phrase.map(((a, b, c)) => "{gaps[Int(a)]}{gaps[Int(b)]}{c}").join(""))
+}
+
+test "just the control characters are refused, wherever they are" {
+  var world = World(3, 0)
+  for code in 0..0x200 {
+    c = Char.of(u32(code)) else panic("it's below the surrogates")
+    for typed in ["{c}", "{c}a", "a{c}", "a{c}b"] { world.expect_talk(typed) }
+  }
+}
+
+test "talk and news that wait together are sent in the order that they happened" {
+  var world = World(3, 0)
+  _ = world.take_seen(2)
+  for act in [
+    Act.command(1, :say("One")),
+    :command(0, :move(:tie(1, none))),
+    :command(0, :say("Two")),
+    :command(1, :say("Three")),
+    :command(2, :quit),
+    :command(0, :say("Four")),
+  ] {
+    world.act(act)
+  }
+
+  expect world.take_lines(2)
+    == ["p1 says: One", "p0 puts on bundle 7.", "p0 says: Two", "p1 says: Three", "Goodbye."]
 }
