@@ -39,6 +39,10 @@ claim never uses village.Village.hurry except [talk.keep_time]
 claim never uses computer.take_turn except [village.Village.play_computer]
 claim never uses village.Village.play_computer except [talk.keep_time]
 
+// Talk is passed on only by the function that claims whose it is, and who hears it.
+claim never uses village.Village.pass_on except [village.Village.say]
+claim never uses village.Village.say except [village.Village.obey]
+
 // Keys and games, too, come only from functions with claims about them.
 claim never uses seat_key.SeatKey.expose except [village.Village.give_key]
 claim never uses village.Village.give_key except [village.Village.start]

@@ -153,7 +153,8 @@ pub fn Village.disconnect(edit self, edit tx: Tx, client: ClientId) {
 }
 
 pub fn Village.obey(edit self, edit tx: Tx, client: ClientId, command: Command) fails Refused {
-  // A client plays and looks only as itself, and what it sees is sent to nobody else.
+  // A client plays, talks and looks only as itself, and what it sees is sent to nobody else.
+  claim before Village.say(_, _, speaker, _) { speaker == client }
   claim before Village.play(_, _, mover, _) { mover == client }
   claim before Party.look(_, viewer) { viewer == client }
   claim before Village.tell(_, _, reader, _) { Party.look never called or reader == client }
@@ -162,6 +163,7 @@ pub fn Village.obey(edit self, edit tx: Tx, client: ClientId, command: Command) 
   claim if (old @clients).get(client)?.outbox.is_last == true { identical(self, old self) }
 
   claim @respects_games_of(old self, client, command)
+  claim if command is :say(_) { @differs_only_in_talk_from(old self) }
 
   if @clients.at(client).outbox.is_last { return }
   match command {
@@ -206,6 +208,21 @@ spec fn Village.respects_games_of(
       }
     }
   }
+}
+
+// No game, seat or clock has changed, and nobody has been sent anything else or told goodbye.
+spec fn Village.differs_only_in_talk_from(self, before: Village) -> Bool {
+  identical(@parties, before.parties)
+    and @waiting_games == before.waiting_games
+    and every client: ClientId {
+      if before.clients.get(client) is some(was) {
+        @clients.get(client) is some(now)
+          and now.party == was.party
+          and now.game_began == was.game_began
+          and now.outbox.text == was.outbox.text
+          and now.outbox.is_last == was.outbox.is_last
+      }
+    }
 }
 
 // No party with a game has changed at all.
@@ -512,6 +529,25 @@ fn Village.play(edit self, edit tx: Tx, client: ClientId, move: Move) {
 }
 
 fn Village.say(edit self, edit tx: Tx, client: ClientId, text: Str) {
+  claim @differs_only_in_talk_from(old self)
+
+  // It goes only to the speaker's party, under the name of the speaker's own seat.
+  claim before Village.pass_on(_, _, listener, line) {
+    (old @clients).get(client)?.party is some(name)
+      and (old @parties).get(name) is some(own)
+      and own.players.any(player => player.client() == listener)
+      and any player in own.players {
+        player.client() == client and line == "{player.name} says: {text}"
+      }
+  }
+
+  // It's refused just for these reasons, and then nobody hears it.
+  claim fails
+    == ((old @clients).get(client)?.party is none
+      or text == ""
+      or any c in text.char_list() { Int(c) < 32 or 127 <= Int(c) < 160 })
+  claim if fails { Village.pass_on never called }
+
   party = @parties.at(@party_of(client))
   if text.is_empty() { fail Refused { reason: "Say what?" } }
 
@@ -521,11 +557,20 @@ fn Village.say(edit self, edit tx: Tx, client: ClientId, text: Str) {
   }
 
   line = "{party.players[party.seat_of(client)].name} says: {text}"
-  for listener in party.clients() { @pass_on(edit tx, listener, line) }
+  for listener in party.clients() {
+    invariant @differs_only_in_talk_from(old self)
+
+    @pass_on(edit tx, listener, line)
+  }
 }
 
 // Adds a line of talk to a client's outbox, unless it has fallen behind.
 fn Village.pass_on(edit self, edit tx: Tx, client: ClientId, line: Str) {
+  claim @differs_only_in_talk_from(old self)
+  claim every other: ClientId {
+    other == client or identical(@clients.get(other), (old @clients).get(other))
+  }
+
   edit outbox = @clients.at_to_edit(client).outbox
   if outbox.is_last or outbox.talk.size + line.size >= max_talk_size { return }
   outbox.talk.add("{line}\n")
