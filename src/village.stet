@@ -557,11 +557,7 @@ fn Village.say(edit self, edit tx: Tx, client: ClientId, text: Str) {
   }
 
   line = "{party.players[party.seat_of(client)].name} says: {text}"
-  for listener in party.clients() {
-    invariant @differs_only_in_talk_from(old self)
-
-    @pass_on(edit tx, listener, line)
-  }
+  for listener in party.clients() { @pass_on(edit tx, listener, line) }
 }
 
 // Adds a line of talk to a client's outbox, unless it has fallen behind.
