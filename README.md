@@ -32,6 +32,9 @@ games are waiting already. Those places are first come, first served, and a game
 forgotten at once. You're disconnected after 30 minutes without typing, counted afresh when your game
 starts.
 
+Talk isn't kept, so you don't hear what was said while you were away. If your client falls far behind
+in reading, you miss talk until it catches up, but nothing of the game.
+
 Your key stays the same from one of a party's games to the next. Leaving and joining again between
 games gets you a new key, so do that if someone else has seen yours.
 
@@ -121,6 +124,13 @@ and always pluck the two highest bundles.
 - Every move that it makes is allowed, and it can't go on forever. Unless it panics, it ends its turn
   or the game. It never takes a person's turn.
 
+**Talk**
+- What you say is addressed only to clients in your party, as "NAME says: TEXT" with the name of your
+  own seat. It's refused exactly when you're in no party, or the text is empty or has a control
+  character once its spaces and tabs are tidied. Then it's addressed to nobody.
+- A `say` changes no game, seat or turn's clock. However much talk is waiting for a client, none of it
+  counts toward the 64 KB at which they're cut off.
+
 These proofs stop where a message is addressed to a client, and say nothing of how long the server
 takes to act.
 
@@ -142,8 +152,11 @@ takes to act.
 - The rest of the server: the other wording, that a client's messages reach its connection, that a
   client holds one seat at most, parties, and the timer that watches each turn. So it's only tested
   that a stalled game really ends.
-- That the others can send a player only a little text at a time, and that a join or a rejoin
-  within the limits gets in.
+- That the others can send a player only a little text at a time, apart from talk, and that a join or
+  a rejoin within the limits gets in.
+- How talk is tidied, that everyone in the party hears it, in order with the news, and that it ends
+  only the speaker's silence. That a flood of it doesn't cut off a player who has stopped reading, or
+  hold up their moves. The last of those is tested only on loopback sockets.
 - That computers play within two seconds, win often enough, and are told of in a person's words.
   Inviting, dismissing and giving way.
 - Counting the games that wait, and that the timer finds each one when its minute is up.
