@@ -128,8 +128,8 @@ and always pluck the two highest bundles.
 - What you say is addressed only to clients in your party, as "NAME says: TEXT" with the name of your
   own seat. It's refused exactly when you're in no party, or the text is empty or has a control
   character once its spaces and tabs are tidied. Then it's addressed to nobody.
-- A `say` changes no game, seat or turn's clock. However much talk is waiting for a client, none of it
-  counts toward the 64 KB at which they're cut off.
+- A `say` changes no game, seat or turn's clock. Passing it on leaves the rest of each client's waiting
+  output as it was, and tells nobody goodbye.
 
 These proofs stop where a message is addressed to a client, and say nothing of how long the server
 takes to act.
