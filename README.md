@@ -69,6 +69,10 @@ points, and one time in ten anyway. It wins about 55% of games against two playe
 and always pluck the two highest bundles.
 
 ## What's proved
+The proofs cover what the rules decide, and whom each message is addressed to. It's only tested that
+the server passes what you type to the rules, keeps the game that results, and delivers the messages.
+Nothing is proved about how soon it acts, or how soon you hear.
+
 **The bear**
 - A bundle is worn exactly when some chain of ties connects it to the dancer. A pluck or a snapped
   knot drops just the bundles whose every chain ran through it.
@@ -78,20 +82,21 @@ and always pluck the two highest bundles.
 **Moves and charges**
 - A move is accepted exactly when the rules allow it, given whose turn it is and what they've felt
   and plucked in it. A refused move changes nothing. A client moves only for the seat that it holds.
-- What falls at a pluck or a tug is charged to the plucker. In a dance, only knots that were already
-  loose snap, oldest first, and a bundle is charged to whoever last tied the knot that held it last.
-  So you're never charged unless you've just plucked, or a loose knot of yours has gone.
-- Only the timer forfeits a turn, and only one that's overdue by the time that it gives. A forfeit
-  ends the turn, no move turns the game back, and the game is over after seven rounds or once the
-  bear is bare.
+- What falls at a pluck, or from the knot that it strains, is charged to the plucker. In a dance, only
+  knots that were already loose snap, oldest first, and a bundle is charged to whoever last tied the
+  knot that held it last. So you're never charged unless you've just plucked, or a loose knot of yours
+  has gone.
+- Only the server's timer forfeits a turn, and only one that's overdue by the timer's clock. A forfeit
+  ends the turn, no move turns the game back, and the game is over after seven rounds (four layers
+  and three doors) or once the bear is bare.
 
 **Time**
 - A turn is overdue after two minutes. It's overdue sooner exactly when it has lasted 15 seconds, and
   its player is away and last left at least a minute ago.
-- A turn's start is read from the clock as the turn is announced. No command or lost connection moves
-  it during that turn, so coming and going adds nothing to the two minutes.
-- Whenever leaving empties a seat in a game, the time is read afresh. Nobody else's command or lost
-  connection changes it.
+- A turn's two minutes start when the server announces it, however late that reaches you. No command
+  or lost connection restarts them, so coming and going adds nothing.
+- Your minute to rejoin starts afresh each time that you leave a game. Nobody else's command or lost
+  connection changes when it started.
 - A client's deadline for silence is 30 minutes after its last line or the start of its latest game,
   whichever is later. Noting those two times, and keeping to the deadline, are only tested.
 
@@ -101,26 +106,26 @@ and always pluck the two highest bundles.
 - No command or lost connection changes a game, except a move by the player whose turn it is. None
   removes a party in the middle of a game while somebody else is connected to it, or while fewer than
   1,000 games are counted as waiting.
-- A party with nobody connected is stored only if it has a game and room to wait. When the timer comes
-  to end its wait, it's forgotten exactly if each of its people has been away for a minute.
-- Once a client's last words are waiting to be sent, no command of theirs changes anything.
+- A party with nobody connected is kept only if it has a game and room to wait. When the timer checks
+  it, it's forgotten exactly if each of its people has been away for a minute.
+- Once the server has a goodbye waiting for you, no command of yours changes anything.
 
 **Secrets**
 - After any move or forfeit, a new tie is known only to its maker. An older one is known to the same
   players as before, and to the mover too if they felt or retied it.
 - The text for a `look`, the text after a move and the reason for refusing a move are the same
   whatever the ties that you don't know, and whatever chance has in store. That takes as given where
-  each bundle is, which ones sag, and the news that you may hear.
+  each bundle is, which ones are loose, and the news that you may hear.
 - The text that's made for a seat is addressed only to the client that holds it. News that a tie
   was uncovered or has snapped goes only to those who knew it already, or who have just made, felt
   or retied it.
-- A seat's key is 16 random bytes, drawn when its player joins. No message with it is addressed to
-  anyone else. A rejoin takes or shows a seat only if it has that seat's key.
+- A seat's key is 16 random bytes, drawn when its player joins. The server addresses it to nobody
+  else, unless you `say` it yourself. A rejoin takes or shows a seat only if it has that seat's key.
 - Each game's chance starts from 64 random bits that are drawn for it.
 
 **Computers**
-- A computer's view is the same whatever the ties that its seat doesn't know, and whatever chance has
-  in store. Each of its moves is chosen from a view, and its luck is drawn afresh for each turn.
+- A computer chooses each move from its view of the board. That view is the same whatever the ties
+  that its seat doesn't know, and whatever chance has in store. Its luck is drawn afresh for each turn.
 - Every move that it makes is allowed, and it can't go on forever. Unless it panics, it ends its turn
   or the game. It never takes a person's turn.
 
@@ -128,16 +133,14 @@ and always pluck the two highest bundles.
 - What you say is addressed only to clients in your party, as "NAME says: TEXT" with the name of your
   own seat. It's refused exactly when you're in no party, or the text is empty or has a control
   character once its spaces and tabs are tidied. Then it's addressed to nobody.
-- A `say` changes no game, seat or turn's clock. Passing it on leaves the rest of each client's waiting
-  output as it was, and tells nobody goodbye.
-
-These proofs stop where a message is addressed to a client, and say nothing of how long the server
-takes to act.
+- A `say` changes no game, seat or turn's clock. It drops no news of the game, and doesn't itself
+  tell anyone goodbye. But a flood of talk can still hold up a slow reader's prompt while their turn
+  runs out, or help to get them cut off (see REVIEWS.md).
 
 ## What's only tested
 - Random games are compared with a model that takes nothing from the game but its seed. That covers
-  scores, when a turn ends, when a handful is spilled, when the bear dances or is tugged, how many
-  knots are strained and which, that a bundle is tied where its player said, and that the news tells
+  scores, when a turn ends, when a handful is spilled, when the bear dances, when knots are
+  strained, how many and which, that a bundle is tied where its player said, and that the news tells
   of the falls and snaps that really happened. That the public news gives away no tie is only
   tested too.
 - That the words agree with the game. The model has its own words, and every line that each seat is
@@ -155,8 +158,8 @@ takes to act.
 - That the others can send a player only a little text at a time, apart from talk, and that a join or
   a rejoin within the limits gets in.
 - How talk is tidied, that everyone in the party hears it, in order with the news, and that it ends
-  only the speaker's silence. That a flood of it doesn't cut off a player who has stopped reading, or
-  hold up their moves. The last of those is tested only on loopback sockets.
+  only the speaker's silence. That a flood of talk alone doesn't cut off a player who has stopped
+  reading, or hold up their moves. The last of those is tested only on loopback sockets.
 - That computers play within two seconds, win often enough, and are told of in a person's words.
   Inviting, dismissing and giving way.
 - Counting the games that wait, and that the timer finds each one when its minute is up.
