@@ -86,3 +86,34 @@ test "its own luck decides where it ties a bundle, and every pair of anchors is 
 
   expect counts.size == 15 and counts.values().all(count => 60 <= count <= 140)
 }
+
+// Plays a game in which the first seat ties at random and passes at each door, and the others are
+// computers. Returns whether one plucked the last of bundles 1 to 6 while a later one was worn.
+fn wrecks_bear(seed: Int) -> Bool {
+  var play = Game.new(3, seed), rng = random.stream(seed, 1)
+  while play.stage() is not :over {
+    if play.mover() == 0 {
+      if play.stage() is :dressing {
+        take_plain_turn(edit play, edit rng)
+      } else {
+        _ = play.play(0, :stop)
+      }
+
+      continue
+    }
+
+    var worn = play.bear.numbers_at(:worn)
+    for event in take_turn(edit play, rng.next()) {
+      if event is :fell(fallen, _) { worn.retain(number => not fallen.has(number)) }
+      :plucked(_, plucked) = event else continue
+      if worn.size > 1 and worn.filter(number => number <= 6) == [plucked] { return true }
+      worn.retain(number => number != plucked)
+    }
+  }
+
+  false
+}
+
+test "in 2,000 games, no computer plucks the top row's last bundle while a later one is worn" {
+  expect List.filled_by(2000, seed => wrecks_bear(seed)).count(is_wrecked => is_wrecked) == 0
+}
