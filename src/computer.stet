@@ -11,6 +11,11 @@ pub fn take_turn(edit play: Game, seed: u64) -> List<Event> {
   claim terminates
   claim play.turn == old play.turn + 1 or play.stage() is :over
 
+  // It never plucks what plainly holds up the rest of the bear.
+  claim before Game.play(played, _, move) {
+    if move is :pluck(number) { not played.hangs_on(number) }
+  }
+
   // It can't cheat: each move is chosen from a view, and is made in this turn.
   claim before Game.play(played, _, move) {
     played.turn == old play.turn and last strategy.choose returned chosen and move == chosen

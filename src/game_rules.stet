@@ -35,6 +35,12 @@ pub spec fn Game.most_moves_left(self) -> Int {
   (if @has_felt { 1 } else { 2 }) + @bear.bundles.count(bundle => bundle.place is :worn)
 }
 
+// Some other bundle is worn, but none in the top row. Only that row can be tied to the dancer.
+pub spec fn Game.hangs_on(self, number: Int) -> Bool {
+  (any other in 1..=@bear.bundles.size { other != number and wears(@bear, other) })
+    and every other in 1..=2 * @players { other == number or not wears(@bear, other) }
+}
+
 pub spec fn wears(bear: Bear, number: Int) -> Bool {
   1 <= number <= bear.bundles.size and bear.bundles[number - 1].place is :worn
 }
