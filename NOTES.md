@@ -78,6 +78,8 @@
 - A computer moves under a person's rules and charges, and the others are told of it in the same
   words. It finishes its turn within two seconds, and the next person has their full two minutes.
   Where it ties its bundles varies by chance from game to game.
+- A computer never plucks the top row's last bundle while any other is worn. For that, it doesn't count
+  a top-row bundle of its own whose knot to the dancer has snapped.
 - A name is a letter and then letters, digits or hyphens, up to 16 in all. Case is ignored.
   A `join`, `invite` or `dismiss` with anything else for a name isn't a command.
 - `say TEXT` sends "NAME says: TEXT" to everyone who's connected to the party, at any time, with no

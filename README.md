@@ -65,8 +65,9 @@ A computer sees only its own board. It ties each bundle to two random earlier on
 guesses how likely each pluck is to bring something down, from the ties that it knows and those that
 are likely to be hidden. It feels the bundle that looks best, and then keeps plucking the best for
 as long as the likely gain outweighs a spill. It reties instead if no first pluck looks worth 5
-points, and one time in ten anyway. It wins about 55% of games against two players who tie at random
-and always pluck the two highest bundles.
+points, and one time in ten anyway. It never plucks the top row's last bundle while another is worn.
+It wins about 55% of games against two players who tie at random and always pluck the two highest
+bundles.
 
 ## What's proved
 The proofs cover what the rules decide, and whom each message is addressed to. It's only tested that
@@ -128,6 +129,7 @@ Nothing is proved about how soon it acts, or how soon you hear.
   that its seat doesn't know, and whatever chance has in store. Its luck is drawn afresh for each turn.
 - Every move that it makes is allowed, and it can't go on forever. Unless it panics, it ends its turn
   or the game. It never takes a person's turn.
+- It never plucks the top row's last bundle while any other is worn.
 
 **Talk**
 - What you say is addressed only to clients in your party, as "NAME says: TEXT" with the name of your

@@ -1,5 +1,6 @@
 // What the player whose turn it is can see of a game: their board and their prompt, as data.
 import ./game { Game, Move, bundles_per_turn }
+import ./ties { dancer }
 
 // A bundle that's still worn.
 pub data Straw { number: Int, worth: Int, is_innermost: Bool, is_own: Bool, is_loose: Bool }
@@ -21,6 +22,10 @@ pub fn View.new(play: Game) -> View {
     result.worn.size > 0 and every move: Move {
       if result.allows(move) { play.allows(play.mover(), move) }
     }
+  }
+
+  claim every number: Int {
+    if play.hangs_on(number) { result.hangs_on(number) }
   }
 
   bear = play.bear
@@ -48,6 +53,19 @@ fn straw_at(play: Game, number: Int) -> Straw {
     is_own: bundle.dressed_by == play.mover(),
     is_loose: play.bear.is_loose(number),
   }
+}
+
+// Whether other bundles are worn, and it's plain that they would all fall with this one.
+pub fn View.hangs_on(self, number: Int) -> Bool {
+  @worn.any(straw => straw.number != number)
+    and not @worn.any(straw => straw.number != number and @may_be_tied_to_dancer(straw))
+}
+
+// Only the innermost can be, and a player knows when such a knot of their own has snapped.
+fn View.may_be_tied_to_dancer(self, straw: Straw) -> Bool {
+  straw.is_innermost
+    and (not straw.is_own
+      or @knots.any(knot => knot.touches(straw.number) and knot.touches(dancer)))
 }
 
 // A view is the same whatever the ties that its player doesn't know, and whatever chance has in
