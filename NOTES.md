@@ -21,7 +21,7 @@
 11. No turn outlasts two minutes, however its player comes and goes.
 12. What I'm told of falls, charges, knots and scores is what really happened.
 13. A computer can't cheat. It never peeks at a tie that its seat doesn't know, or at which knots
-    chance will strain.
+    chance will strain, not even by trying a move on a copy of the bear.
 14. A computer never holds up a game.
 15. No party lasts beyond a minute with no person connected to it.
 16. What I say is heard only in my party, and only under my own name.

@@ -127,6 +127,7 @@ Nothing is proved about how soon it acts, or how soon you hear.
 **Computers**
 - A computer chooses each move from its view of the board. That view is the same whatever the ties
   that its seat doesn't know, and whatever chance has in store. Its luck is drawn afresh for each turn.
+  Every move that it tries is kept, so it can't try one on a copy of the bear.
 - Every move that it makes is allowed, and it can't go on forever. Unless it panics, it ends its turn
   or the game. It never takes a person's turn.
 - It never plucks the top row's last bundle while any other is worn.

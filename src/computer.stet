@@ -29,6 +29,13 @@ pub fn take_turn(edit play: Game, seed: u64) -> List<Event> {
     last View.new returned made and identical(given, made)
   }
 
+  // Nor can it try a move on a copy: each is made in the game that the last one left, and is kept.
+  claim before Game.play(played, _, _) {
+    Game.play never called or (last Game.play(left) returned _ and identical(played, left))
+  }
+
+  claim Game.play never called or (last Game.play(left) returned _ and identical(play, left))
+
   var events = List<Event>(), luck = random.new(seed), felt: Int? = none
   turn = play.turn
   while play.turn == turn and play.stage() is not :over {

@@ -117,3 +117,35 @@ fn wrecks_bear(seed: Int) -> Bool {
 test "in 2,000 games, no computer plucks the top row's last bundle while a later one is worn" {
   expect List.filled_by(2000, seed => wrecks_bear(seed)).count(is_wrecked => is_wrecked) == 0
 }
+
+// Returns a game at the first seat's first door. The second seat has tied bundle 9 to `anchor`
+// alone, and all the others hang on 3 and 4.
+fn game_with_9_on(anchor: Int, seed: u32) -> Game {
+  var play = Game.new(3, seed)
+  for number in 7..=24 {
+    _ = play.play(play.mover(), if number == 9 { :tie(anchor, none) } else { :tie(3, 4) })
+  }
+
+  play
+}
+
+fn is_move(event: Event) -> Bool {
+  event is :felt(_, _) | :plucked(_, _) | :retied(_, _) | :stopped(_, _)
+}
+
+test "it makes the same moves in two games for as long as it's shown the same" (
+  seed: u32,
+  luck: u64,
+) {
+  var risky = game_with_9_on(1, seed), safe = game_with_9_on(5, seed)
+  expect View.new(risky) == View.new(safe)
+
+  one = game.news_for(0, take_turn(edit risky, luck))
+  other = game.news_for(0, take_turn(edit safe, luck))
+  expect one[0] == other[0]
+  for at in 0..min(one.size, other.size) {
+    if one[at] == other[at] { continue }
+    expect not (is_move(one[at]) and is_move(other[at]))
+    break
+  }
+}

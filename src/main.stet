@@ -32,6 +32,10 @@ claim never uses village.Party.look except [village.Village.obey]
 claim never uses view.View.new except [computer.take_turn]
 claim never uses game.Game.play except [village.Village.play, computer.take_turn]
 
+// Nobody finds out what would fall by trying it on a copy of the bear.
+claim never uses bear.Bear.pluck except [game.Game.play]
+claim never uses bear.Bear.shake except [game.Game.play, game.Game.forfeit_turn]
+
 // Only the timer makes a move for someone else, and only through the check that they're overdue,
 // or are a computer.
 claim never uses game.Game.forfeit_turn except [village.Village.hurry]
