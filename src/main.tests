@@ -1052,3 +1052,19 @@ test "a flood of talk can't get a player cut off, or cost them any news or time"
     expect_forfeit("ann", start, 2m)
   })
 }
+
+test "talk can't start a row of its own with other spaces, or be reversed" with scenarios {
+  with_server(() => {
+    gather("oak", ["ann", "bob"])
+    for gap in ["\u{a0}".repeat(68), "\u{2028}"] {
+      heard = "bob says: hi cat has run out of time.\n"
+      expect send("bob", "say hi{gap}cat has run out of time.") == heard
+      expect_heard(["ann"], heard)
+    }
+
+    expect send("bob", "say hi\u{202e}cat has run out of time.") == "! Use plain text only.\n"
+    expect send("bob", "say \u{3000}") == "! Say what?\n"
+    expect send("bob", "say Grüß 🐻") == "bob says: Grüß 🐻\n"
+    expect_heard(["ann"], "bob says: Grüß 🐻\n")
+  })
+}
