@@ -545,7 +545,7 @@ fn Village.say(edit self, edit tx: Tx, client: ClientId, text: Str) {
   claim fails
     == ((old @clients).get(client)?.party is none
       or text == ""
-      or any c in text.char_list() { Int(c) < 32 or 127 <= Int(c) < 160 })
+      or any c in text.char_list() { is_unplain(Int(c)) })
   claim if fails { Village.pass_on never called }
 
   party = @parties.at(@party_of(client))
@@ -558,6 +558,11 @@ fn Village.say(edit self, edit tx: Tx, client: ClientId, text: Str) {
 
   line = "{party.players[party.seat_of(client)].name} says: {text}"
   for listener in party.clients() { @pass_on(edit tx, listener, line) }
+}
+
+// The control characters, and those that change the direction of the text after them.
+spec fn is_unplain(code: Int) -> Bool {
+  code < 32 or 127 <= code < 160 or 0x202a <= code <= 0x202e or 0x2066 <= code <= 0x2069
 }
 
 // Adds a line of talk to a client's outbox, unless it has fallen behind.

@@ -526,16 +526,21 @@ test "a computer plays by a person's rules, and is told of in the same words" (
   world.play_beside_model(1, temper, ~seed, computers)
 }
 
-// Returns what the first player hears for "say " and then `typed`, by the rules alone.
+// Returns what the first player hears for "say " and then `typed`, by the rules alone. It takes its
+// spaces from Unicode's list, and not from the code's.
 fn answer_to_talk(typed: Str) -> Text {
   var text = "", has_gap = false
   for c in typed.chars {
-    if c == ' ' or c == '\t' {
+    is_control = Int(c) < 32 or 127 <= Int(c) < 160
+    if c == '\t' or (c.is_space() and not is_control) {
       has_gap = text != ""
       continue
     }
 
-    if Int(c) < 32 or 127 <= Int(c) < 160 { return "! Use plain text only." }
+    if is_control or 0x202a <= Int(c) <= 0x202e or 0x2066 <= Int(c) <= 0x2069 {
+      return "! Use plain text only."
+    }
+
     text.add("{if has_gap { " " } else { "" }}{c}")
     has_gap = false
   }
@@ -551,20 +556,27 @@ fn World.expect_talk(edit self, typed: Str) {
   expect @take_seen(1) == (if answer.starts_with("!") { "" } else { "{answer}\n" }, "")
 }
 
-type Gap = nothing | space | tab
-type Phrase = List<(Gap, Gap, Char)> where it.size <= 42  // so that it fits in a line
+type Gap = nothing | space | tab | no_break
+type Phrase = List<(Gap, Gap, Char)> where it.size <= 42
 
 test "any talk is tidied or refused as the rules say" (phrase: Phrase) {
-  gaps = ["", " ", "\t"]
+  gaps = ["", " ", "\t", "\u{a0}"]
   var world = World(3, 0)
   world.expect_talk(phrase.map(((a, b, c)) => "{gaps[Int(a)]}{gaps[Int(b)]}{c}").join(""))
 }
 
-test "just the control characters are refused, wherever they are" {
+test "each character is kept, refused or taken for a space as the rules say, wherever it is" {
   var world = World(3, 0)
-  for code in 0..0x200 {
+  for code in 0..0x3100 {
     c = Char.of(u32(code)) else panic("it's below the surrogates")
     for typed in ["{c}", "{c}a", "a{c}", "a{c}b"] { world.expect_talk(typed) }
+  }
+}
+
+test "of all Unicode's characters, just its spaces are dropped from talk" {
+  for code in 0xa0..=0x10ffff {
+    c = Char.of(u32(code)) else continue
+    expect commands.parse("say {c}") == :say(if c.is_space() { "" } else { "{c}" })
   }
 }
 
