@@ -84,9 +84,11 @@
   A `join`, `invite` or `dismiss` with anything else for a name isn't a command.
 - `say TEXT` sends "NAME says: TEXT" to everyone who's connected to the party, at any time, with no
   board or prompt after it. It isn't kept for those who are away. Spaces and tabs at TEXT's ends are
-  dropped, and each run of them inside it becomes one space.
+  dropped, and each run of them inside it becomes one space. U+00A0, U+1680, U+2000 to U+200A,
+  U+2028, U+2029, U+202F, U+205F and U+3000 count as spaces in TEXT, but don't end the word `say`.
 - `say` is refused outside a party, with no text, or with a control character other than a tab
-  (U+0000 to U+001F or U+007F to U+009F), in that order. Only the speaker hears of that.
+  (U+0000 to U+001F or U+007F to U+009F) or one that turns text round (U+202A to U+202E or U+2066 to
+  U+2069), in that order. Only the speaker hears of that.
 - Someone who has fallen far behind misses talk until they catch up, and is still sent everything
   else. That's when 192 KB is on its way to them, or 16 KB of talk is waiting to be sent. Talk doesn't
   count toward the 64 KB that may pile up.

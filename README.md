@@ -35,6 +35,9 @@ starts.
 Talk isn't kept, so you don't hear what was said while you were away. If your client falls far behind
 in reading, you miss talk until it catches up, but nothing of the game.
 
+Long talk can wrap on your screen, and only its first row bears the speaker's name. So a later row can
+look like the server's words, or someone else's.
+
 Your key stays the same from one of a party's games to the next. Leaving and joining again between
 games gets you a new key, so do that if someone else has seen yours.
 
@@ -134,8 +137,8 @@ Nothing is proved about how soon it acts, or how soon you hear.
 
 **Talk**
 - What you say is addressed only to clients in your party, as "NAME says: TEXT" with the name of your
-  own seat. It's refused exactly when you're in no party, or the text is empty or has a control
-  character once its spaces and tabs are tidied. Then it's addressed to nobody.
+  own seat. It's refused exactly when you're in no party, or the tidied text is empty, or has a
+  control character or one of the nine that turn text round. Then it's addressed to nobody.
 - A `say` changes no game, seat or turn's clock. It drops no news of the game, and doesn't itself
   tell anyone goodbye. But a flood of talk can still hold up a slow reader's prompt while their turn
   runs out, or help to get them cut off (see REVIEWS.md).

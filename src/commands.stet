@@ -3,7 +3,6 @@ import ./game { Move }
 
 pub const max_name_size = 16
 const whitespace = ascii_set(" \t\n\r\u{c}")  // what `words` splits at
-const blanks = ascii_set(" \t")
 
 // The name of a player or a party. Others see it, so it can't be made to pass for a message.
 pub type Name = Text where is_name(it)
@@ -57,5 +56,18 @@ pub fn parse(line: [u8]) -> Command? {
   }
 }
 
+// Drops the blanks at each end, and makes each run of them inside into one space.
+fn tidy(text: Str) -> Text {
+  var spaced = ""
+  for c in text.chars {
+    spaced.push_char(if is_blank(c) { ' ' } else { c })
+  }
+
+  spaced.split(' ').filter(word => word != "").join(" ")
+}
+
 // Other whitespace is left in, so that it's refused as any control character is.
-fn tidy(text: Str) -> Text { text.split_in(blanks).filter(word => word != "").join(" ") }
+fn is_blank(c: Char) -> Bool {
+  c is ' ' | '\t' | '\u{a0}' | '\u{1680}' | '\u{2000}'..='\u{200a}'
+    or c is '\u{2028}' | '\u{2029}' | '\u{202f}' | '\u{205f}' | '\u{3000}'
+}

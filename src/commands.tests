@@ -4,10 +4,10 @@ expect parse("Invite DOT") == :invite("dot")
 expect parse("dismiss dot") == :dismiss("dot")
 expect parse("tie 3") == :move(:tie(3, none))
 expect parse("tie 3 12") == :move(:tie(3, 12))
-expect parse(" \tSaY\t Grüß \t DICH!\u{a0} \t") == :say("Grüß DICH!\u{a0}")
+expect parse(" \tSaY\t Grüß \t DICH!\u{a0} \t") == :say("Grüß DICH!")
 expect parse("say \t ") == :say("")
 
-test "talk keeps the whitespace that isn't a space or a tab, wherever it is" {
+test "talk keeps the control characters other than a tab, wherever they are" {
   text = each("\r", "\ra", "a\r", "a\u{c}b", "\u{b}")
   expect parse("say {text}") == :say(text)
 }

@@ -551,13 +551,15 @@ fn Village.say(edit self, edit tx: Tx, client: ClientId, text: Str) {
   party = @parties.at(@party_of(client))
   if text.is_empty() { fail Refused { reason: "Say what?" } }
 
-  // With a control character, talk could pass for someone else's, or for the server's words.
-  if text.char_list().any(c => c is '\u{0}'..='\u{1f}' | '\u{7f}'..='\u{9f}') {
-    fail Refused { reason: "Use plain text only." }
-  }
+  if text.char_list().any(c => can_disguise(c)) { fail Refused { reason: "Use plain text only." } }
 
   line = "{party.players[party.seat_of(client)].name} says: {text}"
   for listener in party.clients() { @pass_on(edit tx, listener, line) }
+}
+
+// With one of these, talk could pass for someone else's, or for the server's words.
+fn can_disguise(c: Char) -> Bool {
+  c is '\u{0}'..='\u{1f}' | '\u{7f}'..='\u{9f}' | '\u{202a}'..='\u{202e}' | '\u{2066}'..='\u{2069}'
 }
 
 // The control characters, and those that change the direction of the text after them.
