@@ -1068,3 +1068,74 @@ test "talk can't start a row of its own with other spaces, or be reversed" with 
     expect_heard(["ann"], "bob says: Grüß 🐻\n")
   })
 }
+
+const too_much_talk = "! There's too much talk. Try again in a few seconds.\n"
+const remark = "a".repeat(252)
+
+test "a flood of talk doesn't hold up a slow reader's prompt" with scenarios {
+  with_server(() => {
+    gather("oak", ["bob", "ann"])
+    _ = send("bob", "invite dot\nstart")
+    _ = receive("ann")
+    for _ in 0..20 { _ = send("bob", "say {remark}\n".repeat(100)) }
+    _ = send("bob", "tie 1\ntie 1")
+
+    // At 2,000 bytes a second, she reads all of this within three seconds.
+    told = receive("ann")
+    expect told.size <= 6000 and told.count("bob says: ") == 5
+    expect told.ends_with("> Put on bundle 9, worth 6: tie A, or tie A B (from 1 to 8).\n")
+    expect send("ann", "tie 1").starts_with("ann puts on bundle 9.\n")
+  })
+}
+
+test "a seat may say five lines in ten seconds, and rejoining doesn't renew them" with scenarios {
+  with_server(() => {
+    (start, rejoins) = start_timed_game()
+    five = "say 1\nsay 2\nsay 3\nsay 4\nsay 5"
+    heard = "bob says: 1\nbob says: 2\nbob says: 3\nbob says: 4\nbob says: 5\n"
+    expect send("bob", "{five}\nsay 6") == "{heard}{too_much_talk}"
+    expect_heard(["ann", "cat"], heard)
+    expect send("bob", "say\nsay \u{1b}") == "! Say what?\n! Use plain text only.\n"
+    expect send("ann", "say hi") == "ann says: hi\n"
+    expect_heard(["bob", "cat"], "ann says: hi\n")
+
+    wait_until(start, 5s)
+    _ = send("bob", "leave\n{rejoins[1]}")
+    wait_until(start, 9s)
+    expect send("bob", five) == too_much_talk.repeat(5)
+    expect_heard(["ann", "cat"], "bob leaves.\nbob is back.\n")
+    wait_until(start, 12s)
+    expect send("bob", five) == heard
+    expect_heard(["ann", "cat"], heard)
+  })
+}
+
+test "a party may say 25 lines in ten seconds, however its seats change" with scenarios {
+  with_server(() => {
+    gather("oak", ["ann"])
+    gather("elm", ["eve"])
+    visit = "join oak bob\n{"say hi\n".repeat(5)}leave\n"
+    expect send("bob", "{visit.repeat(5)}join oak bob\nsay hi").ends_with(too_much_talk)
+    expect receive("ann").count("bob says: hi\n") == 25
+    expect send("ann", "say hi") == too_much_talk
+    expect send("eve", "say hi") == "eve says: hi\n"
+
+    // What the party's limit refuses doesn't count toward her seat's.
+    wait(5s)
+    expect send("ann", "say hi\n".repeat(5)) == too_much_talk.repeat(5)
+    wait(6s)
+    expect send("ann", "say hi") == "ann says: hi\n"
+    expect_heard(["bob"], "ann says: hi\n")
+  })
+}
+
+test "talk that's refused for being too much still ends a silence" with scenarios {
+  with_server(() => {
+    gather("oak", ["ann"])
+    _ = send("ann", "say hi\n".repeat(5))
+    wait(5s)
+    refused = checkpoint()
+    expect send("ann", "say hi") == too_much_talk
+    expect_silence_ends("ann", refused, 30m)
+  })
+}
