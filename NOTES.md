@@ -89,6 +89,9 @@
 - `say` is refused outside a party, with no text, or with a control character other than a tab
   (U+0000 to U+001F or U+007F to U+009F) or one that turns text round (U+202A to U+202E or U+2066 to
   U+2069), in that order. Only the speaker hears of that.
+- Each seat may say five lines in any ten seconds, and each party 25. Rejoining renews neither, and
+  a join between games gets a new seat. Any more are refused, after `say`'s other refusals. A refused
+  line counts toward neither limit.
 - Someone who has fallen far behind misses talk until they catch up, and is still sent everything
   else. That's when 192 KB is on its way to them, or 16 KB of talk is waiting to be sent. Talk doesn't
   count toward the 64 KB that may pile up.

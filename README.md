@@ -32,6 +32,9 @@ games are waiting already. Those places are first come, first served, and a game
 forgotten at once. You're disconnected after 30 minutes without typing, counted afresh when your game
 starts.
 
+Each seat may say five lines in any ten seconds, and a whole party 25. A very slow reader can still be
+held up by that much, and get their prompt late.
+
 Talk isn't kept, so you don't hear what was said while you were away. If your client falls far behind
 in reading, you miss talk until it catches up, but nothing of the game.
 
@@ -137,11 +140,11 @@ Nothing is proved about how soon it acts, or how soon you hear.
 
 **Talk**
 - What you say is addressed only to clients in your party, as "NAME says: TEXT" with the name of your
-  own seat. It's refused exactly when you're in no party, or the tidied text is empty, or has a
-  control character or one of the nine that turn text round. Then it's addressed to nobody.
+  own seat. It's refused exactly when you're in no party, or the tidied text is empty or has a
+  control character or one of the nine that turn text round, or it's counted as too much talk. Then
+  it's addressed to nobody. The counting is only tested.
 - A `say` changes no game, seat or turn's clock. It drops no news of the game, and doesn't itself
-  tell anyone goodbye. But a flood of talk can still hold up a slow reader's prompt while their turn
-  runs out, or help to get them cut off (see REVIEWS.md).
+  tell anyone goodbye. But talk can still help to get a slow reader cut off (see REVIEWS.md).
 
 ## What's only tested
 - Random games are compared with a model that takes nothing from the game but its seed. That covers
@@ -161,11 +164,11 @@ Nothing is proved about how soon it acts, or how soon you hear.
 - The rest of the server: the other wording, that a client's messages reach its connection, that a
   client holds one seat at most, parties, and the timer that watches each turn. So it's only tested
   that a stalled game really ends.
-- That the others can send a player only a little text at a time, apart from talk, and that a join or
+- That the others can send a player only a little text at a time, and that a join or
   a rejoin within the limits gets in.
 - How talk is tidied, that everyone in the party hears it, in order with the news, and that it ends
-  only the speaker's silence. That a flood of talk alone doesn't cut off a player who has stopped
-  reading, or hold up their moves. The last of those is tested only on loopback sockets.
+  only the speaker's silence. That it keeps to both limits, and that a flood of it doesn't hold up the
+  prompt of someone who reads 2,000 bytes a second.
 - That computers play within two seconds, win often enough, and are told of in a person's words.
   Inviting, dismissing and giving way.
 - Counting the games that wait, and that the timer finds each one when its minute is up.

@@ -1020,9 +1020,14 @@ test "talk ends the speaker's silence, and nobody else's" with scenarios {
 test "when several talk at once, everyone hears all of it in the same order" with scenarios {
   with_server(() => {
     gather("oak", trio)
-    lines = List.filled_by(50, number => "say {number}").join("\n")
-    replies = simulate(only: [], () => tasks.map(trio, name => send(name, lines)))
-    heard = List.filled_by(3, at => replies[at] + receive(trio[at]))
+    var heard: List<Text> = ["", "", ""]
+    for first in 0..50 by 5 {
+      lines = List.filled_by(5, at => "say {first + at}").join("\n")
+      replies = simulate(only: [], () => tasks.map(trio, name => send(name, lines)))
+      for at, name in trio { heard[at].add(replies[at] + receive(name)) }
+      wait(10s)
+    }
+
     expect heard.all(text => text == heard[0]) and heard[0].lines().size == 150
     for name in trio {
       expect heard[0].lines().filter_map(line => line.strip_prefix("{name} says: ")).join(" ")
@@ -1038,8 +1043,10 @@ test "a flood of talk can't get a player cut off, or cost them any news or time"
     (start, _) = start_timed_game()
     line = "a".repeat(252)
     for _ in 0..10 {
-      expect send("cat", "say {line}\n".repeat(50)) == "cat says: {line}\n".repeat(50)
-      expect_heard(["bob"], "cat says: {line}\n".repeat(50))
+      heard = "cat says: {line}\n".repeat(5)
+      expect send("cat", "say {line}\n".repeat(50)) == heard + too_much_talk.repeat(45)
+      expect_heard(["bob"], heard)
+      wait(10s)
     }
 
     // Ann has read nothing all this time.

@@ -23,6 +23,11 @@ const output_added = tasks.Notify.new()
 // Each seat counts its own rejoins, so that nobody else can use them up.
 const arrival_limit = WindowLimit { n: 20, per: 10s }
 
+// Talk that comes faster than a player reads would hold up their prompt. The party has a limit of
+// its own, since anyone can take a new seat between games.
+const seat_talk_limit = WindowLimit { n: 5, per: 10s }
+const party_talk_limit = WindowLimit { n: 25, per: 10s }
+
 pub shared port Shared = SharedState<Village>
 
 pub type ClientId = Int
@@ -63,6 +68,7 @@ type Person {
   client: ClientId?,
   last_left: MonotonicTime? = none,
   rejoins: Window = Window.new(),
+  talk: Window = Window.new(),
 }
   // The timer relies on this, and a panic there would end the server.
   claim @client is not none or @last_left is not none
@@ -73,6 +79,7 @@ data Party {
   game: Game? = none,
   turn_began: MonotonicTime? = none,
   joins: Window = Window.new(),
+  talk: Window = Window.new(),
 }
 
 // Apart from the games that wait, a party lasts only while a client is in it. So the listener's
@@ -212,7 +219,12 @@ spec fn Village.respects_games_of(
 
 // No game, seat or clock has changed, and nobody has been sent anything else or told goodbye.
 spec fn Village.differs_only_in_talk_from(self, before: Village) -> Bool {
-  identical(@parties, before.parties)
+  (every name: Name {
+    match before.parties.get(name) {
+      none => not @parties.has(name)
+      some(was) => @parties.get(name) is some(now) and now.differs_only_in_talk_from(was)
+    }
+  })
     and @waiting_games == before.waiting_games
     and every client: ClientId {
       if before.clients.get(client) is some(was) {
@@ -221,6 +233,19 @@ spec fn Village.differs_only_in_talk_from(self, before: Village) -> Bool {
           and now.game_began == was.game_began
           and now.outbox.text == was.outbox.text
           and now.outbox.is_last == was.outbox.is_last
+      }
+    }
+}
+
+// Only the counts of talk have changed.
+spec fn Party.differs_only_in_talk_from(self, before: Party) -> Bool {
+  identical(self, Party { ..before, players: @players, talk: @talk })
+    and @players.size == before.players.size
+    and every seat, player in before.players {
+      @players[seat].name == player.name and match player.person {
+        none => @players[seat].person is none
+        some(was) =>
+          @players[seat].person is some(now) and identical(now, Person { ..was, talk: now.talk })
       }
     }
 }
@@ -545,16 +570,30 @@ fn Village.say(edit self, edit tx: Tx, client: ClientId, text: Str) {
   claim fails
     == ((old @clients).get(client)?.party is none
       or text == ""
-      or any c in text.char_list() { is_unplain(Int(c)) })
+      or (any c in text.char_list() { is_unplain(Int(c)) })
+      or count_talk failed _)
   claim if fails { Village.pass_on never called }
 
-  party = @parties.at(@party_of(client))
+  party_name = @party_of(client)
   if text.is_empty() { fail Refused { reason: "Say what?" } }
 
   if text.char_list().any(c => can_disguise(c)) { fail Refused { reason: "Use plain text only." } }
 
-  line = "{party.players[party.seat_of(client)].name} says: {text}"
+  var party = copy @parties.at(party_name)
+  seat = party.seat_of(client)
+  edit person = party.players[seat].person else panic("only a person has a client")
+  count_talk(edit person.talk, seat_talk_limit)
+  count_talk(edit party.talk, party_talk_limit)
+
+  line = "{party.players[seat].name} says: {text}"
   for listener in party.clients() { @pass_on(edit tx, listener, line) }
+  @keep(party_name, party)
+}
+
+fn count_talk(edit talk: Window, limit: WindowLimit) {
+  if talk.try_take(limit, Clock.monotonic()) is not :allowed {
+    fail Refused { reason: "There's too much talk. Try again in a few seconds." }
+  }
 }
 
 // With one of these, talk could pass for someone else's, or for the server's words.

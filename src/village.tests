@@ -445,6 +445,7 @@ fn World.play_beside_model(
       expect @take_lines(who) == expected.seen_by(seat)
     }
 
+    _ = tasks.sleep(2s)  // so that there isn't too much talk
     speaker = (rng.choice(people) else panic("someone is a person")).1
     @act(:command(speaker, :say("pluck 1")))
     for (_, who) in people { expect @take_lines(who) == ["p{speaker} says: pluck 1"] }
@@ -549,6 +550,7 @@ fn answer_to_talk(typed: Str) -> Text {
 }
 
 fn World.expect_talk(edit self, typed: Str) {
+  _ = tasks.sleep(2s)  // so that there isn't too much talk
   _ = @take_seen(0)
   @act(:command(0, commands.parse("say {typed}") else panic("it's a command")))
   answer = answer_to_talk(typed)

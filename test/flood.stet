@@ -1,13 +1,15 @@
-// Floods a party with the longest talk, against the built server and over real sockets, whose
+// Floods a slow reader with the longest talk, against the built server and over real sockets, whose
 // buffers a scene doesn't have.
 import exec
 import net
 import settings
+import tasks
 import server/listener { Connection }
 
 const remark = "a".repeat(252)
 const burst = 100
-const bursts = 200
+const bursts = 400
+const bytes_per_second = 2000
 
 fn join(socket: net.Conn, name: Str) -> Connection {
   var connection = listener.wrap_outgoing(socket.id(), 20s)
@@ -33,30 +35,39 @@ fn main() {
     else panic("the server didn't start")
   if Exec.stream(server, :output)?.next() is none { panic("the server didn't start") }
 
-  sockets = List.filled_by(3, _ => net.connect("127.0.0.1", port))
-  var ann = join(sockets[0], "ann"), bob = join(sockets[1], "bob"), cat = join(sockets[2], "cat")
-  cat.send("start\n")
-  skip_to(edit cat, "It's ann's turn.")
-  skip_to(edit bob, "It's ann's turn.")
+  sockets = List.filled_by(2, _ => net.connect("127.0.0.1", port))
+  var bob = join(sockets[0], "bob"), ann = join(sockets[1], "ann")
+  bob.send("invite dot\nstart\n")
+  skip_to(edit bob, "> Put on bundle 7")
+  skip_to(edit ann, "It's bob's turn.")
 
-  // Those who keep up miss nothing. Ann reads none of it, and her moves don't wait until she has.
-  for bundle in 7..=8 {
-    for _ in 0..bursts {
-      bob.send("say {remark}\n".repeat(burst))
-      for _ in 0..burst {
-        expect_next(edit bob, "bob says: {remark}")
-        expect_next(edit cat, "bob says: {remark}")
+  var said = 0
+  for _ in 0..bursts {
+    bob.send("say {remark}\n".repeat(burst))
+    for _ in 0..burst {
+      answer = bob.read_line(1000).utf8_lossy()
+      if answer == "bob says: {remark}" {
+        said += 1
+      } else if not answer.starts_with("! There's too much talk.") {
+        panic("unexpected: {answer}")
       }
     }
-
-    ann.send("tie 1\n")
-    expect_next(edit cat, "ann puts on bundle {bundle}.")
-    skip_to(edit bob, "ann puts on")
   }
 
-  // Once she has caught up, she hears talk again.
-  skip_to(edit ann, "It's bob's turn.")
-  cat.send("say hello\n")
-  expect_next(edit ann, "cat says: hello")
+  bob.send("tie 1\ntie 1\n")
+  skip_to(edit bob, "It's ann's turn.")
+  began = Clock.monotonic()
+  var heard = 0
+  loop {
+    line = ann.read_line(1000).utf8_lossy()
+    _ = tasks.sleep(1s * (line.size + 1) / bytes_per_second)
+    if Clock.monotonic() - began > 3s { panic("ann's prompt is late") }
+    if line.starts_with("bob says: ") { heard += 1 }
+    if line.starts_with("> Put on bundle 9") { break }
+  }
+
+  if said < 5 or heard != said { panic("bob said {said} lines, and ann heard {heard}") }
+  ann.send("tie 1\n")
+  expect_next(edit ann, "ann puts on bundle 9.")
   _ = exec.stop(server, :term, 10s)
 }
