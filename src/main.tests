@@ -1146,3 +1146,47 @@ test "talk that's refused for being too much still ends a silence" with scenario
     expect_silence_ends("ann", refused, 30m)
   })
 }
+
+// The party and all its players but Ann have the longest names.
+const long_party = "a-very-long-name"
+const pest = "a-long-long-pest"
+const with_bots = "ann, {pest}, a-long-long-bot1 (computer), a-long-long-bot2 (computer)"
+
+// Ann joins, and then a pest who invites two computers. Returns when she did.
+fn gather_around_pest() -> Checkpoint {
+  joined = checkpoint()
+  _ = send("ann", "join {long_party} ann")
+  _ = send(pest, "join {long_party} {pest}\ninvite a-long-long-bot1\ninvite a-long-long-bot2")
+  joined
+}
+
+// Every 10.1 seconds, the pest causes all the notices that he may, and talks if `lines` isn't 0.
+// He hears every line of that.
+fn flood(start: Checkpoint, from: Duration, until: Duration, lines: Int = 5) {
+  bot = "a-long-long-bot3"
+  typed = "say {remark}\n".repeat(lines) + "invite {bot}\ndismiss {bot}\n".repeat(20)
+  notices = "{bot} joins {long_party}: {with_bots}, {bot} (computer).\n{may_start}{bot} leaves.\n"
+  var time = from
+  while time < until {
+    wait_until(start, time)
+    expect send(pest, typed) == "{pest} says: {remark}\n".repeat(lines) + notices.repeat(20)
+    time += 10100ms
+  }
+}
+
+// The pest hears that Ann has left at `time`, or up to a second later.
+fn expect_ann_leaves(start: Checkpoint, time: Duration) {
+  wait_until(start, time - 300ms)
+  expect not receive(pest).contains("ann leaves.")
+  wait_until(start, time + 800ms)
+  expect receive(pest).contains("ann leaves.\n")
+}
+
+test "a flood doesn't keep a silent player seated" with scenarios {
+  (from, until) = each((2m, 7m + 10s), (11s, 7m + 10s), (11s, 30m))
+  with_server(() => {
+    joined = gather_around_pest()
+    flood(joined, from, until)
+    expect_ann_leaves(joined, 30m)
+  })
+}
