@@ -1,4 +1,5 @@
 // These tests run the real main on a simulated network and clock.
+import net
 import tasks
 import server/scenarios { Checkpoint, checkpoint, close, send_sigterm, wait, write_bytes }
 import ./words
@@ -1188,5 +1189,40 @@ test "a flood doesn't keep a silent player seated" with scenarios {
     joined = gather_around_pest()
     flood(joined, from, until)
     expect_ann_leaves(joined, 30m)
+  })
+}
+
+// Unlike a named connection, this one can send without reading.
+fn connect() -> net.Conn { net.connect("127.0.0.1", 8090) }
+
+fn type_in(socket: net.Conn, lines: Str) {
+  expect Net.write(socket, lines) is :sent
+  wait(100ms)
+}
+
+// Ann asks for the rules some times, and reads nothing. Then there's a flood, and perhaps a game.
+test "whatever is waiting to be sent to a silent player, their seat goes on time" with scenarios {
+  requests = each(0, 50, 100, 150)
+  (from, lines) = each((1m, 0), (15m, 0), (15m, 5))
+  has_game = each(false, true)
+  with_server(() => {
+    ann = connect()
+    type_in(ann, "join {long_party} ann\n")
+    _ = send(pest, "join {long_party} {pest}\ninvite a-long-long-bot1\ninvite a-long-long-bot2")
+    _ = send(pest, "say hello")
+    start = checkpoint()
+    type_in(ann, "\n{"rules\n".repeat(requests)}")
+
+    flood(start, from, from + 3m, lines)
+    wait_until(start, 20m)
+    if has_game { _ = send(pest, "start") }
+    wait_until(start, 25m)
+    expect not send(pest, "look").contains("ann leaves.")
+
+    // Output of her own that piles up may end her connection sooner.
+    deadline = if has_game { 50m } else { 30m }
+    if requests <= 50 { return expect_ann_leaves(start, deadline) }
+    wait_until(start, deadline + 800ms)
+    expect receive(pest).contains("ann leaves.\n")
   })
 }
