@@ -16,7 +16,7 @@
 6. A game always reaches its end, even if someone stalls or walks away.
 7. Nobody else is shown the key to my seat, and nobody can take my seat without it.
 8. Which knots will be strained is left to chance, afresh in each game.
-9. Nobody can get me cut off by flooding me with notices or talk.
+9. Nobody can get me cut off, or put off my cut-off for silence, by flooding me with notices or talk.
 10. I don't lose a turn until I've had its two minutes, or have been away for a whole minute.
 11. No turn outlasts two minutes, however its player comes and goes.
 12. What I'm told of falls, charges, knots and scores is what really happened.
@@ -102,4 +102,5 @@
   a client has been told goodbye, the rest of its lines are ignored.
 - Silence counts from the later of a client's last line and the start of the latest game in which
   they were seated. A blank or refused line counts, and an unfinished one doesn't. Nothing else that
-  the others do, or that the server sends, restarts it.
+  the others do, or that the server sends, restarts it. The seat goes on time, whether or not the
+  goodbye can be sent.

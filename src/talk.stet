@@ -32,7 +32,10 @@ pub fn handle_connection(edit connection: listener.Connection) {
   var last_line = Clock.monotonic()
   loop {
     outbox = shared_state.change(Shared, (state, _) => state.take_outbox(client))
-    deliver(edit connection, outbox)
+    tasks.cancel_when(
+      () => deliver(edit connection, outbox),
+      () => wait_out_silence(client, last_line),
+    )
     if outbox.is_last { return }
 
     connection.mark_idle()
@@ -61,8 +64,7 @@ fn read_line(
   client: ClientId,
   last_line: MonotonicTime,
 ) -> List<u8>? {
-  deadline = shared_state.read(Shared, state => state.silence_deadline(client, last_line))
-  time_left = deadline - Clock.monotonic()
+  time_left = silence_left(client, last_line)
   if time_left <= 0s { fail listener.EndReason.idle }
   tasks.limit_waits(
     time_left,
@@ -72,6 +74,18 @@ fn read_line(
       () => shared_state.read(Shared, state => state.has_output(client)),
     ),
   )
+}
+
+fn silence_left(client: ClientId, last_line: MonotonicTime) -> Duration {
+  shared_state.read(Shared, state => state.silence_deadline(client, last_line)) - Clock.monotonic()
+}
+
+// Waits until the client has been silent for too long, which the start of a game may put off.
+fn wait_out_silence(client: ClientId, last_line: MonotonicTime) {
+  loop {
+    time_left = silence_left(client, last_line)
+    if time_left <= 0s or tasks.sleep(time_left) is not :woke { return }
+  }
 }
 
 // People type these lines by hand, so a slip mustn't cost them their connection.
