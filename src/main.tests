@@ -1226,3 +1226,80 @@ test "whatever is waiting to be sent to a silent player, their seat goes on time
     expect receive(pest).contains("ann leaves.\n")
   })
 }
+
+test "a flood can't get a player cut off before their silence is up" with scenarios {
+  (until, lines) = each((30m, 5), (7m + 10s, 5), (30m, 0))
+  reads_again = each(true, false)
+  with_server(() => {
+    joined = gather_around_pest()
+    flood(joined, 11s, if reads_again { min(until, 28m) } else { until }, lines)
+    if not reads_again { return expect_ann_leaves(joined, 30m) }
+
+    wait_until(joined, 28m)
+    expect send("ann", "look").ends_with("\nWaiting to start: {with_bots}.\n")
+    expect send(pest, "say sorry") == "{pest} says: sorry\n"
+    expect_heard(["ann"], "{pest} says: sorry\n")
+  })
+}
+
+const quartet: List<Text> = List.filled_by(4, at => "a-long-long-foe{at}")
+
+// Returns all that has arrived.
+fn drain(socket: net.Conn) -> Text {
+  var bytes = List<u8>()
+  while tasks.limit_waits(200ms, () => Net.read(socket, edit bytes, 1 << 16)) is :ok(_) {}
+  bytes.utf8_lossy()
+}
+
+// Ann and four opponents dress a bear, and she reads nothing until the parade. Each opponent takes
+// a minute over their turn, in which all four do `pester` every 11 seconds. Returns what she reads.
+fn dress_with_quartet(pester: fn(Str) -> Text) -> Text {
+  ann = connect()
+  type_in(ann, "join oak ann\n")
+  for name in quartet { _ = send(name, "join oak {name}") }
+  for name in quartet { _ = receive(name) }
+  type_in(ann, "start\n")
+  rejoins = quartet.map(name => rejoin_line(receive(name)))
+  for round in 1..=3 {
+    type_in(ann, "tie 1\ntie 1\n")
+    for name in quartet {
+      expect receive(name).contains("ann puts on bundle {10 * round + 2}.\n")
+    }
+
+    for mover in quartet {
+      began = checkpoint()
+      for seconds in 0..60 by 11 {
+        wait_until(began, 1s * seconds + 1s)
+        for at, name in quartet { expect not send(name, pester(rejoins[at])).contains("\n! ") }
+      }
+
+      wait_until(began, 65s)
+      expect send(mover, "tie 1\ntie 1").contains("{mover} puts on bundle")
+    }
+  }
+
+  drain(ann)
+}
+
+// The lines after the key, less talk, notices, and what chance decides.
+fn game_lines(told: Str) -> List<Text> {
+  game = told.cut_text("If you're cut off").1 else panic("no key was given")
+  game.replace("~", " ")
+    .lines()[1..]
+    .filter(line => not ["says: {remark}", " leaves.", " is back."].any(end => line.ends_with(end)))
+    .map(line => line.replace("-", " ").words().list().join(" "))
+}
+
+test "opponents' floods don't delay a player's moves, or cost her any of the game" with scenarios {
+  var calm = "", flooded = ""
+  with_server(() => {
+    calm = dress_with_quartet(_ => "")
+    for name in quartet { close(name) }
+    wait(31m, jumps: 2000)
+    flooded =
+      dress_with_quartet(rejoin => "say {remark}\n".repeat(5) + "leave\n{rejoin}\n".repeat(19))
+  })
+
+  expect flooded.ends_with("> Your move: feel N, pluck N, retie N or stop.\n")
+  expect game_lines(flooded) == game_lines(calm)
+}
