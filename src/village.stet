@@ -154,6 +154,7 @@ pub fn Village.connect(edit self, edit tx: Tx) -> ClientId {
 // It's safe to call this twice, as a cleanup may.
 pub fn Village.disconnect(edit self, edit tx: Tx, client: ClientId) {
   claim @respects_games_of(old self, client, :leave)
+  claim Village.tell never called
 
   if @clients.get(client)?.party is some(party_name) { @leave(edit tx, client, party_name) }
   @clients.remove(client)
@@ -165,6 +166,16 @@ pub fn Village.obey(edit self, edit tx: Tx, client: ClientId, command: Command) 
   claim before Village.play(_, _, mover, _) { mover == client }
   claim before Party.look(_, viewer) { viewer == client }
   claim before Village.tell(_, _, reader, _) { Party.look never called or reader == client }
+
+  // What `tell` sends can pile up and end a connection. So only a game's news is sent that way to
+  // anyone else, apart from the goodbye to a connection whose seat is taken with its key.
+  claim before Village.tell(_, _, reader, _) {
+    reader == client
+      or command is :start | :move(_)
+      or (command is :rejoin(name, key)
+        and (old @parties).get(name) is some(party)
+        and party.players.any(player => player.client() == reader and player.has_key(key)))
+  }
 
   // A client that has been told goodbye couldn't hear the answer, so it can change nothing more.
   claim if (old @clients).get(client)?.outbox.is_last == true { identical(self, old self) }
