@@ -1,11 +1,7 @@
 # Notes
 
 ## Open questions about the spec
-- **Is it right that someone who has fallen far behind misses talk?** The ticket has everyone hear
-  every `say`, but a flood of it would then get a slow reader cut off, against rule 9, or hold up
-  their board while their turn ran out. So they miss that talk, and nobody is told. The other way is
-  to limit how fast people may talk, which would also refuse talk that harms nobody. As it is, nothing
-  stops a player from filling the others' screens.
+None.
 
 ## What must always hold
 1. A bundle stays on exactly as long as some chain of ties connects it to the dancer.
@@ -26,6 +22,7 @@
 15. No party lasts beyond a minute with no person connected to it.
 16. What I say is heard only in my party, and only under my own name.
 17. Talking never changes a game, or the time that anyone has for a turn.
+18. While I'm connected, I miss nothing of the game itself, however far behind I am.
 
 ## Other rules
 - Each player dresses eight bundles, two in each layer. The layers are worth 7, 6, 5 and 4. The
@@ -92,14 +89,17 @@
 - Each seat may say five lines in any ten seconds, and each party 25. Rejoining renews neither, and
   a join between games gets a new seat. Any more are refused, after `say`'s other refusals. A refused
   line counts toward neither limit.
-- Someone who has fallen far behind misses talk until they catch up, and is still sent everything
-  else. That's when 192 KB is on its way to them, or 16 KB of talk is waiting to be sent. Talk doesn't
-  count toward the 64 KB that may pile up.
-- A connection that can't be sent anything for a minute is closed. Once it has been sent talk, it
-  gets 30 minutes instead.
+- Chatter is talk, and the notices that others have joined, left or come back, with the reminder to
+  start that follows another's join. Someone who's far behind misses chatter until they catch up, and
+  isn't told. That's when their connection is full, and 16 KB more is waiting to be sent.
+  They're still sent everything else, including the notice of their own join or rejoin.
+- Chatter never counts as output that piles up. While a connection is full, its lines are still acted
+  on, until 64 KB of other output is waiting too. Then they wait until that has been sent, and the
+  connection is closed if it can't be sent anything for a minute. It gets 30 minutes instead once it
+  has been sent talk, or over 64 KB of notices.
 - A mistake gets a line that begins with `!`, and the connection stays open. It's closed after a
-  wrong key, a line of over 256 bytes, 30 minutes of silence, or 64 KB of output piling up. Once
-  a client has been told goodbye, the rest of its lines are ignored.
+  wrong key, a line of over 256 bytes, 30 minutes of silence, or a further 64 KB of output piling
+  up. Once a client has been told goodbye, the rest of its lines are ignored.
 - Silence counts from the later of a client's last line and the start of the latest game in which
   they were seated. A blank or refused line counts, and an unfinished one doesn't. Nothing else that
   the others do, or that the server sends, restarts it. The seat goes on time, whether or not the

@@ -36,7 +36,8 @@ Each seat may say five lines in any ten seconds, and a whole party 25. A very sl
 held up by that much, and get their prompt late.
 
 Talk isn't kept, so you don't hear what was said while you were away. If your client falls far behind
-in reading, you miss talk until it catches up, but nothing of the game.
+in reading, you miss talk, and notices of others who come and go, until it catches up. You miss nothing
+of the game, and no flood of talk or notices can get you cut off.
 
 Long talk can wrap on your screen, and only its first row bears the speaker's name. So a later row can
 look like the server's words, or someone else's.
@@ -144,7 +145,11 @@ Nothing is proved about how soon it acts, or how soon you hear.
   control character or one of the nine that turn text round, or it's counted as too much talk. Then
   it's addressed to nobody. The counting is only tested.
 - A `say` changes no game, seat or turn's clock. It drops no news of the game, and doesn't itself
-  tell anyone goodbye. But talk can still help to get a slow reader cut off (see REVIEWS.md).
+  tell anyone goodbye.
+- Only talking, coming and going send anything in the way that a slow reader may miss.
+- Nobody else's command or lost connection adds to the output that can pile up for you, except a
+  `start`, a move, or a rejoin with your key. That the connection then keeps the two kinds of output
+  apart is only tested.
 
 ## What's only tested
 - Random games are compared with a model that takes nothing from the game but its seed. That covers
@@ -169,6 +174,9 @@ Nothing is proved about how soon it acts, or how soon you hear.
 - How talk is tidied, that everyone in the party hears it, in order with the news, and that it ends
   only the speaker's silence. That it keeps to both limits, and that a flood of it doesn't hold up the
   prompt of someone who reads 2,000 bytes a second.
+- That floods of talk and notices don't cut off a player who has stopped reading, hold up their moves,
+  cost them any of the game, or put off their cut-off for silence. What takes minutes is tested only
+  on a simulated network.
 - That computers play within two seconds, win often enough, and are told of in a person's words.
   Inviting, dismissing and giving way.
 - Counting the games that wait, and that the timer finds each one when its minute is up.
@@ -181,8 +189,9 @@ one, and not one that's made for cryptography.
 ## The code
 src/ties.stet finds chains, src/bear.stet is the costume, and src/game.stet has the turns and scores.
 src/story.stet and src/words.stet have the wording, src/village.stet keeps the parties,
-src/seat_key.stet has the keys, and src/commands.stet and src/talk.stet handle a connection.
-src/computer.stet plays a computer's turn, which src/strategy.stet chooses from a src/view.stet.
+src/seat_key.stet has the keys, and src/commands.stet, src/talk.stet and src/backlog.stet handle a
+connection. src/computer.stet plays a computer's turn, which src/strategy.stet chooses from a
+src/view.stet.
 
 src/game_rules.stet states the rules that moves are proved to follow, src/story_secrecy.stet proves
 that the texts keep secrets, and the claims in src/main.stet rule out other ways to reach a secret.

@@ -43,9 +43,17 @@ claim never uses village.Village.hurry except [talk.keep_time]
 claim never uses computer.take_turn except [village.Village.play_computer]
 claim never uses village.Village.play_computer except [talk.keep_time]
 
+// Only talk and notices of who comes and goes are sent as chatter, which a slow reader may miss.
 // Talk is passed on only by the function that claims whose it is, and who hears it.
-claim never uses village.Village.pass_on except [village.Village.say]
+claim never uses village.Village.pass_on except [village.Village.say, village.Village.announce]
 claim never uses village.Village.say except [village.Village.obey]
+
+claim never uses village.Village.announce except [
+  village.Village.seat_player,
+  village.Village.unseat,
+  village.Village.rejoin,
+  village.Village.leave,
+]
 
 // Keys and games, too, come only from functions with claims about them.
 claim never uses seat_key.SeatKey.expose except [village.Village.give_key]

@@ -1237,8 +1237,11 @@ test "a flood can't get a player cut off before their silence is up" with scenar
 
     wait_until(joined, 28m)
     expect send("ann", "look").ends_with("\nWaiting to start: {with_bots}.\n")
-    expect send(pest, "say sorry") == "{pest} says: sorry\n"
-    expect_heard(["ann"], "{pest} says: sorry\n")
+
+    // Now that she has caught up, she misses nothing.
+    expect send("ann", "say enough") == "ann says: enough\n"
+    _ = send(pest, "leave")
+    expect_heard(["ann"], "{pest} leaves.\n")
   })
 }
 
@@ -1302,4 +1305,70 @@ test "opponents' floods don't delay a player's moves, or cost her any of the gam
 
   expect flooded.ends_with("> Your move: feel N, pluck N, retie N or stop.\n")
   expect game_lines(flooded) == game_lines(calm)
+}
+
+test "a player's own replies that pile up end their connection, in a minute unless they've had talk"
+    with scenarios {
+  (line, time) = each(("look", 1m), ("say hello", 30m))
+  with_server(() => {
+    ann = connect()
+    type_in(ann, "join oak ann\n")
+    _ = send(pest, "join oak {pest}\n{line}")
+    asked = checkpoint()
+    type_in(ann, "rules\n".repeat(200))
+    wait_until(asked, 30s)
+    _ = send(pest, "")
+    expect_ann_leaves(asked, time)
+  })
+}
+
+test "notices that have filled a connection don't let a player's replies end it" with scenarios {
+  with_server(() => {
+    ann = connect()
+    start = checkpoint()
+    type_in(ann, "join {long_party} ann\n")
+    _ = send(pest, "join {long_party} {pest}\ninvite a-long-long-bot1\ninvite a-long-long-bot2")
+    flood(start, 11s, 5m, lines: 0)
+    type_in(ann, "rules\n".repeat(70))
+    wait_until(start, 20m)
+    expect drain(ann).count(words.rules) == 70
+  })
+}
+
+test "a player who reads a little, late, is still cut off for silence on time" with scenarios {
+  with_server(() => {
+    ann = connect()
+    type_in(ann, "join oak ann\n")
+    _ = send(pest, "join oak {pest}\nsay hello")
+    asked = checkpoint()
+    type_in(ann, "rules\n".repeat(200))
+    wait_until(asked, 20m)
+    var bytes = List<u8>()
+    expect Net.read(ann, edit bytes, 20_000) is :ok(_)
+    _ = send(pest, "")
+    expect_ann_leaves(asked, 30m)
+  })
+}
+
+test "a client that reads late gets every reply, and then its goodbye" with scenarios {
+  requests = each(1, 80, 500)
+  (last, goodbye) =
+    each(("quit\n", "Goodbye.\n"), ("a".repeat(300), "That line is too long. Goodbye.\n"), ("", ""))
+  with_server(() => {
+    eve = connect()
+    type_in(eve, "{"rules\n".repeat(requests)}{last}")
+    if last == "" { Net.shutdown(eve) }
+    wait(30s)
+    expect drain(eve) == "{words.welcome}\n{"{words.rules}\n".repeat(requests)}{goodbye}"
+  })
+}
+
+test "a shutdown ends in time, although a player isn't reading" with scenarios {
+  with_server(() => {
+    joined = gather_around_pest()
+    flood(joined, 11s, 3m)
+    since = checkpoint()
+    send_sigterm()
+    expect since.exit_codes() == [0] and time_since(since) <= 4s
+  })
 }

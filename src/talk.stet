@@ -3,19 +3,18 @@ import net
 import shared_state
 import tasks
 import server/listener
+import ./backlog { Backlog }
 import ./commands { Name }
-import ./village { ClientId, Outbox, Shared }
+import ./village { ClientId, Shared }
 
 const max_line_size = 256
-
-// A client with this much on its way is sent no talk. On Linux, sends wait from about 256 KB.
-const max_backlog = 192 << 10
+const max_batch_size = 8 << 10  // too little for a batch to make its client miss chatter
 
 pub const options: listener.Options = listener.Options {
   idle_timeout: forever,  // It would count from the last byte, so read_line has its own deadline.
   shutdown_timeout: 4s,
   files_per_connection: 0,
-  memory_per_connection: 192 << 10,  // a full outbox with its talk, and another that's being sent
+  memory_per_connection: 192 << 10,  // a full outbox with its chatter, and a full backlog
   limits: tasks.Limits { cpu: :per_slice(10s), memory: 4 << 20 },
 }
 
@@ -27,34 +26,83 @@ fn disconnect(client: ClientId) {
 }
 
 pub fn handle_connection(edit connection: listener.Connection) {
+  var unsent = Backlog.new()
+  converse(edit connection, edit unsent) catch reason {
+    // The client has left the village by now, so this wait keeps no seat.
+    if not unsent.bytes.is_empty() { send_all(edit connection, edit unsent, none) }
+    fail reason
+  }
+}
+
+// It goes on reading while there's no room to send, since chatter may have taken that room. It
+// stops only once other output has piled up, so that a client can't ask for more than it reads.
+fn converse(edit connection: listener.Connection, edit unsent: Backlog) {
   presence = Presence { client: shared_state.change(Shared, (state, tx) => state.connect(edit tx)) }
   client = presence.client
   var last_line = Clock.monotonic()
   loop {
     outbox = shared_state.change(Shared, (state, _) => state.take_outbox(client))
-    tasks.cancel_when(
-      () => deliver(edit connection, outbox),
-      () => wait_out_silence(client, last_line),
-    )
+    unsent.add(outbox)
+    if outbox.is_last or unsent.has_piled_up() {
+      patience = if unsent.may_be_due_to_chatter() { village.silence_limit } else { none }
+      tasks.cancel_when(
+        () => send_all(edit connection, edit unsent, patience),
+        () => wait_out_silence(client, last_line),
+      )
+    }
+
     if outbox.is_last { return }
 
     connection.mark_idle()
-    line = read_line(edit connection, client, last_line) else continue
+    line = send_and_read_line(edit connection, edit unsent, client, last_line) else continue
     last_line = Clock.monotonic()
     if not line.trim().is_empty() { handle_line(client, line) }
   }
 }
 
-// Talk mustn't make a send wait, since the client's own moves aren't read meanwhile.
-fn deliver(edit connection: listener.Connection, outbox: Outbox) {
-  if outbox.talk == "" or Net.unacked_bytes(connection.socket) >= max_backlog {
-    return connection.send(outbox.text)
+// Fails if nothing can be sent for as long as `patience`, or if that's none, for a minute.
+fn send_all(edit connection: listener.Connection, edit unsent: Backlog, patience: Duration?) {
+  bytes = copy unsent.bytes
+  unsent.drop_sent(bytes.size)
+  connection.write_timeout = patience
+  connection.send(bytes)
+  connection.flush()
+  connection.mark_idle()
+}
+
+// Does what `read_line` does, and meanwhile sends as much as there's room for.
+fn send_and_read_line(
+  edit connection: listener.Connection,
+  edit unsent: Backlog,
+  client: ClientId,
+  last_line: MonotonicTime,
+) -> List<u8>? {
+  // The replies to lines that arrive together are sent together.
+  is_batching = unsent.bytes.size < max_batch_size and connection.buffered().has('\n')
+  socket = connection.socket
+  if not is_batching and not unsent.bytes.is_empty() {
+    :sent(count) = Net.write_some(socket, unsent.bytes) else fail listener.EndReason.aborted
+    unsent.drop_sent(count)
   }
 
-  // Where the system holds less than that, talk can still fill it. A pause in reading mustn't then
-  // end the connection any sooner than silence would.
-  connection.write_timeout = village.silence_limit
-  connection.send(outbox.text_with_talk())
+  if is_batching or unsent.bytes.is_empty() { return read_line(edit connection, client, last_line) }
+
+  var ending: listener.EndReason? = none
+  (line, count) = tasks.race(
+    () => read_line(edit connection, client, last_line) catch reason {
+      ending = reason
+      none
+    },
+    () => {
+      (_, sent) = net.write_counted(socket, unsent.bytes, forever)
+      _ = tasks.sleep(forever)  // so that the read isn't canceled
+      sent
+    },
+  )
+
+  unsent.drop_sent(count)
+  if ending is some(reason) { fail reason }
+  line
 }
 
 // Returns none if there's output to send first, and fails with :idle after too long a silence. The

@@ -10,8 +10,8 @@ import ./seat_key { SeatKey }
 import ./story
 import ./words
 
-const max_outbox_size = 64 << 10  // A client that falls further behind than this is disconnected.
-const max_talk_size = 16 << 10    // A client that has this much talk waiting misses any more.
+pub const max_outbox_size = 64 << 10   // A client that falls further behind is disconnected.
+pub const max_chatter_size = 16 << 10  // A client that has this much waiting misses any more.
 const turn_limit = 2m
 const absent_turn_limit = 15s  // for a player who is away, and has had their time to rejoin
 const time_to_rejoin = 60s
@@ -19,7 +19,7 @@ const max_waiting_games = 1000
 pub const silence_limit = 30m  // This is longer than the wait between a player's turns.
 const output_added = tasks.Notify.new()
 
-// A whole party hears of each arrival, so without a limit anyone could fill the others' outboxes.
+// A whole party hears of each arrival, so without a limit anyone could hold up a slow reader.
 // Each seat counts its own rejoins, so that nobody else can use them up.
 const arrival_limit = WindowLimit { n: 20, per: 10s }
 
@@ -32,25 +32,29 @@ pub shared port Shared = SharedState<Village>
 
 pub type ClientId = Int
 
-// If `is_last` is set, the connection ends once this has been sent. Talk waits apart from the rest,
-// since anyone can make any amount of it, and it mustn't get a slow reader cut off.
+// If `is_last` is set, the connection ends once this has been sent. Chatter is talk, and notices of
+// others who come and go. It waits apart from the rest, since anyone can keep making it, and it
+// mustn't get a slow reader cut off.
 pub data Outbox {
   text: Text = "",
-  talk: Text = "",
-  talk_places: List<Size> = [],  // where in `text` each line of `talk` belongs
+  chatter: Text = "",
+  chatter_places: List<Size> = [],  // where in `text` each line of `chatter` belongs
+  has_talk: Bool = false,
   is_last: Bool = false,
 }
 
-pub fn Outbox.text_with_talk(self) -> Text {
+pub fn Outbox.text_with_chatter(self) -> Text {
   var merged = "", done = 0
-  for index, line in @talk.lines() {
-    place = @talk_places[index]
+  for index, line in @chatter.lines() {
+    place = @chatter_places[index]
     merged.add("{@text[done..place]}{line}\n")
     done = place
   }
 
   merged + @text[done..]
 }
+
+type Chatter = talk | notice
 
 data Client {
   outbox: Outbox = Outbox {},
@@ -106,7 +110,7 @@ pub fn output_for(client: ClientId) -> tasks.Notify { output_added.derive(client
 
 pub fn Village.has_output(self, client: ClientId) -> Bool {
   outbox = @clients.at(client).outbox
-  outbox.text != "" or outbox.talk != ""
+  outbox.text != "" or outbox.chatter != ""
 }
 
 // Returns when a client that sends no more lines will have been silent for too long. Waiting for a
@@ -141,6 +145,32 @@ fn Village.send_off(edit self, edit tx: Tx, client: ClientId, lines: Str) {
 
 fn Village.tell_party(edit self, edit tx: Tx, party: Party, lines: Str) {
   for client in party.clients() { @tell(edit tx, client, lines) }
+}
+
+// Tells a party who has come or gone. That's chatter to all but the client who has come.
+fn Village.announce(edit self, edit tx: Tx, party: Party, line: Str, arrival: ClientId? = none) {
+  for client in party.clients() {
+    if client == arrival {
+      @tell(edit tx, client, line)
+    } else {
+      @pass_on(edit tx, client, line, :notice)
+    }
+  }
+}
+
+// Adds a line of chatter to a client's outbox, unless it has fallen behind.
+fn Village.pass_on(edit self, edit tx: Tx, client: ClientId, line: Str, kind: Chatter) {
+  claim @differs_only_in_chatter_from(old self)
+  claim every other: ClientId {
+    other == client or identical(@clients.get(other), (old @clients).get(other))
+  }
+
+  edit outbox = @clients.at_to_edit(client).outbox
+  if outbox.is_last or outbox.chatter.size + line.size >= max_chatter_size { return }
+  outbox.chatter.add("{line}\n")
+  outbox.chatter_places.push(outbox.text.size)
+  if kind is :talk { outbox.has_talk = true }
+  tx.wake_all(output_for(client))
 }
 
 pub fn Village.connect(edit self, edit tx: Tx) -> ClientId {
@@ -181,7 +211,7 @@ pub fn Village.obey(edit self, edit tx: Tx, client: ClientId, command: Command) 
   claim if (old @clients).get(client)?.outbox.is_last == true { identical(self, old self) }
 
   claim @respects_games_of(old self, client, command)
-  claim if command is :say(_) { @differs_only_in_talk_from(old self) }
+  claim if command is :say(_) { @differs_only_in_chatter_from(old self) }
 
   if @clients.at(client).outbox.is_last { return }
   match command {
@@ -229,7 +259,7 @@ spec fn Village.respects_games_of(
 }
 
 // No game, seat or clock has changed, and nobody has been sent anything else or told goodbye.
-spec fn Village.differs_only_in_talk_from(self, before: Village) -> Bool {
+spec fn Village.differs_only_in_chatter_from(self, before: Village) -> Bool {
   (every name: Name {
     match before.parties.get(name) {
       none => not @parties.has(name)
@@ -328,8 +358,12 @@ fn Village.seat_player(edit self, edit tx: Tx, party_name: Name, newcomer: Playe
   count_arrival(edit party.joins)
   if is_full and spare_seat is some(seat) { @unseat(edit tx, edit party, seat) }
   party.players.push(newcomer)
-  @tell_party(edit tx, party, "{newcomer.name} joins {party_name}: {party.roster()}.")
-  if party.players.size >= min_players { @tell_party(edit tx, party, "Anyone may type \"start\".") }
+  arrival = newcomer.client()
+  @announce(edit tx, party, "{newcomer.name} joins {party_name}: {party.roster()}.", arrival)
+  if party.players.size >= min_players {
+    @announce(edit tx, party, "Anyone may type \"start\".", arrival)
+  }
+
   @keep(party_name, party)
 }
 
@@ -347,7 +381,7 @@ fn Village.dismiss(edit self, edit tx: Tx, party_name: Name, name: Name) {
 
 fn Village.unseat(edit self, edit tx: Tx, edit party: Party, seat: Int) {
   gone = party.players.remove(seat)
-  @tell_party(edit tx, party, "{gone.name} leaves.")
+  @announce(edit tx, party, "{gone.name} leaves.")
 }
 
 fn Party.refuse_during_game(self) {
@@ -394,7 +428,7 @@ fn Village.rejoin(edit self, edit tx: Tx, client: ClientId, party_name: Name, ke
   }
 
   @clients.at_to_edit(client).party = party_name
-  @tell_party(edit tx, party, "{party.players[seat].name} is back.")
+  @announce(edit tx, party, "{party.players[seat].name} is back.", client)
   @tell(edit tx, client, party.look(client))
   @keep(party_name, party)
 }
@@ -431,7 +465,7 @@ fn Village.leave(edit self, edit tx: Tx, client: ClientId, party_name: Name) {
   }
 
   @clients.at_to_edit(client).party = none
-  @tell_party(edit tx, party, "{name} leaves.")
+  @announce(edit tx, party, "{name} leaves.")
   @keep(party_name, party)
 }
 
@@ -565,10 +599,10 @@ fn Village.play(edit self, edit tx: Tx, client: ClientId, move: Move) {
 }
 
 fn Village.say(edit self, edit tx: Tx, client: ClientId, text: Str) {
-  claim @differs_only_in_talk_from(old self)
+  claim @differs_only_in_chatter_from(old self)
 
   // It goes only to the speaker's party, under the name of the speaker's own seat.
-  claim before Village.pass_on(_, _, listener, line) {
+  claim before Village.pass_on(_, _, listener, line, _) {
     (old @clients).get(client)?.party is some(name)
       and (old @parties).get(name) is some(own)
       and own.players.any(player => player.client() == listener)
@@ -597,7 +631,7 @@ fn Village.say(edit self, edit tx: Tx, client: ClientId, text: Str) {
   count_talk(edit party.talk, party_talk_limit)
 
   line = "{party.players[seat].name} says: {text}"
-  for listener in party.clients() { @pass_on(edit tx, listener, line) }
+  for listener in party.clients() { @pass_on(edit tx, listener, line, :talk) }
   @keep(party_name, party)
 }
 
@@ -615,20 +649,6 @@ fn can_disguise(c: Char) -> Bool {
 // The control characters, and those that change the direction of the text after them.
 spec fn is_unplain(code: Int) -> Bool {
   code < 32 or 127 <= code < 160 or 0x202a <= code <= 0x202e or 0x2066 <= code <= 0x2069
-}
-
-// Adds a line of talk to a client's outbox, unless it has fallen behind.
-fn Village.pass_on(edit self, edit tx: Tx, client: ClientId, line: Str) {
-  claim @differs_only_in_talk_from(old self)
-  claim every other: ClientId {
-    other == client or identical(@clients.get(other), (old @clients).get(other))
-  }
-
-  edit outbox = @clients.at_to_edit(client).outbox
-  if outbox.is_last or outbox.talk.size + line.size >= max_talk_size { return }
-  outbox.talk.add("{line}\n")
-  outbox.talk_places.push(outbox.text.size)
-  tx.wake_all(output_for(client))
 }
 
 // Returns the parties where the player whose turn it is has run out of time.

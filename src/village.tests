@@ -5,7 +5,7 @@ import ./commands
 import ./model { Model, Temper, random_move }
 import ./ties { Tie }
 
-test "a client that never reads is cut off, and the others hear everything" {
+test "a client that never reads is cut off by its own replies, and never by notices" {
   var state = Village {}, tx = Tx.for_test()
   deaf = state.connect(edit tx)
   busy = state.connect(edit tx)
@@ -18,9 +18,11 @@ test "a client that never reads is cut off, and the others hear everything" {
       .ends_with("bob joins oak: ann, bob.\nYou leave the party.\n")
   }
 
+  expect not state.clients.at(deaf).outbox.is_last
+  for _ in 0..100 { state.obey(edit tx, deaf, :rules) }
   outbox = state.take_outbox(deaf)
   expect outbox.is_last and outbox.text.ends_with("\nYou fell too far behind. Goodbye.\n")
-  expect outbox.text.size < max_outbox_size + 100
+  expect outbox.text.size < max_outbox_size + 100 and outbox.chatter.size <= max_chatter_size
 }
 
 type Visit = Int where 0 <= it < 6
@@ -193,7 +195,7 @@ fn World.act(edit self, act: Act) {
 
 // Takes what the viewer and the outsider have been sent. Only the viewer's own key is blanked.
 fn World.take_seen(edit self, viewer: Int) -> (Text, Text) {
-  sent = @clients.list().map(client => @state.take_outbox(client).text_with_talk())
+  sent = @clients.list().map(client => @state.take_outbox(client).text_with_chatter())
   (sent[viewer].replace(@keys[viewer], "KEY"), sent[sent.size - 1])
 }
 
@@ -352,7 +354,8 @@ test "whatever the others keep doing, a player is sent only a little until time 
   _ = world.take_seen(victim)
   for _ in 0..50 { world.pester(routine, victim) }
   outbox = world.state.take_outbox(world.clients[victim])
-  expect outbox.text.size < 8 << 10 and outbox.talk.size < 8 << 10 and not outbox.is_last
+  talk = outbox.chatter.lines().filter(line => line.contains(" says: ")).sum(line => line.size + 1)
+  expect outbox.text_with_chatter().size - talk < 8 << 10 and talk < 8 << 10 and not outbox.is_last
 
   for _ in 0..50 { world.pester(routine, victim) }
   expect world.take_lines(victim) == []
@@ -499,7 +502,7 @@ fn World.move_in(self, line: Str, mover: Int) -> Move? {
 }
 
 fn World.take_lines(edit self, who: Int) -> List<Text> {
-  @state.take_outbox(@clients[who]).text_with_talk().lines().map(line => "{line}")
+  @state.take_outbox(@clients[who]).text_with_chatter().lines().map(line => "{line}")
 }
 
 // In the second game, everyone has a different seat.
