@@ -73,8 +73,8 @@ None.
 - Computers count toward the three to five players, stay for the next game and move round in the
   order. They have no key, and are never away.
 - A computer moves under a person's rules and charges, and the others are told of it in the same
-  words. It finishes its turn within two seconds, and the next person has their full two minutes.
-  Where it ties its bundles varies by chance from game to game.
+  words. It finishes its turn within two seconds, unless the server is nearly full, and the next
+  person has their full two minutes. Where it ties its bundles varies by chance from game to game.
 - A computer never plucks the top row's last bundle while any other is worn. For that, it doesn't count
   a top-row bundle of its own whose knot to the dancer has snapped.
 - A name is a letter and then letters, digits or hyphens, up to 16 in all. Case is ignored.
