@@ -1372,3 +1372,122 @@ test "a shutdown ends in time, although a player isn't reading" with scenarios {
     expect since.exit_codes() == [0] and time_since(since) <= 4s
   })
 }
+
+test "a bad option or a busy address stops the server, and it says why" with scenarios {
+  (arguments, code, reason) = each(
+    ("", 2, "--listen"),
+    ("--listen nonsense", 2, "HOST:PORT"),
+    ("--listen 127.0.0.1:8090", 1, "in use"),
+  )
+  with_server(() => {
+    ended = scenarios.run_command(arguments)
+    expect ended.exit_code == code and ended.stdout == "" and ended.stderr.contains(reason)
+  })
+}
+
+const replaced = "You've rejoined from somewhere else. Goodbye.\n"
+
+// It's sent just these lines, and is then closed.
+fn expect_last_words(connection: Str, lines: Str) {
+  reply = write_bytes(connection, "", 200ms)
+  expect reply.bytes() == lines and reply.is_closed()
+}
+
+test "a rejoin may be typed in capitals, and ends the seat's earlier connection" with scenarios {
+  with_server(() => {
+    rejoin = start_game_for_rejoining()
+    look = send("ann", "look")
+    expect look.ends_with("> Put on bundle 7, worth 6: tie A, or tie A B (from 1 to 6).\n")
+    _ = receive("phone")
+    expect send("phone", rejoin.upper_ascii()) == "ann is back.\n{look}"
+    expect_last_words("ann", replaced)
+  })
+}
+
+test "a key takes its seat between games too" with scenarios {
+  with_server(() => {
+    rejoin = start_game_for_rejoining()
+    dress_bear()
+    for turn in 0..9 { _ = send(trio[turn % 3], "stop") }
+    for name in ["ann", "bob", "cat", "phone"] { _ = receive(name) }
+
+    expect send("phone", rejoin) == "ann is back.\nWaiting to start: bob, cat, ann.\n"
+    expect_last_words("ann", replaced)
+    expect_heard(["bob", "cat"], "ann is back.\n")
+  })
+}
+
+test "starting a game doesn't renew a seat's five lines" with scenarios {
+  with_server(() => {
+    gather("oak", trio)
+    expect send("ann", "{"say one\n".repeat(5)}start").count("ann says: one\n") == 5
+    expect send("ann", "say hi") == too_much_talk
+    for name in ["bob", "cat"] { _ = receive(name) }
+    expect send("bob", "say hi") == "bob says: hi\n"
+    expect_heard(["ann", "cat"], "bob says: hi\n")
+  })
+}
+
+test "a bundle's number may have a sign or a leading zero" with scenarios {
+  with_server(() => {
+    start_game()
+    expect send("ann", "tie -1") == "! The bear isn't wearing a bundle -1.\n"
+    expect send("ann", "tie 03 3") == "! Choose two different bundles, or just one.\n"
+    expect send("ann", "tie 05 +3").lines()[..3] == [
+      "ann puts on bundle 7.",
+      "  (secret) 7 is tied to 5, by ann's tight knot.",
+      "  (secret) 7 is tied to 3, by ann's tight knot.",
+    ]
+  })
+}
+
+test "a client that closes its side is answered, except for an unfinished line" with scenarios {
+  with_server(() => {
+    gather("oak", ["ann"])
+    bob = connect()
+    type_in(bob, "join oak bob\n")
+    _ = drain(bob)
+    _ = receive("ann")
+
+    expect Net.write(bob, "say one\nsay two") is :sent
+    Net.shutdown(bob)
+    expect drain(bob) == "bob says: one\n"
+    var rest = List<u8>()
+    expect tasks.limit_waits(200ms, () => Net.read(bob, edit rest, 1)) is :closed
+    expect_heard(["ann"], "bob says: one\nbob leaves.\n")
+  })
+}
+
+test "a client that keeps asking while it reads slowly gets each byte once" with scenarios {
+  with_server(() => {
+    eve = connect()
+    var bytes = List<u8>()
+    for _ in 0..2000 {
+      type_in(eve, "rules\n")
+      expect Net.read(eve, edit bytes, 500) is :ok(_)
+    }
+
+    type_in(eve, "quit\n")
+    told = bytes.utf8_lossy() + drain(eve)
+    expected = "{words.welcome}\n{"{words.rules}\n".repeat(2000)}Goodbye.\n"
+    expect told.size == expected.size
+    expect told == expected
+  })
+}
+
+// For some of these counts, it's the game's news that makes her output pile up.
+test "news that piles up doesn't keep a silent player seated" with scenarios {
+  requests = each(100..141)
+  with_server(() => {
+    ann = connect()
+    type_in(ann, "join oak ann\n")
+    _ = send("bob", "join oak bob\ninvite dot\nsay hello")
+    type_in(ann, "rules\n".repeat(requests))
+    start = checkpoint()
+    expect send("bob", "start").contains("Time to dress the bear")
+    wait_until(start, 10m)
+    told = send("bob", "look")
+    wait_until(start, 30m + 800ms)
+    expect (told + receive("bob")).contains("ann leaves.\n")
+  })
+}
