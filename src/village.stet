@@ -1,5 +1,7 @@
 // The state that all connections share: who is connected, which party they're in, and what they
 // have yet to be sent. A change runs on a draft, so a command that's refused changes nothing.
+part village/party, village/rules
+
 import rate_limit { Window, WindowLimit }
 import shared_state { SharedState, Table, Tx, Visitor }
 import tasks
@@ -60,30 +62,6 @@ data Client {
   outbox: Outbox = Outbox {},
   party: Name? = none,
   game_began: MonotonicTime? = none,  // the latest that it was seated at the start of
-}
-
-// A player with no person is a computer.
-data Player { name: Name, person: Person? }
-
-// A person who leaves a game keeps the seat, and can take it again with the key. A name isn't
-// enough for that, since the seat shows its player's ties.
-type Person {
-  key: SeatKey,
-  client: ClientId?,
-  last_left: MonotonicTime? = none,
-  rejoins: Window = Window.new(),
-  talk: Window = Window.new(),
-}
-  // The timer relies on this, and a panic there would end the server.
-  claim @client is not none or @last_left is not none
-
-// The players are in seat order. A game that's over isn't kept.
-data Party {
-  players: List<Player> = [],
-  game: Game? = none,
-  turn_began: MonotonicTime? = none,
-  joins: Window = Window.new(),
-  talk: Window = Window.new(),
 }
 
 // Apart from the games that wait, a party lasts only while a client is in it. So the listener's
@@ -234,83 +212,6 @@ pub fn Village.obey(edit self, edit tx: Tx, client: ClientId, command: Command) 
       if @clients.at(client).party is some(party_name) { @leave(edit tx, client, party_name) }
       @send_off(edit tx, client, "Goodbye.")
     }
-  }
-}
-
-// This is all that a client's command may do to any game that's under way, in any party.
-spec fn Village.respects_games_of(
-  self,
-  before: Village,
-  client: ClientId,
-  command: Command,
-) -> Bool {
-  every name: Name {
-    if before.parties.get(name) is some(party) and party.game is some(play) {
-      is_own_move = command is :move(_) and party.seats(client, play.turn % play.players)
-      match @parties.get(name) {
-        none => before.waiting_games >= 1000
-          and every player in party.players { player.client() is none or player.client() == client }
-        some(after) => (is_own_move or identical(after.game, party.game))
-          and (after.game is none or after.keeps_seats_of(party, client, command))
-          and (after.game?.turn != play.turn or after.turn_began == party.turn_began)
-      }
-    }
-  }
-}
-
-// No game, seat or clock has changed, and nobody has been sent anything else or told goodbye.
-spec fn Village.differs_only_in_chatter_from(self, before: Village) -> Bool {
-  (every name: Name {
-    match before.parties.get(name) {
-      none => not @parties.has(name)
-      some(was) => @parties.get(name) is some(now) and now.differs_only_in_talk_from(was)
-    }
-  })
-    and @waiting_games == before.waiting_games
-    and every client: ClientId {
-      if before.clients.get(client) is some(was) {
-        @clients.get(client) is some(now)
-          and now.party == was.party
-          and now.game_began == was.game_began
-          and now.outbox.text == was.outbox.text
-          and now.outbox.is_last == was.outbox.is_last
-      }
-    }
-}
-
-// Only the counts of talk have changed.
-spec fn Party.differs_only_in_talk_from(self, before: Party) -> Bool {
-  identical(self, Party { ..before, players: @players, talk: @talk })
-    and @players.size == before.players.size
-    and every seat, player in before.players {
-      @players[seat].name == player.name and match player.person {
-        none => @players[seat].person is none
-        some(was) =>
-          @players[seat].person is some(now) and identical(now, Person { ..was, talk: now.talk })
-      }
-    }
-}
-
-// No party with a game has changed at all.
-spec fn Village.leaves_games_of(self, before: Village) -> Bool {
-  every name: Name {
-    if before.parties.get(name) is some(party) and party.game is not none {
-      @parties.get(name) is some(after) and identical(after, party)
-    }
-  }
-}
-
-// Every seat has the same name, key and client as before, except that this client may have given up
-// its own, or taken one with its key. Nobody else's minute to rejoin has changed.
-spec fn Party.keeps_seats_of(self, before: Party, client: ClientId, command: Command) -> Bool {
-  @players.size == before.players.size and every seat, player in before.players {
-    after = @players[seat]
-    after.name == player.name
-      and identical(after.person?.key, player.person?.key)
-      and (after.person?.last_left == player.person?.last_left or player.client() == client)
-      and (after.client() == player.client()
-        or (player.client() == client and after.client() is none)
-        or (after.client() == client and command is :rejoin(_, key) and player.has_key(key)))
   }
 }
 
@@ -646,11 +547,6 @@ fn can_disguise(c: Char) -> Bool {
   c is '\u{0}'..='\u{1f}' | '\u{7f}'..='\u{9f}' | '\u{202a}'..='\u{202e}' | '\u{2066}'..='\u{2069}'
 }
 
-// The control characters, and those that change the direction of the text after them.
-spec fn is_unplain(code: Int) -> Bool {
-  code < 32 or 127 <= code < 160 or 0x202a <= code <= 0x202e or 0x2066 <= code <= 0x2069
-}
-
 // Returns the parties where the player whose turn it is has run out of time.
 pub fn Village.overdue_parties(self, now: MonotonicTime) -> List<Name> {
   @parties.keys_where((_, party) => party.is_overdue(now))
@@ -777,17 +673,6 @@ fn Party.is_overdue(self, now: MonotonicTime) -> Bool {
   now - began >= absent_turn_limit and now - left >= time_to_rejoin
 }
 
-spec fn Party.is_away_for(self, time: Duration, seat: Int, now: MonotonicTime) -> Bool {
-  0 <= seat < @players.size
-    and @players[seat].client() is none
-    and @players[seat].person?.last_left is some(left)
-    and now - left >= time
-}
-
-spec fn Party.seats(self, client: ClientId, seat: Int) -> Bool {
-  0 <= seat < @players.size and @players[seat].client() == client
-}
-
 fn Party.look(self, client: ClientId) -> Text {
   claim before story.overview(_, _, viewer) { @seats(client, viewer) }
 
@@ -802,24 +687,3 @@ fn Party.finish_game(edit self) {
   @players.push(first)
   @players.retain(player => player.is_computer() or player.client() is not none)
 }
-
-fn Party.clients(self) -> List<ClientId> { @players.filter_map(player => player.client()) }
-
-fn Party.names(self) -> List<Text> { @players.map(player => player.name) }
-
-fn Party.roster(self) -> Text {
-  @players
-    .map(player => "{player.name}{if player.is_computer() { " (computer)" } else { "" }}")
-    .join(", ")
-}
-
-fn Party.seat_of(self, client: ClientId) -> Int {
-  @players.find_where(player => player.client() == client)
-    else panic("a client is in its own party")
-}
-
-fn Player.is_computer(self) -> Bool { @person is none }
-
-fn Player.client(self) -> ClientId? { @person?.client }
-
-fn Player.has_key(self, key: Str) -> Bool { @person is some(person) and person.key.matches(key) }
