@@ -1,6 +1,6 @@
 // The state that all connections share: who is connected, which party they're in, and what they
 // have yet to be sent. A change runs on a draft, so a command that's refused changes nothing.
-part village/party, village/rules
+part village/party, village/rules, village/seats, village/talk
 
 import rate_limit { Window, WindowLimit }
 import shared_state { SharedState, Table, Tx, Visitor }
@@ -20,15 +20,6 @@ const time_to_rejoin = 60s
 const max_waiting_games = 1000
 pub const silence_limit = 30m  // This is longer than the wait between a player's turns.
 const output_added = tasks.Notify.new()
-
-// A whole party hears of each arrival, so without a limit anyone could hold up a slow reader.
-// Each seat counts its own rejoins, so that nobody else can use them up.
-const arrival_limit = WindowLimit { n: 20, per: 10s }
-
-// Talk that comes faster than a player reads would hold up their prompt. The party has a limit of
-// its own, since anyone can take a new seat between games.
-const seat_talk_limit = WindowLimit { n: 5, per: 10s }
-const party_talk_limit = WindowLimit { n: 25, per: 10s }
 
 pub shared port Shared = SharedState<Village>
 
@@ -219,157 +210,6 @@ fn Village.party_of(self, client: ClientId) -> Name {
   @clients.at(client).party else fail Refused { reason: "Join a party first." }
 }
 
-fn Village.join(edit self, edit tx: Tx, client: ClientId, party_name: Name, name: Name) {
-  claim @leaves_games_of(old self)
-
-  // Each player gets a new key of their own.
-  claim if succeeds {
-    last SeatKey.new returned key
-      and @parties.get(party_name)?.players.last()?.person is some(person)
-      and person.client == client
-      and identical(person.key, key)
-  }
-
-  if @clients.at(client).party is not none { fail Refused { reason: "Leave your party first." } }
-
-  @seat_player(edit tx, party_name, Player { name, person: Person { key: SeatKey.new(), client } })
-  @clients.at_to_edit(client).party = party_name
-}
-
-// Seats a person or a computer last in the party. If it's full, a computer gives way to a person.
-fn Village.seat_player(edit self, edit tx: Tx, party_name: Name, newcomer: Player) {
-  claim if succeeds and newcomer.client() is not none {
-    @parties.get(party_name)?.players.last() is some(player) and identical(player, newcomer)
-  }
-
-  claim @leaves_games_of(old self)
-
-  var party = @parties.get(party_name) else Party {}
-  party.refuse_during_game()
-  is_full = party.players.size == max_players
-  spare_seat = party.players.find_last_where(player => player.is_computer())
-  if is_full and (newcomer.is_computer() or spare_seat is none) {
-    fail Refused { reason: "That party is full." }
-  }
-
-  if party.players.any(player => player.name == newcomer.name) {
-    fail Refused { reason: "Someone in that party has that name." }
-  }
-
-  count_arrival(edit party.joins)
-  if is_full and spare_seat is some(seat) { @unseat(edit tx, edit party, seat) }
-  party.players.push(newcomer)
-  arrival = newcomer.client()
-  @announce(edit tx, party, "{newcomer.name} joins {party_name}: {party.roster()}.", arrival)
-  if party.players.size >= min_players {
-    @announce(edit tx, party, "Anyone may type \"start\".", arrival)
-  }
-
-  @keep(party_name, party)
-}
-
-fn Village.dismiss(edit self, edit tx: Tx, party_name: Name, name: Name) {
-  claim @leaves_games_of(old self)
-
-  var party = copy @parties.at(party_name)
-  party.refuse_during_game()
-  seat = party.players.find_where(player => player.is_computer() and player.name == name)
-    else fail Refused { reason: "No computer in your party has that name." }
-
-  @unseat(edit tx, edit party, seat)
-  @keep(party_name, party)
-}
-
-fn Village.unseat(edit self, edit tx: Tx, edit party: Party, seat: Int) {
-  gone = party.players.remove(seat)
-  @announce(edit tx, party, "{gone.name} leaves.")
-}
-
-fn Party.refuse_during_game(self) {
-  if @game is not none {
-    fail Refused { reason: "That party is in the middle of a game." }
-  }
-}
-
-fn Village.rejoin(edit self, edit tx: Tx, client: ClientId, party_name: Name, key: Str) {
-  // The only seat that can change hands is one whose key was given.
-  claim if (old @parties).get(party_name) is some(before) {
-    @parties.get(party_name) is some(after)
-      and after.players.size == before.players.size
-      and every seat, player in before.players {
-        identical(after.players[seat], player)
-          or (player.has_key(key) and after.seats(client, seat))
-      }
-  }
-
-  // Without a key, nothing of the party is shown. With one, a rejoin that isn't refused gets in.
-  claim before Party.look(party, _) {
-    any player in party.players { player.has_key(key) }
-  }
-
-  claim if succeeds
-      and (old @parties).get(party_name) is some(before)
-      and before.players.any(player => player.has_key(key)) {
-    Party.look called
-  }
-
-  if @clients.at(client).party is not none { fail Refused { reason: "Leave your party first." } }
-
-  var party = @parties.get(party_name) else Party {}
-  seat = party.players.find_where(player => player.has_key(key))
-    else return @send_off(edit tx, client, "No seat has that key. Goodbye.")
-
-  edit person = party.players[seat].person else panic("only a person has a key")
-  count_arrival(edit person.rejoins)
-
-  // The server may not have noticed yet that the old connection is dead.
-  if replace(edit person.client, client) is some(earlier) {
-    @clients.at_to_edit(earlier).party = none
-    @send_off(edit tx, earlier, "You've rejoined from somewhere else. Goodbye.")
-  }
-
-  @clients.at_to_edit(client).party = party_name
-  @announce(edit tx, party, "{party.players[seat].name} is back.", client)
-  @tell(edit tx, client, party.look(client))
-  @keep(party_name, party)
-}
-
-fn count_arrival(edit arrivals: Window) {
-  if arrivals.try_take(arrival_limit, Clock.monotonic()) is not :allowed {
-    fail Refused { reason: "There's too much coming and going. Try again in a few seconds." }
-  }
-}
-
-fn Village.leave(edit self, edit tx: Tx, client: ClientId, party_name: Name) {
-  claim @respects_games_of(old self, client, :leave)
-
-  // Each time that a player leaves a game, their minute to rejoin starts afresh.
-  claim if (old @parties).get(party_name) is some(before)
-      and before.game is not none
-      and @parties.get(party_name) is some(after) {
-    last Clock.monotonic returned now
-      and after.players.size == before.players.size
-      and every seat, player in after.players {
-        identical(player, before.players[seat]) or player.person?.last_left == now
-      }
-  }
-
-  var party = copy @parties.at(party_name)
-  seat = party.seat_of(client)
-  name = party.players[seat].name
-  if party.game is none {
-    _ = party.players.remove(seat)
-  } else {
-    edit person = party.players[seat].person else panic("only a person has a client")
-    person.last_left = Clock.monotonic()
-    person.client = none
-  }
-
-  @clients.at_to_edit(client).party = none
-  @announce(edit tx, party, "{name} leaves.")
-  @keep(party_name, party)
-}
-
 // Stores a party that has changed. One that's deserted is forgotten instead, unless it has a game
 // and there's room for that to wait.
 fn Village.keep(edit self, party_name: Name, take party: Party) {
@@ -497,54 +337,6 @@ fn Village.play(edit self, edit tx: Tx, client: ClientId, move: Move) {
   }
 
   @publish(edit tx, party_name, play, events)
-}
-
-fn Village.say(edit self, edit tx: Tx, client: ClientId, text: Str) {
-  claim @differs_only_in_chatter_from(old self)
-
-  // It goes only to the speaker's party, under the name of the speaker's own seat.
-  claim before Village.pass_on(_, _, listener, line, _) {
-    (old @clients).get(client)?.party is some(name)
-      and (old @parties).get(name) is some(own)
-      and own.players.any(player => player.client() == listener)
-      and any player in own.players {
-        player.client() == client and line == "{player.name} says: {text}"
-      }
-  }
-
-  // It's refused just for these reasons, and then nobody hears it.
-  claim fails
-    == ((old @clients).get(client)?.party is none
-      or text == ""
-      or (any c in text.char_list() { is_unplain(Int(c)) })
-      or count_talk failed _)
-  claim if fails { Village.pass_on never called }
-
-  party_name = @party_of(client)
-  if text.is_empty() { fail Refused { reason: "Say what?" } }
-
-  if text.char_list().any(c => can_disguise(c)) { fail Refused { reason: "Use plain text only." } }
-
-  var party = copy @parties.at(party_name)
-  seat = party.seat_of(client)
-  edit person = party.players[seat].person else panic("only a person has a client")
-  count_talk(edit person.talk, seat_talk_limit)
-  count_talk(edit party.talk, party_talk_limit)
-
-  line = "{party.players[seat].name} says: {text}"
-  for listener in party.clients() { @pass_on(edit tx, listener, line, :talk) }
-  @keep(party_name, party)
-}
-
-fn count_talk(edit talk: Window, limit: WindowLimit) {
-  if talk.try_take(limit, Clock.monotonic()) is not :allowed {
-    fail Refused { reason: "There's too much talk. Try again in a few seconds." }
-  }
-}
-
-// With one of these, talk could pass for someone else's, or for the server's words.
-fn can_disguise(c: Char) -> Bool {
-  c is '\u{0}'..='\u{1f}' | '\u{7f}'..='\u{9f}' | '\u{202a}'..='\u{202e}' | '\u{2066}'..='\u{2069}'
 }
 
 // Returns the parties where the player whose turn it is has run out of time.

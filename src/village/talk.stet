@@ -1,0 +1,55 @@
+// What players say to their party.
+part of village
+
+// Talk that comes faster than a player reads would hold up their prompt. The party has a limit of
+// its own, since anyone can take a new seat between games.
+const seat_talk_limit = WindowLimit { n: 5, per: 10s }
+const party_talk_limit = WindowLimit { n: 25, per: 10s }
+
+fn Village.say(edit self, edit tx: Tx, client: ClientId, text: Str) {
+  claim @differs_only_in_chatter_from(old self)
+
+  // It goes only to the speaker's party, under the name of the speaker's own seat.
+  claim before Village.pass_on(_, _, listener, line, _) {
+    (old @clients).get(client)?.party is some(name)
+      and (old @parties).get(name) is some(own)
+      and own.players.any(player => player.client() == listener)
+      and any player in own.players {
+        player.client() == client and line == "{player.name} says: {text}"
+      }
+  }
+
+  // It's refused just for these reasons, and then nobody hears it.
+  claim fails
+    == ((old @clients).get(client)?.party is none
+      or text == ""
+      or (any c in text.char_list() { is_unplain(Int(c)) })
+      or count_talk failed _)
+  claim if fails { Village.pass_on never called }
+
+  party_name = @party_of(client)
+  if text.is_empty() { fail Refused { reason: "Say what?" } }
+
+  if text.char_list().any(c => can_disguise(c)) { fail Refused { reason: "Use plain text only." } }
+
+  var party = copy @parties.at(party_name)
+  seat = party.seat_of(client)
+  edit person = party.players[seat].person else panic("only a person has a client")
+  count_talk(edit person.talk, seat_talk_limit)
+  count_talk(edit party.talk, party_talk_limit)
+
+  line = "{party.players[seat].name} says: {text}"
+  for listener in party.clients() { @pass_on(edit tx, listener, line, :talk) }
+  @keep(party_name, party)
+}
+
+fn count_talk(edit talk: Window, limit: WindowLimit) {
+  if talk.try_take(limit, Clock.monotonic()) is not :allowed {
+    fail Refused { reason: "There's too much talk. Try again in a few seconds." }
+  }
+}
+
+// With one of these, talk could pass for someone else's, or for the server's words.
+fn can_disguise(c: Char) -> Bool {
+  c is '\u{0}'..='\u{1f}' | '\u{7f}'..='\u{9f}' | '\u{202a}'..='\u{202e}' | '\u{2066}'..='\u{2069}'
+}
