@@ -1,6 +1,6 @@
 // The state that all connections share: who is connected, which party they're in, and what they
 // have yet to be sent. A change runs on a draft, so a command that's refused changes nothing.
-part village/party, village/rules, village/seats, village/talk
+part village/games, village/party, village/rules, village/seats, village/talk, village/waiting
 
 import rate_limit { Window, WindowLimit }
 import shared_state { SharedState, Table, Tx, Visitor }
@@ -16,8 +16,6 @@ pub const max_outbox_size = 64 << 10   // A client that falls further behind is 
 pub const max_chatter_size = 16 << 10  // A client that has this much waiting misses any more.
 const turn_limit = 2m
 const absent_turn_limit = 15s  // for a player who is away, and has had their time to rejoin
-const time_to_rejoin = 60s
-const max_waiting_games = 1000
 pub const silence_limit = 30m  // This is longer than the wait between a player's turns.
 const output_added = tasks.Notify.new()
 
@@ -210,135 +208,6 @@ fn Village.party_of(self, client: ClientId) -> Name {
   @clients.at(client).party else fail Refused { reason: "Join a party first." }
 }
 
-// Stores a party that has changed. One that's deserted is forgotten instead, unless it has a game
-// and there's room for that to wait.
-fn Village.keep(edit self, party_name: Name, take party: Party) {
-  spec has_person = any player in (old party).players { player.client() is not none }
-  spec may_wait = (old party).game is not none
-    and ((old self).is_waiting(party_name) or old @waiting_games < 1000)
-  claim @parties.has(party_name) == (has_person or may_wait)
-  claim @waiting_games <= max(old @waiting_games, 1000)
-  claim if @parties.get(party_name) is some(kept) { identical(kept, old party) }
-  claim every name: Name {
-    name == party_name or identical(@parties.get(name), (old @parties).get(name))
-  }
-
-  was_waiting = @is_waiting(party_name)
-  if party.is_deserted() {
-    has_room = was_waiting or @waiting_games < max_waiting_games
-    if party.game is none or not has_room { return @forget(party_name) }
-    if not was_waiting { @waiting_games += 1 }
-  } else if was_waiting {
-    @waiting_games -= 1
-  }
-
-  @parties.put(party_name, party)
-}
-
-fn Village.forget(edit self, party_name: Name) {
-  if @is_waiting(party_name) { @waiting_games -= 1 }
-  @parties.remove(party_name)
-}
-
-fn Village.is_waiting(self, party_name: Name) -> Bool {
-  @parties.get(party_name) is some(party) and party.is_deserted()
-}
-
-// Returns the parties whose games have waited for long enough.
-pub fn Village.abandoned_parties(self, now: MonotonicTime) -> List<Name> {
-  @parties.keys_where((_, party) => party.is_abandoned(now))
-}
-
-// Forgets the party, if it's still abandoned.
-pub fn Village.stop_waiting(edit self, party_name: Name, now: MonotonicTime) {
-  // A party goes just when each of its people has been away for a minute, and no other party does.
-  claim if (old @parties).get(party_name) is some(party) {
-    @parties.has(party_name) == any seat, player in party.players {
-      player.person is not none and not party.is_away_for(60s, seat, now)
-    }
-  }
-
-  claim every name: Name {
-    name == party_name or @parties.has(name) == (old @parties).has(name)
-  }
-
-  if @parties.get(party_name)?.is_abandoned(now) == true { @forget(party_name) }
-}
-
-fn Village.start(edit self, edit tx: Tx, party_name: Name) {
-  claim @leaves_games_of(old self)
-
-  // Each game's chance comes from 64 bits that are drawn for it alone.
-  claim before Game.new(_, seed) {
-    last Random.bytes(8) returned bytes and seed == bytes.load_le64(0)
-  }
-
-  claim before Village.publish(_, _, _, play, _) {
-    last Game.new returned fresh and identical(play, fresh)
-  }
-
-  // Keys go to the party's players just as they're seated.
-  claim before Village.give_key(_, _, _, person) {
-    (old @parties).get(party_name) is some(own)
-      and any seated in own.players { seated.person is some(holder) and identical(holder, person) }
-  }
-
-  var party = copy @parties.at(party_name)
-  if party.game is not none { fail Refused { reason: "The game has already started." } }
-  count = PlayerCount.of(party.players.size)
-    else fail Refused { reason: "A game needs at least {min_players} players." }
-
-  @tell_party(edit tx, party, "*** Time to dress the bear. The order of play is {party.roster()}.")
-  for player in party.players {
-    if player.person is some(person) { @give_key(edit tx, party_name, person) }
-  }
-
-  for client in party.clients() { @clients.at_to_edit(client).game_began = Clock.monotonic() }
-
-  @publish(edit tx, party_name, Game.new(count, Random.bytes(8).load_le64(0)), [])
-}
-
-fn Village.give_key(edit self, edit tx: Tx, party_name: Name, person: Person) {
-  // A key is sent only to the client that holds its seat.
-  claim before SeatKey.expose(key) { identical(key, person.key) }
-  claim before Village.tell(_, _, client, _) { person.client == client }
-
-  client = person.client else panic("between games, every person is connected")
-  key = person.key.expose()
-  @tell(edit tx, client, "  (secret) If you're cut off, type: rejoin {party_name} {key}")
-}
-
-fn Village.play(edit self, edit tx: Tx, client: ClientId, move: Move) {
-  claim @respects_games_of(old self, client, :move(move))
-
-  // A move is made for the seat that this client holds, in its own party's game.
-  claim before Game.play(played, seat, made) {
-    made == move
-      and (old @clients).get(client)?.party is some(name)
-      and (old @parties).get(name) is some(own)
-      and own.seats(client, seat)
-      and own.game is some(stored)
-      and identical(played, stored)
-  }
-
-  // That party alone hears of it, and hears just what the game reported.
-  claim never uses Village.tell except [Village.publish]
-  claim before Village.publish(_, _, told, _, news) {
-    last Game.play returned events
-      and identical(news, events[..])
-      and (old @clients).get(client)?.party == told
-  }
-
-  party_name = @party_of(client)
-  party = @parties.at(party_name)
-  var play = copy party.game else fail Refused { reason: "The game hasn't started." }
-  events = play.play(party.seat_of(client), move) catch refusal {
-    fail Refused { reason: story.explain(refusal) }
-  }
-
-  @publish(edit tx, party_name, play, events)
-}
-
 // Returns the parties where the player whose turn it is has run out of time.
 pub fn Village.overdue_parties(self, now: MonotonicTime) -> List<Name> {
   @parties.keys_where((_, party) => party.is_overdue(now))
@@ -397,51 +266,8 @@ pub fn Village.play_computer(edit self, edit tx: Tx, party_name: Name) {
   @publish(edit tx, party_name, play, events)
 }
 
-// Stores the game as it now stands, and tells each player their share of what has happened.
-fn Village.publish(edit self, edit tx: Tx, party_name: Name, play: Game, events: [Event]) {
-  // Each client is sent only the text that was made for its own seat.
-  claim before Village.tell(_, _, client, lines) {
-    last story.update(viewer: seat) returned text
-      and text == lines
-      and (old @parties).get(party_name) is some(told)
-      and told.seats(client, seat)
-  }
-
-  // A turn's two minutes start as it's announced, and the moves in it add nothing to them.
-  claim if (old @parties).get(party_name) is some(before)
-      and @parties.get(party_name) is some(after) {
-    if before.game?.turn == play.turn {
-      after.turn_began == before.turn_began
-    } else {
-      last Clock.monotonic returned now and after.turn_began == now
-    }
-  }
-
-  var party = copy @parties.at(party_name)
-  names = party.names()
-  is_new_turn = party.game?.turn != play.turn
-  if is_new_turn { party.turn_began = Clock.monotonic() }
-  for seat, player in party.players {
-    client = player.client() else continue
-    @tell(edit tx, client, story.update(play, names, seat, events, is_new_turn))
-  }
-
-  if play.stage() is :over { party.finish_game() } else { party.game = play }
-  @keep(party_name, party)
-}
-
 fn Party.awaits_computer(self) -> Bool {
   @game is some(play) and @players[play.mover()].is_computer()
-}
-
-fn Party.is_deserted(self) -> Bool { @players.all(player => player.client() is none) }
-
-// Whether every person has gone, and has had their time to rejoin.
-fn Party.is_abandoned(self, now: MonotonicTime) -> Bool {
-  @is_deserted()
-    and not @players.any(
-      player => player.person?.last_left is some(left) and now - left < time_to_rejoin
-    )
 }
 
 fn Party.is_overdue(self, now: MonotonicTime) -> Bool {
@@ -463,19 +289,4 @@ fn Party.is_overdue(self, now: MonotonicTime) -> Bool {
   if mover.client is not none { return false }
   left = mover.last_left else panic("a seat is emptied only by leaving it")
   now - began >= absent_turn_limit and now - left >= time_to_rejoin
-}
-
-fn Party.look(self, client: ClientId) -> Text {
-  claim before story.overview(_, _, viewer) { @seats(client, viewer) }
-
-  play = @game else return "Waiting to start: {@roster()}."
-  story.overview(play, @names(), @seat_of(client))
-}
-
-// Whoever went first will go last in the next game.
-fn Party.finish_game(edit self) {
-  @game = none
-  first = @players.remove(0)
-  @players.push(first)
-  @players.retain(player => player.is_computer() or player.client() is not none)
 }
