@@ -1,6 +1,7 @@
 // The state that all connections share: who is connected, which party they're in, and what they
 // have yet to be sent. A change runs on a draft, so a command that's refused changes nothing.
-part village/games, village/party, village/rules, village/seats, village/talk, village/waiting
+part village/games, village/messages, village/party, village/rules
+part village/seats, village/talk, village/turns, village/waiting
 
 import rate_limit { Window, WindowLimit }
 import shared_state { SharedState, Table, Tx, Visitor }
@@ -14,10 +15,7 @@ import ./words
 
 pub const max_outbox_size = 64 << 10   // A client that falls further behind is disconnected.
 pub const max_chatter_size = 16 << 10  // A client that has this much waiting misses any more.
-const turn_limit = 2m
-const absent_turn_limit = 15s  // for a player who is away, and has had their time to rejoin
-pub const silence_limit = 30m  // This is longer than the wait between a player's turns.
-const output_added = tasks.Notify.new()
+pub const silence_limit = 30m          // This is longer than the wait between a player's turns.
 
 pub shared port Shared = SharedState<Village>
 
@@ -72,14 +70,6 @@ fn Village.visit_tables(edit self, edit visitor: Visitor) {
 
 pub fn new() -> SharedState<Village> { shared_state.new(Village {}, Village.visit_tables) }
 
-// This is woken whenever something is added to the client's outbox.
-pub fn output_for(client: ClientId) -> tasks.Notify { output_added.derive(client) }
-
-pub fn Village.has_output(self, client: ClientId) -> Bool {
-  outbox = @clients.at(client).outbox
-  outbox.text != "" or outbox.chatter != ""
-}
-
 // Returns when a client that sends no more lines will have been silent for too long. Waiting for a
 // game isn't silence, so the count begins again when one starts.
 pub fn Village.silence_deadline(self, client: ClientId, last_line: MonotonicTime) -> MonotonicTime {
@@ -90,54 +80,6 @@ pub fn Village.silence_deadline(self, client: ClientId, last_line: MonotonicTime
   }
 
   max(last_line, @clients.at(client).game_began else last_line) + silence_limit
-}
-
-pub fn Village.take_outbox(edit self, client: ClientId) -> Outbox {
-  replace(edit @clients.at_to_edit(client).outbox, Outbox {})
-}
-
-pub fn Village.tell(edit self, edit tx: Tx, client: ClientId, lines: Str) {
-  edit outbox = @clients.at_to_edit(client).outbox
-  if outbox.is_last { return }
-  outbox.is_last = outbox.text.size + lines.size > max_outbox_size
-  outbox.text.add(if outbox.is_last { "You fell too far behind. Goodbye.\n" } else { "{lines}\n" })
-  tx.wake_all(output_for(client))
-}
-
-// Tells a client its last words, after which its connection ends.
-fn Village.send_off(edit self, edit tx: Tx, client: ClientId, lines: Str) {
-  @tell(edit tx, client, lines)
-  @clients.at_to_edit(client).outbox.is_last = true
-}
-
-fn Village.tell_party(edit self, edit tx: Tx, party: Party, lines: Str) {
-  for client in party.clients() { @tell(edit tx, client, lines) }
-}
-
-// Tells a party who has come or gone. That's chatter to all but the client who has come.
-fn Village.announce(edit self, edit tx: Tx, party: Party, line: Str, arrival: ClientId? = none) {
-  for client in party.clients() {
-    if client == arrival {
-      @tell(edit tx, client, line)
-    } else {
-      @pass_on(edit tx, client, line, :notice)
-    }
-  }
-}
-
-// Adds a line of chatter to a client's outbox, unless it has fallen behind.
-fn Village.pass_on(edit self, edit tx: Tx, client: ClientId, line: Str, kind: Chatter) {
-  claim @differs_only_in_chatter_from(old self)
-  claim every other: ClientId {
-    other == client or identical(@clients.get(other), (old @clients).get(other))
-  }
-
-  edit outbox = @clients.at_to_edit(client).outbox
-  if outbox.is_last or outbox.chatter.size + line.size >= max_chatter_size { return }
-  outbox.chatter.add("{line}\n")
-  outbox.chatter_places.push(outbox.text.size)
-  if kind is :talk { outbox.has_talk = true }
-  tx.wake_all(output_for(client))
 }
 
 pub fn Village.connect(edit self, edit tx: Tx) -> ClientId {
@@ -206,87 +148,4 @@ pub fn Village.obey(edit self, edit tx: Tx, client: ClientId, command: Command) 
 
 fn Village.party_of(self, client: ClientId) -> Name {
   @clients.at(client).party else fail Refused { reason: "Join a party first." }
-}
-
-// Returns the parties where the player whose turn it is has run out of time.
-pub fn Village.overdue_parties(self, now: MonotonicTime) -> List<Name> {
-  @parties.keys_where((_, party) => party.is_overdue(now))
-}
-
-// Forfeits the party's turn, if that's still overdue.
-pub fn Village.hurry(edit self, edit tx: Tx, party_name: Name, now: MonotonicTime) {
-  claim Game.forfeit_turn called
-    == ((old @parties).get(party_name) is some(waiting) and waiting.is_overdue(now))
-
-  claim before Village.publish(_, _, told, _, news) {
-    last Game.forfeit_turn returned events and identical(news, events[..]) and told == party_name
-  }
-
-  party = copy @parties.get(party_name) else return
-  if not party.is_overdue(now) { return }
-
-  var play = copy party.game else panic("only a game has turns")
-  @tell_party(edit tx, party, "{party.players[play.mover()].name} has run out of time.")
-  events = play.forfeit_turn()
-  @publish(edit tx, party_name, play, events)
-}
-
-// Returns the parties where it's a computer's turn.
-pub fn Village.parties_awaiting_computers(self) -> List<Name> {
-  @parties.keys_where((_, party) => party.awaits_computer())
-}
-
-// Plays the party's turn, if that's still a computer's.
-pub fn Village.play_computer(edit self, edit tx: Tx, party_name: Name) {
-  // It moves for a computer whenever it's that one's turn, and never for a person.
-  claim computer.take_turn called
-    == ((old @parties).get(party_name) is some(own)
-      and own.game is some(stored)
-      and own.players.get(stored.turn % stored.players) is some(mover)
-      and mover.person is none)
-
-  // The computer's luck is drawn for this turn alone.
-  claim before computer.take_turn(played, seed) {
-    last Random.bytes(8) returned bytes
-      and seed == bytes.load_le64(0)
-      and (old @parties).get(party_name)?.game is some(stored)
-      and identical(played, stored)
-  }
-
-  claim never uses Village.tell except [Village.publish]
-  claim before Village.publish(_, _, told, _, news) {
-    last computer.take_turn returned events and identical(news, events[..]) and told == party_name
-  }
-
-  party = @parties.get(party_name) else return
-  if not party.awaits_computer() { return }
-
-  var play = copy party.game else panic("only a game has turns")
-  events = computer.take_turn(edit play, Random.bytes(8).load_le64(0))
-  @publish(edit tx, party_name, play, events)
-}
-
-fn Party.awaits_computer(self) -> Bool {
-  @game is some(play) and @players[play.mover()].is_computer()
-}
-
-fn Party.is_overdue(self, now: MonotonicTime) -> Bool {
-  // No turn outlasts two minutes, and it's cut short only for a player who has been away a minute.
-  claim if @game is some(play) and @turn_began is some(began) {
-    if now - began >= 2m { result } else { not result or @is_away_for(60s, play.mover(), now) }
-  }
-
-  // Such a player gets 15 seconds.
-  claim if @game is some(play) and @turn_began is some(began) {
-    if now - began < 15s { not result } else { result or not @is_away_for(60s, play.mover(), now) }
-  }
-
-  play = @game else return false
-  began = @turn_began else panic("a game is stored along with its turn's start")
-  if now - began >= turn_limit { return true }
-
-  mover = @players[play.mover()].person else return false
-  if mover.client is not none { return false }
-  left = mover.last_left else panic("a seat is emptied only by leaving it")
-  now - began >= absent_turn_limit and now - left >= time_to_rejoin
 }
