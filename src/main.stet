@@ -52,7 +52,6 @@ claim never uses village.Village.announce except [
   village.Village.seat_player,
   village.Village.unseat,
   village.Village.rejoin,
-  village.Village.leave,
 ]
 
 // Keys and games, too, come only from functions with claims about them.

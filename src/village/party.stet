@@ -40,6 +40,11 @@ fn Party.seat_of(self, client: ClientId) -> Int {
     else panic("a client is in its own party")
 }
 
+fn Party.person_at(self, seat: Int) -> edit Person {
+  edit person = @players[seat].person else panic("a computer has no client and no key")
+  person
+}
+
 fn Player.is_computer(self) -> Bool { @person is none }
 
 fn Player.client(self) -> ClientId? { @person?.client }

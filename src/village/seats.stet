@@ -94,7 +94,7 @@ fn Village.rejoin(edit self, edit tx: Tx, client: ClientId, party_name: Name, ke
   seat = party.players.find_where(player => player.has_key(key))
     else return @send_off(edit tx, client, "No seat has that key. Goodbye.")
 
-  edit person = party.players[seat].person else panic("only a person has a key")
+  edit person = party.person_at(seat)
   count_arrival(edit person.rejoins)
 
   // The server may not have noticed yet that the old connection is dead.
@@ -124,24 +124,23 @@ fn Village.leave(edit self, edit tx: Tx, client: ClientId, party_name: Name) {
   }
 
   var party = copy @parties.at(party_name)
-  seat = party.seat_of(client)
-  name = party.players[seat].name
+  @clients.at_to_edit(client).party = none
+  @unseat(edit tx, edit party, party.seat_of(client))
+  @keep(party_name, party)
+}
+
+// Between games, the seat goes with its player. During one, it's kept for them to rejoin.
+fn Village.unseat(edit self, edit tx: Tx, edit party: Party, seat: Int) {
+  notice = "{party.players[seat].name} leaves."
   if party.game is none {
     _ = party.players.remove(seat)
   } else {
-    edit person = party.players[seat].person else panic("only a person has a client")
+    edit person = party.person_at(seat)
     person.last_left = Clock.monotonic()
     person.client = none
   }
 
-  @clients.at_to_edit(client).party = none
-  @announce(edit tx, party, "{name} leaves.")
-  @keep(party_name, party)
-}
-
-fn Village.unseat(edit self, edit tx: Tx, edit party: Party, seat: Int) {
-  gone = party.players.remove(seat)
-  @announce(edit tx, party, "{gone.name} leaves.")
+  @announce(edit tx, party, notice)
 }
 
 fn Party.refuse_during_game(self) {

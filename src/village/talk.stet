@@ -34,8 +34,7 @@ fn Village.say(edit self, edit tx: Tx, client: ClientId, text: Str) {
 
   var party = copy @parties.at(party_name)
   seat = party.seat_of(client)
-  edit person = party.players[seat].person else panic("only a person has a client")
-  count_talk(edit person.talk, seat_talk_limit)
+  count_talk(edit party.person_at(seat).talk, seat_talk_limit)
   count_talk(edit party.talk, party_talk_limit)
 
   line = "{party.players[seat].name} says: {text}"
