@@ -1,6 +1,6 @@
 // The state that all connections share: who is connected, which party they're in, and what they
 // have yet to be sent. A change runs on a draft, so a command that's refused changes nothing.
-part village/games, village/messages, village/party, village/rules
+part village/games, village/messages, village/party, village/quotas, village/rules
 part village/seats, village/talk, village/turns, village/waiting
 
 import rate_limit { Window, WindowLimit }

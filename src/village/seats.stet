@@ -1,10 +1,6 @@
 // How people and computers take their seats in a party, and give them up.
 part of village
 
-// A whole party hears of each arrival, so without a limit anyone could hold up a slow reader.
-// Each seat counts its own rejoins, so that nobody else can use them up.
-const arrival_limit = WindowLimit { n: 20, per: 10s }
-
 fn Village.join(edit self, edit tx: Tx, client: ClientId, party_name: Name, name: Name) {
   claim @leaves_games_of(old self)
 
@@ -42,7 +38,7 @@ fn Village.seat_player(edit self, edit tx: Tx, party_name: Name, newcomer: Playe
     fail Refused { reason: "Someone in that party has that name." }
   }
 
-  count_arrival(edit party.joins)
+  spend(:party_joins, edit party.joins)
   if is_full and spare_seat is some(seat) { @unseat(edit tx, edit party, seat) }
   party.players.push(newcomer)
   arrival = newcomer.client()
@@ -95,7 +91,7 @@ fn Village.rejoin(edit self, edit tx: Tx, client: ClientId, party_name: Name, ke
     else return @send_off(edit tx, client, "No seat has that key. Goodbye.")
 
   edit person = party.person_at(seat)
-  count_arrival(edit person.rejoins)
+  spend(:seat_rejoins, edit person.rejoins)
 
   // The server may not have noticed yet that the old connection is dead.
   if replace(edit person.client, client) is some(earlier) {
@@ -146,11 +142,5 @@ fn Village.unseat(edit self, edit tx: Tx, edit party: Party, seat: Int) {
 fn Party.refuse_during_game(self) {
   if @game is not none {
     fail Refused { reason: "That party is in the middle of a game." }
-  }
-}
-
-fn count_arrival(edit arrivals: Window) {
-  if arrivals.try_take(arrival_limit, Clock.monotonic()) is not :allowed {
-    fail Refused { reason: "There's too much coming and going. Try again in a few seconds." }
   }
 }

@@ -1,11 +1,6 @@
 // What players say to their party.
 part of village
 
-// Talk that comes faster than a player reads would hold up their prompt. The party has a limit of
-// its own, since anyone can take a new seat between games.
-const seat_talk_limit = WindowLimit { n: 5, per: 10s }
-const party_talk_limit = WindowLimit { n: 25, per: 10s }
-
 fn Village.say(edit self, edit tx: Tx, client: ClientId, text: Str) {
   claim @differs_only_in_chatter_from(old self)
 
@@ -24,7 +19,7 @@ fn Village.say(edit self, edit tx: Tx, client: ClientId, text: Str) {
     == ((old @clients).get(client)?.party is none
       or text == ""
       or (any c in text.char_list() { is_unplain(Int(c)) })
-      or count_talk failed _)
+      or spend failed _)
   claim if fails { Village.pass_on never called }
 
   party_name = @party_of(client)
@@ -34,18 +29,12 @@ fn Village.say(edit self, edit tx: Tx, client: ClientId, text: Str) {
 
   var party = copy @parties.at(party_name)
   seat = party.seat_of(client)
-  count_talk(edit party.person_at(seat).talk, seat_talk_limit)
-  count_talk(edit party.talk, party_talk_limit)
+  spend(:seat_talk, edit party.person_at(seat).talk)
+  spend(:party_talk, edit party.talk)
 
   line = "{party.players[seat].name} says: {text}"
   for listener in party.clients() { @pass_on(edit tx, listener, line, :talk) }
   @keep(party_name, party)
-}
-
-fn count_talk(edit talk: Window, limit: WindowLimit) {
-  if talk.try_take(limit, Clock.monotonic()) is not :allowed {
-    fail Refused { reason: "There's too much talk. Try again in a few seconds." }
-  }
 }
 
 // With one of these, talk could pass for someone else's, or for the server's words.
