@@ -8,12 +8,13 @@ import tasks
 import server/listener
 import ./bear
 import ./computer
+import ./connection
 import ./game
 import ./seat_key
 import ./story
-import ./talk
 import ./view
 import ./village { Shared }
+import ./timer
 
 // Ties leave the rules only in the two texts that story_secrecy.stet covers, and in a computer's
 // view. Those are made only by functions that claim whose seat they're for. The same goes for
@@ -39,9 +40,9 @@ claim never uses bear.Bear.shake except [game.Game.play, game.Game.forfeit_turn]
 // Only the timer makes a move for someone else, and only through the check that they're overdue,
 // or are a computer.
 claim never uses game.Game.forfeit_turn except [village.Village.hurry]
-claim never uses village.Village.hurry except [talk.keep_time]
+claim never uses village.Village.hurry except [timer.keep_time]
 claim never uses computer.take_turn except [village.Village.play_computer]
-claim never uses village.Village.play_computer except [talk.keep_time]
+claim never uses village.Village.play_computer except [timer.keep_time]
 
 // Only talk and notices of who comes and goes are sent as chatter, which a slow reader may miss.
 // Talk is passed on only by the function that claims whose it is, and who hears it.
@@ -70,11 +71,11 @@ fn main() {
     has_listened = listener.serve(
       address.host,
       address.port,
-      talk.options,
+      connection.options,
       port => Console.line("listening on {address.line_with_port(port)}"),
-      connection => talk.handle_connection(edit connection),
-      talk.send_goodbye,
-      background: talk.keep_time,
+      accepted => connection.handle(edit accepted),
+      connection.send_goodbye,
+      background: timer.keep_time,
     )
     if not has_listened { tasks.quit(1) }
   }

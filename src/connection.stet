@@ -25,7 +25,7 @@ fn disconnect(client: ClientId) {
   shared_state.change(Shared, (state, tx) => state.disconnect(edit tx, client))
 }
 
-pub fn handle_connection(edit connection: listener.Connection) {
+pub fn handle(edit connection: listener.Connection) {
   var unsent = Backlog.new()
   converse(edit connection, edit unsent) catch reason {
     // The client has left the village by now, so this wait keeps no seat.
@@ -148,38 +148,7 @@ fn refuse(client: ClientId, reason: Str) {
   shared_state.change(Shared, (state, tx) => state.tell(edit tx, client, "! {reason}"))
 }
 
-// Keeps every game moving, and forgets those that nobody has come back to.
-pub fn keep_time() {
-  // The computers' turns take time, which mustn't add to the second between rounds.
-  var now = Clock.monotonic()
-  while tasks.sleep(max(now + 1s - Clock.monotonic(), 0s)) is :woke {
-    now = Clock.monotonic()
-    tend(
-      shared_state.read(Shared, state => state.abandoned_parties(now)),
-      "forget a party",
-      party => shared_state.change(Shared, (state, _) => state.stop_waiting(party, now)),
-    )
-    tend(
-      shared_state.read(Shared, state => state.overdue_parties(now)),
-      "end an overdue turn",
-      party => shared_state.change(Shared, (state, tx) => state.hurry(edit tx, party, now)),
-    )
-    tend(
-      shared_state.read(Shared, state => state.parties_awaiting_computers()),
-      "play a computer's turn",
-      party => shared_state.change(Shared, (state, tx) => state.play_computer(edit tx, party)),
-    )
-  }
-}
-
-// Does a chore for each party. A panic in one party's doesn't stop the others.
-fn tend(parties: [Name], purpose: LogLine, chore: fn(Name)) {
-  for party in parties {
-    tasks.isolated(() => chore(party)) catch why { Log.line("couldn't {purpose}: {why}") }
-  }
-}
-
-// The listener calls this whenever a connection ends, unless handle_connection returned normally.
+// The listener calls this whenever a connection ends, unless `handle` returned normally.
 pub fn send_goodbye(socket: net.Conn, reason: listener.EndReason) {
   goodbye = match reason {
     :full => "The village is full. Try again later.\n"
