@@ -1,5 +1,6 @@
 // Reads the lines that players type.
 import ./game { Move }
+import ./talk_text
 
 pub const max_name_size = 16
 const whitespace = ascii_set(" \t\n\r\u{c}")  // what `words` splits at
@@ -32,7 +33,7 @@ pub type Command =
 pub fn parse(line: [u8]) -> Command? {
   typed = (try line.utf8()).trim_start()
   verb = typed.cut_in(whitespace).0
-  if verb.equals_no_case_ascii("say") { return :say(tidy(typed[verb.size..])) }
+  if verb.equals_no_case_ascii("say") { return :say(talk_text.tidy(typed[verb.size..])) }
 
   text = typed.lower_ascii()
   match text.words().list() {
@@ -54,20 +55,4 @@ pub fn parse(line: [u8]) -> Command? {
     ["quit"] => :quit
     else => none
   }
-}
-
-// Drops the blanks at each end, and makes each run of them inside into one space.
-fn tidy(text: Str) -> Text {
-  var spaced = ""
-  for c in text.chars {
-    spaced.push_char(if is_blank(c) { ' ' } else { c })
-  }
-
-  spaced.split(' ').filter(word => word != "").join(" ")
-}
-
-// Other whitespace is left in, so that it's refused as any control character is.
-fn is_blank(c: Char) -> Bool {
-  c is ' ' | '\t' | '\u{a0}' | '\u{1680}' | '\u{2000}'..='\u{200a}'
-    or c is '\u{2028}' | '\u{2029}' | '\u{202f}' | '\u{205f}' | '\u{3000}'
 }

@@ -12,6 +12,13 @@ test "talk keeps the control characters other than a tab, wherever they are" {
   expect parse("say {text}") == :say(text)
 }
 
+test "of all Unicode's characters, just its spaces are dropped from talk" {
+  for code in 0xa0..=0x10ffff {
+    c = Char.of(u32(code)) else continue
+    expect parse("say {c}") == :say(if c.is_space() { "" } else { "{c}" })
+  }
+}
+
 test "say has to be a word of its own" {
   expect parse(each("sayhi", "says hi", "say: hi", "say\u{1b}[2J", "say\u{a0}hi")) is none
 }

@@ -11,6 +11,7 @@ import ./computer
 import ./game { Event, Game, Move, PlayerCount, max_players, min_players }
 import ./seat_key { SeatKey }
 import ./story
+import ./talk_text
 import ./words
 
 pub const max_outbox_size = 64 << 10   // A client that falls further behind is disconnected.

@@ -578,13 +578,6 @@ test "each character is kept, refused or taken for a space as the rules say, whe
   }
 }
 
-test "of all Unicode's characters, just its spaces are dropped from talk" {
-  for code in 0xa0..=0x10ffff {
-    c = Char.of(u32(code)) else continue
-    expect commands.parse("say {c}") == :say(if c.is_space() { "" } else { "{c}" })
-  }
-}
-
 test "talk and news that wait together are sent in the order that they happened" {
   var world = World(3, 0)
   _ = world.take_seen(2)

@@ -24,8 +24,7 @@ fn Village.say(edit self, edit tx: Tx, client: ClientId, text: Str) {
 
   party_name = @party_of(client)
   if text.is_empty() { fail Refused { reason: "Say what?" } }
-
-  if text.char_list().any(c => can_disguise(c)) { fail Refused { reason: "Use plain text only." } }
+  if not talk_text.is_plain(text) { fail Refused { reason: "Use plain text only." } }
 
   var party = copy @parties.at(party_name)
   seat = party.seat_of(client)
@@ -35,9 +34,4 @@ fn Village.say(edit self, edit tx: Tx, client: ClientId, text: Str) {
   line = "{party.players[seat].name} says: {text}"
   for listener in party.clients() { @pass_on(edit tx, listener, line, :talk) }
   @keep(party_name, party)
-}
-
-// With one of these, talk could pass for someone else's, or for the server's words.
-fn can_disguise(c: Char) -> Bool {
-  c is '\u{0}'..='\u{1f}' | '\u{7f}'..='\u{9f}' | '\u{202a}'..='\u{202e}' | '\u{2066}'..='\u{2069}'
 }
