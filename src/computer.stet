@@ -13,7 +13,7 @@ pub fn take_turn(edit play: Game, seed: u64) -> List<Event> {
 
   // It never plucks what plainly holds up the rest of the bear.
   claim before Game.play(played, _, move) {
-    if move is :pluck(number) { not played.hangs_on(number) }
+    if move is :pluck(number) { not played.rest_hangs_on(number) }
   }
 
   // It can't cheat: each move is chosen from a view, and is made in this turn.

@@ -1,6 +1,6 @@
 import ./game { PlayerCount }
 
-// The ticket's opponent ties each bundle to two random earlier ones. At a door it plucks the
+// A plain opponent ties each bundle to two random earlier ones. At a door it plucks the
 // highest-numbered bundle, then the next highest, and stops.
 fn take_plain_turn(edit play: Game, edit rng: random.Rng) {
   turn = play.turn

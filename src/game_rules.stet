@@ -36,7 +36,7 @@ pub spec fn Game.most_moves_left(self) -> Int {
 }
 
 // Some other bundle is worn, but none in the top row. Only that row can be tied to the dancer.
-pub spec fn Game.hangs_on(self, number: Int) -> Bool {
+pub spec fn Game.rest_hangs_on(self, number: Int) -> Bool {
   (any other in 1..=@bear.bundles.size { other != number and wears(@bear, other) })
     and every other in 1..=2 * @players { other == number or not wears(@bear, other) }
 }

@@ -70,11 +70,11 @@ fn Model.put_on(edit self, seat: Int, anchors: [Int]) {
   }
 }
 
-fn Model.hangs_on(self, number: Int, edit visited: Set<Int>) -> Bool {
+fn Model.is_held_on(self, number: Int, edit visited: Set<Int>) -> Bool {
   if number == 0 { return true }
   if not visited.add(number) { return false }
   for knot in @knots {
-    if knot.is_at(number) and @hangs_on(knot.ends.0 + knot.ends.1 - number, edit visited) {
+    if knot.is_at(number) and @is_held_on(knot.ends.0 + knot.ends.1 - number, edit visited) {
       return true
     }
   }
@@ -86,7 +86,7 @@ fn Model.settle(edit self, culprit: Int) {
   var fallen = List<Int>()
   for number in @worn() {
     var visited = Set<Int>()
-    if not @hangs_on(number, edit visited) {
+    if not @is_held_on(number, edit visited) {
       @places[number] = :street(culprit)
       @knots.retain(knot => not knot.is_at(number))
       fallen.push(number)
@@ -94,7 +94,7 @@ fn Model.settle(edit self, culprit: Int) {
   }
 
   if fallen.is_empty() { return }
-  @say("The bear sheds {bundles(fallen)}! {@names[culprit]} is charged {fallen.size}.")
+  @tell_all("The bear sheds {bundles(fallen)}! {@names[culprit]} is charged {fallen.size}.")
   @falls.push((fallen, culprit))
 }
 
@@ -133,7 +133,7 @@ fn Model.end_turn(edit self) {
       :dressing | :over => "home"
     }
 
-    if not @worn().is_empty() { @say("*** The bear dances {destination}.") }
+    if not @worn().is_empty() { @tell_all("*** The bear dances {destination}.") }
     @strain((@knots.size + 3) / 4, none)
   }
 
@@ -146,7 +146,7 @@ fn Model.play(edit self, move: Move) {
   match move {
     :tie(first, second) => {
       if second is some(other) { @put_on(seat, [first, other]) } else { @put_on(seat, [first]) }
-      @say("{name} puts on bundle {@places.size}.")
+      @tell_all("{name} puts on bundle {@places.size}.")
       @show_knots(@places.size)
       if @places.size % 2 == 0 { @end_turn() }
     }
@@ -156,7 +156,7 @@ fn Model.play(edit self, move: Move) {
         if knot.is_at(number) { knot.seen_by.add(seat) }
       }
 
-      @say("{name} feels bundle {number}.")
+      @tell_all("{name} feels bundle {number}.")
       @show_knots(number)
     }
     :retie(number) => {
@@ -169,23 +169,23 @@ fn Model.play(edit self, move: Move) {
         }
       }
 
-      @say("{name} reties bundle {number}, for 5 points.")
+      @tell_all("{name} reties bundle {number}, for 5 points.")
       @show_knots(number)
       @end_turn()
     }
     :pluck(number) => {
-      @say("{name} plucks bundle {number}, worth {@worth(number)}.")
+      @tell_all("{name} plucks bundle {number}, worth {@worth(number)}.")
       @places[number] = :held(seat)
       @handful.push(number)
       @knots.retain(knot => not knot.is_at(number))
       @settle(seat)
       if @falls.is_empty() and @handful.size > 1 and not @worn().is_empty() {
-        @say("The bear squirms, and one of its knots takes the strain.")
+        @tell_all("The bear squirms, and one of its knots takes the strain.")
         @strain(1, seat)
       }
 
       if not @falls.is_empty() {
-        @say("{name} spills {bundles(@handful)}, and is charged {@handful.size}.")
+        @tell_all("{name} spills {bundles(@handful)}, and is charged {@handful.size}.")
         for spilled in @handful { @places[spilled] = :street(seat) }
         @end_turn()
       } else if @worn().is_empty() {
@@ -193,7 +193,7 @@ fn Model.play(edit self, move: Move) {
       }
     }
     :stop => {
-      @say(
+      @tell_all(
         if @handful.is_empty() {
           "{name} passes."
         } else {
@@ -207,7 +207,7 @@ fn Model.play(edit self, move: Move) {
 }
 
 fn Model.forfeit(edit self) {
-  @say("{@names[@mover]} has run out of time.")
+  @tell_all("{@names[@mover]} has run out of time.")
   if @stage is not :dressing { return @play(:stop) }
   seat = @mover
   while @mover == seat {
@@ -239,7 +239,7 @@ fn Model.score(self, seat: Int) -> Int {
   total
 }
 
-fn Model.say(edit self, take text: Text) { @news.push(Line { text }) }
+fn Model.tell_all(edit self, take text: Text) { @news.push(Line { text }) }
 
 fn Model.whisper(edit self, take seats: Set<Int>, text: Str) {
   @news.push(Line { text: "  (secret) {text}", only_for: seats })

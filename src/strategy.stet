@@ -12,7 +12,7 @@ const retie_whim = 0.1
 pub fn choose(view: View, felt: Int?, luck: u64) -> Move {
   proved require view.worn.size > 0
   claim view.allows(result)
-  claim if result is :pluck(number) { not view.hangs_on(number) }
+  claim if result is :pluck(number) { not view.rest_hangs_on(number) }
 
   // Chance picks the anchors, and decides between bundles that look equally good.
   var rng = random.new(luck), worn = copy view.worn
@@ -23,7 +23,7 @@ pub fn choose(view: View, felt: Int?, luck: u64) -> Move {
   }
 
   grips = view.worn.map(straw => grip_of(view, felt, straw))
-  pluckable = worn.filter(straw => not view.hangs_on(straw.number))
+  pluckable = worn.filter(straw => not view.rest_hangs_on(straw.number))
   best = pluckable.max_by(straw => pluck_gain(view, felt, grips, straw))
     else panic("something is worn, and the rest can hang on one bundle at most")
   if not view.has_felt { return :feel(best.number) }

@@ -5,7 +5,7 @@ fn straw(number: Int, worth: Int, is_own: Bool = false) -> Straw {
 }
 
 fn at_door(worn: List<Straw>, knots: List<Knot>) -> View {
-  View { is_dressing: false, dressed: 24, worn, knots, handful: [], has_felt: true }
+  View { is_dressing: false, worn, knots, handful: [], has_felt: true }
 }
 
 fn knot(bundle: Int, anchor: Int) -> Knot { Knot { bundle, anchor, is_loose: false } }

@@ -10,7 +10,6 @@ pub data Knot { bundle: Int, anchor: Int, is_loose: Bool }
 
 pub data View {
   is_dressing: Bool,
-  dressed: Int,  // how many bundles have been put on
   worn: List<Straw>,
   knots: List<Knot>,
   handful: List<Int>,  // what each of its bundles is worth
@@ -25,13 +24,12 @@ pub fn View.new(play: Game) -> View {
   }
 
   claim every number: Int {
-    if play.hangs_on(number) { result.hangs_on(number) }
+    if play.rest_hangs_on(number) { result.rest_hangs_on(number) }
   }
 
   bear = play.bear
   View {
     is_dressing: play.stage() is :dressing,
-    dressed: bear.bundles.size,
     worn: worn_straw(play),
     knots: bear.ties_known_to(play.mover())
       .map(tie => Knot { bundle: tie.bundle, anchor: tie.anchor, is_loose: tie.is_loose }),
@@ -56,7 +54,7 @@ fn straw_at(play: Game, number: Int) -> Straw {
 }
 
 // Whether other bundles are worn, and it's plain that they would all fall with this one.
-pub fn View.hangs_on(self, number: Int) -> Bool {
+pub fn View.rest_hangs_on(self, number: Int) -> Bool {
   @worn.any(straw => straw.number != number)
     and not @worn.any(straw => straw.number != number and @may_be_tied_to_dancer(straw))
 }
