@@ -3,8 +3,8 @@ import net
 import shared_state
 import tasks
 import server/listener
-import ./backlog { Backlog }
-import ./commands { Name }
+import ./commands
+import ./output { Backlog }
 import ./village { ClientId, Shared }
 
 const max_line_size = 256
@@ -44,7 +44,7 @@ fn converse(edit connection: listener.Connection, edit unsent: Backlog) {
     outbox = shared_state.change(Shared, (state, _) => state.take_outbox(client))
     unsent.add(outbox)
     if outbox.is_last or unsent.has_piled_up() {
-      patience = if unsent.may_be_due_to_chatter() { village.silence_limit } else { none }
+      patience = unsent.patience.duration()
       tasks.cancel_when(
         () => send_all(edit connection, edit unsent, patience),
         () => wait_out_silence(client, last_line),

@@ -10,6 +10,7 @@ import ./bear
 import ./computer
 import ./connection
 import ./game
+import ./output
 import ./seat_key
 import ./story
 import ./view
@@ -43,6 +44,10 @@ claim never uses game.Game.forfeit_turn except [village.Village.hurry]
 claim never uses village.Village.hurry except [timer.keep_time]
 claim never uses computer.take_turn except [village.Village.play_computer]
 claim never uses village.Village.play_computer except [timer.keep_time]
+
+// Lines reach an outbox only through the two functions that the village's claims are about.
+claim never uses output.Outbox.add_text except [village.Village.tell]
+claim never uses output.Outbox.add_chatter except [village.Village.pass_on]
 
 // Only talk and notices of who comes and goes are sent as chatter, which a slow reader may miss.
 // Talk is passed on only by the function that claims whose it is, and who hears it.

@@ -9,45 +9,20 @@ import tasks
 import ./commands { Command, Name }
 import ./computer
 import ./game { Event, Game, Move, PlayerCount, max_players, min_players }
+import ./output { Chatter, Outbox }
 import ./seat_key { SeatKey }
 import ./story
 import ./talk_text
 import ./words
 
-pub const max_outbox_size = 64 << 10   // A client that falls further behind is disconnected.
-pub const max_chatter_size = 16 << 10  // A client that has this much waiting misses any more.
-pub const silence_limit = 30m          // This is longer than the wait between a player's turns.
+const silence_limit = 30m  // This is longer than the wait between a player's turns.
 
 pub shared port Shared = SharedState<Village>
 
 pub type ClientId = Int
 
-// If `is_last` is set, the connection ends once this has been sent. Chatter is talk, and notices of
-// others who come and go. It waits apart from the rest, since anyone can keep making it, and it
-// mustn't get a slow reader cut off.
-pub data Outbox {
-  text: Text = "",
-  chatter: Text = "",
-  chatter_places: List<Size> = [],  // where in `text` each line of `chatter` belongs
-  has_talk: Bool = false,
-  is_last: Bool = false,
-}
-
-pub fn Outbox.text_with_chatter(self) -> Text {
-  var merged = "", done = 0
-  for index, line in @chatter.lines() {
-    place = @chatter_places[index]
-    merged.add("{@text[done..place]}{line}\n")
-    done = place
-  }
-
-  merged + @text[done..]
-}
-
-type Chatter = talk | notice
-
 data Client {
-  outbox: Outbox = Outbox {},
+  outbox: Outbox = Outbox.new(),
   party: Name? = none,
   game_began: MonotonicTime? = none,  // the latest that it was seated at the start of
 }

@@ -22,7 +22,7 @@ test "a client that never reads is cut off by its own replies, and never by noti
   for _ in 0..100 { state.obey(edit tx, deaf, :rules) }
   outbox = state.take_outbox(deaf)
   expect outbox.is_last and outbox.text.ends_with("\nYou fell too far behind. Goodbye.\n")
-  expect outbox.text.size < max_outbox_size + 100 and outbox.chatter.size <= max_chatter_size
+  expect outbox.text.size < (64 << 10) + 100 and outbox.chatter.size <= 16 << 10
 }
 
 type Visit = Int where 0 <= it < 6

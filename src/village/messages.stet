@@ -1,4 +1,5 @@
-// Addresses lines to clients, by putting them in their outboxes.
+// Addresses lines to clients, by putting them in their outboxes. output.stet says what becomes of
+// them from there.
 part of village
 
 const output_added = tasks.Notify.new()
@@ -7,26 +8,22 @@ const output_added = tasks.Notify.new()
 pub fn output_for(client: ClientId) -> tasks.Notify { output_added.derive(client) }
 
 pub fn Village.has_output(self, client: ClientId) -> Bool {
-  outbox = @clients.at(client).outbox
-  outbox.text != "" or outbox.chatter != ""
+  not @clients.at(client).outbox.is_empty()
 }
 
 pub fn Village.take_outbox(edit self, client: ClientId) -> Outbox {
-  replace(edit @clients.at_to_edit(client).outbox, Outbox {})
+  replace(edit @clients.at_to_edit(client).outbox, Outbox.new())
 }
 
 pub fn Village.tell(edit self, edit tx: Tx, client: ClientId, lines: Str) {
   edit outbox = @clients.at_to_edit(client).outbox
-  if outbox.is_last { return }
-  outbox.is_last = outbox.text.size + lines.size > max_outbox_size
-  outbox.text.add(if outbox.is_last { "You fell too far behind. Goodbye.\n" } else { "{lines}\n" })
-  tx.wake_all(output_for(client))
+  if outbox.add_text(lines) { tx.wake_all(output_for(client)) }
 }
 
 // Tells a client its last words, after which its connection ends.
 fn Village.send_off(edit self, edit tx: Tx, client: ClientId, lines: Str) {
   @tell(edit tx, client, lines)
-  @clients.at_to_edit(client).outbox.is_last = true
+  @clients.at_to_edit(client).outbox.close()
 }
 
 fn Village.tell_party(edit self, edit tx: Tx, party: Party, lines: Str) {
@@ -52,9 +49,5 @@ fn Village.pass_on(edit self, edit tx: Tx, client: ClientId, line: Str, kind: Ch
   }
 
   edit outbox = @clients.at_to_edit(client).outbox
-  if outbox.is_last or outbox.chatter.size + line.size >= max_chatter_size { return }
-  outbox.chatter.add("{line}\n")
-  outbox.chatter_places.push(outbox.text.size)
-  if kind is :talk { outbox.has_talk = true }
-  tx.wake_all(output_for(client))
+  if outbox.add_chatter(line, kind) { tx.wake_all(output_for(client)) }
 }

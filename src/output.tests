@@ -34,3 +34,22 @@ test "only someone far behind misses anything, and chatter neither grows nor pil
     if unsent.has_piled_up() { expect expected.count("t") >= 64 } else { expect expected.size < 96 }
   }
 }
+
+fn Backlog.pass_through(edit self, line: Str, kind: Chatter) {
+  var outbox = Outbox.new()
+  expect outbox.add_chatter(line, kind)
+  @add(outbox)
+  @drop_sent(@bytes.size)
+}
+
+test "patience is a minute, until there has been any talk or over 64 KB of notices" {
+  var unsent = Backlog.new()
+  (kilobytes, kind) = each((0, Chatter.talk), (64, :notice))
+  for _ in 0..kilobytes { unsent.pass_through("n".repeat(1023), :notice) }
+  expect unsent.patience.duration() == 1m
+
+  unsent.pass_through("", kind)
+  expect unsent.patience.duration() == 30m
+  unsent.add(Outbox.new())
+  expect unsent.patience.duration() == 30m
+}
