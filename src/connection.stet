@@ -1,4 +1,5 @@
-// Handles one connection: it sends what's in the client's outbox, and passes on each command.
+// Handles one connection: it reads the client's lines, passes on each command, and keeps to the
+// deadline for silence. What's sent back is output.stet's job.
 import net
 import shared_state
 import tasks
@@ -8,7 +9,6 @@ import ./output { Backlog }
 import ./village { ClientId, Shared }
 
 const max_line_size = 256
-const max_batch_size = 8 << 10  // too little for a batch to make its client miss chatter
 
 pub const options: listener.Options = listener.Options {
   idle_timeout: forever,  // It would count from the last byte, so read_line has its own deadline.
@@ -29,13 +29,13 @@ pub fn handle(edit connection: listener.Connection) {
   var unsent = Backlog.new()
   converse(edit connection, edit unsent) catch reason {
     // The client has left the village by now, so this wait keeps no seat.
-    if not unsent.bytes.is_empty() { send_all(edit connection, edit unsent, none) }
+    unsent.send_leftovers(edit connection)
     fail reason
   }
 }
 
 // It goes on reading while there's no room to send, since chatter may have taken that room. It
-// stops only once other output has piled up, so that a client can't ask for more than it reads.
+// stops only once text has piled up, so that a client can't ask for more than it reads.
 fn converse(edit connection: listener.Connection, edit unsent: Backlog) {
   presence = Presence { client: shared_state.change(Shared, (state, tx) => state.connect(edit tx)) }
   client = presence.client
@@ -44,9 +44,8 @@ fn converse(edit connection: listener.Connection, edit unsent: Backlog) {
     outbox = shared_state.change(Shared, (state, _) => state.take_outbox(client))
     unsent.add(outbox)
     if outbox.is_last or unsent.has_piled_up() {
-      patience = unsent.patience.duration()
       tasks.cancel_when(
-        () => send_all(edit connection, edit unsent, patience),
+        () => unsent.send_all(edit connection),
         () => wait_out_silence(client, last_line),
       )
     }
@@ -54,55 +53,13 @@ fn converse(edit connection: listener.Connection, edit unsent: Backlog) {
     if outbox.is_last { return }
 
     connection.mark_idle()
-    line = send_and_read_line(edit connection, edit unsent, client, last_line) else continue
+    line = unsent.send_and_read_line(
+      edit connection,
+      same => read_line(edit same, client, last_line),
+    ) else continue
     last_line = Clock.monotonic()
     if not line.trim().is_empty() { handle_line(client, line) }
   }
-}
-
-// Fails if nothing can be sent for as long as `patience`, or if that's none, for a minute.
-fn send_all(edit connection: listener.Connection, edit unsent: Backlog, patience: Duration?) {
-  bytes = copy unsent.bytes
-  unsent.drop_sent(bytes.size)
-  connection.write_timeout = patience
-  connection.send(bytes)
-  connection.flush()
-  connection.mark_idle()
-}
-
-// Does what `read_line` does, and meanwhile sends as much as there's room for.
-fn send_and_read_line(
-  edit connection: listener.Connection,
-  edit unsent: Backlog,
-  client: ClientId,
-  last_line: MonotonicTime,
-) -> List<u8>? {
-  // The replies to lines that arrive together are sent together.
-  is_batching = unsent.bytes.size < max_batch_size and connection.buffered().has('\n')
-  socket = connection.socket
-  if not is_batching and not unsent.bytes.is_empty() {
-    :sent(count) = Net.write_some(socket, unsent.bytes) else fail listener.EndReason.aborted
-    unsent.drop_sent(count)
-  }
-
-  if is_batching or unsent.bytes.is_empty() { return read_line(edit connection, client, last_line) }
-
-  var ending: listener.EndReason? = none
-  (line, count) = tasks.race(
-    () => read_line(edit connection, client, last_line) catch reason {
-      ending = reason
-      none
-    },
-    () => {
-      (_, sent) = net.write_counted(socket, unsent.bytes, forever)
-      _ = tasks.sleep(forever)  // so that the read isn't canceled
-      sent
-    },
-  )
-
-  unsent.drop_sent(count)
-  if ending is some(reason) { fail reason }
-  line
 }
 
 // Returns none if there's output to send first, and fails with :idle after too long a silence. The

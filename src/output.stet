@@ -16,11 +16,20 @@
 //   client reads nothing for as long as the backlog's Patience lasts, or is silent for too long.
 // - Meanwhile the outbox fills. It too misses chatter, and if its text overflows, that ends with a
 //   goodbye, after which the connection is closed.
+//
+// If a connection ends for another reason, such as a line that's too long, its backlog is still
+// sent, with a short patience. What's left in its outbox is lost.
+import net
+import tasks
+import server/listener { Connection, EndReason }
 
 const max_outbox_text = 64 << 10
 const max_outbox_chatter = 16 << 10
 const max_backlog_text = 64 << 10
 const max_backlog_chatter = 16 << 10
+const max_batch_size = 8 << 10  // too little for a batch to make its client miss chatter
+const short_patience = 1m
+const long_patience = 30m  // as long as a silence may last
 
 pub type Chatter = talk | notice
 
@@ -69,8 +78,8 @@ pub fn Outbox.text_with_chatter(self) -> Text {
 }
 
 pub type Backlog {
-  pub readonly bytes: List<u8> = [],
-  pub readonly patience: Patience = :short(0),
+  bytes: List<u8> = [],
+  patience: Patience = :short(0),
   chatter: Size = 0,  // At most this many of the bytes are chatter.
 }
 
@@ -85,20 +94,74 @@ pub fn Backlog.add(edit self, outbox: Outbox) {
   @patience = @patience.after(outbox)
 }
 
-pub fn Backlog.drop_sent(edit self, count: Size) {
+pub fn Backlog.has_piled_up(self) -> Bool { @bytes.size - @chatter >= max_backlog_text }
+
+// Does what `read_line` does, and meanwhile sends as much as there's room for.
+pub fn Backlog.send_and_read_line(
+  edit self,
+  edit connection: Connection,
+  read_line: fn(edit Connection) -> List<u8>? fails EndReason,
+) -> List<u8>? {
+  // The replies to lines that arrive together are sent together.
+  is_batching = @bytes.size < max_batch_size and connection.buffered().has('\n')
+  socket = connection.socket
+  if not is_batching and not @bytes.is_empty() {
+    :sent(count) = Net.write_some(socket, @bytes) else fail EndReason.aborted
+    @drop_sent(count)
+  }
+
+  if is_batching or @bytes.is_empty() { return read_line(edit connection) }
+
+  var ending: EndReason? = none
+  (line, count) = tasks.race(
+    () => read_line(edit connection) catch reason {
+      ending = reason
+      none
+    },
+    () => {
+      (_, sent) = net.write_counted(socket, @bytes, forever)
+      _ = tasks.sleep(forever)  // so that the read isn't canceled
+      sent
+    },
+  )
+
+  @drop_sent(count)
+  if ending is some(reason) { fail reason }
+  line
+}
+
+// Waits until all of it has been sent, and fails if its patience runs out first.
+pub fn Backlog.send_all(edit self, edit connection: Connection) {
+  @flush(edit connection, @patience.duration())
+}
+
+// Sends what's left once the connection has ended for some other reason.
+pub fn Backlog.send_leftovers(edit self, edit connection: Connection) {
+  if not @bytes.is_empty() { @flush(edit connection, short_patience) }
+}
+
+// Fails if nothing can be sent for as long as `timeout`.
+fn Backlog.flush(edit self, edit connection: Connection, timeout: Duration) {
+  // A send that fails doesn't say how far it got. So the backlog is emptied first, or
+  // `send_leftovers` would wait all over again, and repeat what had gone.
+  bytes = copy @bytes
+  @drop_sent(bytes.size)
+
+  connection.write_timeout = timeout
+  connection.send(bytes)
+  connection.flush()
+  connection.mark_idle()
+}
+
+fn Backlog.drop_sent(edit self, count: Size) {
   @bytes.remove_range(0, count)
   @chatter = min(@chatter, @bytes.size)
 }
 
-pub fn Backlog.has_piled_up(self) -> Bool { @bytes.size - @chatter >= max_backlog_text }
-
 // How long a client whose text has piled up may go without reading. That may not be the client's
 // own doing, since chatter can fill the system's buffers. So once it has been sent any talk, or
 // more notices than the backlog's room for text makes up for, it gets the benefit of the doubt.
-pub type Patience = short(notice_bytes: Size) | long
-
-const short_patience = 1m
-const long_patience = 30m  // as long as a silence may last
+type Patience = short(notice_bytes: Size) | long
 
 fn Patience.after(self, outbox: Outbox) -> Patience {
   :short(earlier) = self else return :long
@@ -106,6 +169,6 @@ fn Patience.after(self, outbox: Outbox) -> Patience {
   if outbox.has_talk or notice_bytes > max_backlog_text { :long } else { :short(notice_bytes) }
 }
 
-pub fn Patience.duration(self) -> Duration {
+fn Patience.duration(self) -> Duration {
   if self is :long { long_patience } else { short_patience }
 }
