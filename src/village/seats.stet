@@ -122,6 +122,12 @@ fn Village.leave(edit self, edit tx: Tx, client: ClientId, party_name: Name) {
   var party = copy @parties.at(party_name)
   @clients.at_to_edit(client).party = none
   @unseat(edit tx, edit party, party.seat_of(client))
+
+  // This step keeps the proof of the first claim quick.
+  prove if (old @parties).get(party_name) is some(before) and before.game is not none {
+    party.keeps_seats_of(before, client, :leave)
+  }
+
   @keep(party_name, party)
 }
 
