@@ -2,6 +2,7 @@
 import net
 import tasks
 import server/scenarios { Checkpoint, checkpoint, close, send_sigterm, wait, write_bytes }
+import ./seat_key { key_in }
 import ./words
 
 fn with_server(scenario: fn()) {
@@ -85,10 +86,22 @@ test "a shutdown doesn't wait for an idle player" with scenarios {
 
 const trio: [Str; 3] = ["ann", "bob", "cat"]
 
-fn start_game() {
+// Returns the line to rejoin with, from what a player in oak was told as their game started.
+fn rejoin_line(told: Str) -> Text { "rejoin oak {key_in(told, "oak")}" }
+
+// When a game started, and the line that each of its people would rejoin it with.
+data Started { start: Checkpoint, rejoins: List<Text> }
+
+// The trio gather in oak, and start a game.
+fn start_game() -> Started {
   gather("oak", trio)
-  _ = send("ann", "start")
-  for name in trio { _ = receive(name) }
+  start = checkpoint()
+  opening = send("ann", "start")
+  var told = trio.map(name => receive(name))
+  told[0].insert(0, opening)
+  rejoins = told.map(text => rejoin_line(text))
+  for line in rejoins { expect told.join("").count(line) == 1 }
+  Started { start, rejoins }
 }
 
 // Everyone leaves, and stays away until the party has been forgotten.
@@ -97,14 +110,29 @@ fn abandon_game() {
   wait(61s)
 }
 
-// Hangs 7 to 23 on the innermost bundles, and 24 on 23.
-fn dress_bear() {
+type Costume = spread | hung_on_1
+
+table anchor_for(costume: Costume, bundle: Int) -> Int {
+  :spread    | 24 => 23
+  :spread    | _  => bundle % 6 + 1
+  :hung_on_1 | 7  => 3
+  :hung_on_1 | _  => 1
+}
+
+// The trio put on bundles 7 to 24. Returns what Ann is told as the parade begins.
+fn dress_bear(costume: Costume = :spread) -> Text {
   for number in 7..=24 {
-    anchor = if number == 24 { 23 } else { number % 6 + 1 }
-    expect send(trio[(number - 1) / 2 % 3], "tie {anchor}").contains("puts on bundle {number}.")
+    told = send(trio[(number - 1) / 2 % 3], "tie {anchor_for(costume, number)}")
+    expect told.contains("puts on bundle {number}.")
   }
 
-  for name in trio { _ = receive(name) }
+  for name in trio[1..] { _ = receive(name) }
+  receive("ann")
+}
+
+// The trio end the game that they've dressed, without plucking anything.
+fn pass_at_every_door() {
+  for turn in 0..9 { _ = send(trio[turn % 3], "stop") }
 }
 
 test "a game starts once, with at least three players, and then nobody can join" with scenarios {
@@ -123,7 +151,7 @@ test "a game starts once, with at least three players, and then nobody can join"
 
 test "only its maker is told what a bundle is tied to" with scenarios {
   with_server(() => {
-    start_game()
+    _ = start_game()
     expect send("bob", "tie 1") == "! It isn't your turn.\n"
     expect send("ann", "pluck 1") == "! The bear is still being dressed.\n"
     expect send("ann", "tie 3 5").lines() == [
@@ -140,8 +168,8 @@ test "only its maker is told what a bundle is tied to" with scenarios {
 
 test "a party plays to the end, and can play again in a new order" with scenarios {
   with_server(() => {
-    start_game()
-    dress_bear()
+    _ = start_game()
+    _ = dress_bear()
     expect send("ann", "feel 23").contains("  (secret) 24 is tied to 23, by cat's")
     _ = send("ann", "pluck 23")
     expect receive("cat").lines() == [
@@ -169,7 +197,7 @@ test "a player is shown the bear as their turn begins, and anyone may look" with
     expect send("eve", "look") == "Waiting to start: eve.\n"
     expect send("eve", "rules") == "{words.rules}\n"
 
-    start_game()
+    _ = start_game()
     _ = send("ann", "tie 1\ntie 7")
     expect receive("bob").contains("  Your knots   3-dancer  4-dancer\n> Put on bundle 9")
     _ = receive("cat")
@@ -188,8 +216,8 @@ test "a player is shown the bear as their turn begins, and anyone may look" with
 
 test "nobody else can make a player's move in the parade" with scenarios {
   with_server(() => {
-    start_game()
-    dress_bear()
+    _ = start_game()
+    _ = dress_bear()
     _ = send("ann", "pluck 24")
     _ = receive("bob")
     for line in ["stop", "pluck 22", "feel 1", "retie 7"] {
@@ -202,8 +230,8 @@ test "nobody else can make a player's move in the parade" with scenarios {
 
 test "a look in the parade shows your own ties, whoever's turn it is" with scenarios {
   with_server(() => {
-    start_game()
-    dress_bear()
+    _ = start_game()
+    _ = dress_bear()
     _ = send("ann", "feel 23")
     _ = receive("bob")
 
@@ -218,8 +246,8 @@ test "games that are played alike don't dance alike" with scenarios {
   with_server(() => {
     var boards = Set<Text>()
     for _ in 0..3 {
-      start_game()
-      dress_bear()
+      _ = start_game()
+      _ = dress_bear()
       expect boards.add(send("ann", "look"))
       abandon_game()
     }
@@ -228,7 +256,7 @@ test "games that are played alike don't dance alike" with scenarios {
 
 test "a turn lasts two minutes, however many moves are made in it" with scenarios {
   with_server(() => {
-    start_game()
+    _ = start_game()
     wait(110s)
     _ = send("ann", "tie 1")
     expect receive("cat") == "ann puts on bundle 7.\n"
@@ -242,8 +270,8 @@ test "a turn lasts two minutes, however many moves are made in it" with scenario
 test "nothing that a player does restarts their turn's clock, in any party" with scenarios {
   with_server(() => {
     gather("elm", ["eve", "fay", "gus"])
-    rejoin = start_game_for_rejoining()
-    dress_bear()
+    rejoin = start_game().rejoins[0]
+    _ = dress_bear()
     _ = send("eve", "start")
     wait(100s)
     for line in ["feel 1", "pluck 24", "look", "start", "pluck 99"] { _ = send("ann", line) }
@@ -260,7 +288,7 @@ test "nothing that a player does restarts their turn's clock, in any party" with
 
 test "a game ends although two have gone and the third does nothing" with scenarios {
   with_server(() => {
-    start_game()
+    _ = start_game()
     close("ann")
     _ = send("bob", "leave")
     wait(77s)
@@ -275,7 +303,7 @@ test "a game ends although two have gone and the third does nothing" with scenar
 
 test "a party that everyone has left is forgotten a minute after the last of them" with scenarios {
   with_server(() => {
-    (start, _) = start_timed_game()
+    start = start_game().start
     departure = each(Departure.all)
     for name in ["ann", "cat"] { depart(name, departure) }
     wait_until(start, 30s)
@@ -287,22 +315,9 @@ test "a party that everyone has left is forgotten a minute after the last of the
   })
 }
 
-// Returns the line to rejoin with, from what a player was told as their game started.
-fn rejoin_line(told: Str) -> Text {
-  told.lines()[1].cut_text("type: ").1 else panic("no key was given")
-}
-
-// Starts a game, and returns the line that Ann would rejoin it with.
-fn start_game_for_rejoining() -> Text {
-  gather("oak", trio)
-  line = rejoin_line(send("ann", "start"))
-  for name in trio { expect not receive(name).contains(line) }
-  line
-}
-
 test "a player who is cut off gets their seat and their secrets back with the key" with scenarios {
   with_server(() => {
-    rejoin = start_game_for_rejoining()
+    rejoin = start_game().rejoins[0]
     _ = send("ann", "tie 4")
     close("ann")
     expect receive("bob").ends_with("ann leaves.\n")
@@ -317,12 +332,10 @@ test "a player who is cut off gets their seat and their secrets back with the ke
 
 test "a key is never given twice, even to the same name in the same party" with scenarios {
   with_server(() => {
-    var keys = Set<Text>()
+    var given = Set<Text>()
     for _ in 0..3 {
-      gather("oak", trio)
-      for reply in [send("ann", "start"), receive("bob"), receive("cat")] {
-        key = reply.lines()[1].cut_text("rejoin oak ").1 else panic("no key was given")
-        expect key.size == 32 and keys.add(key)
+      for rejoin in start_game().rejoins {
+        expect rejoin.size == "rejoin oak ".size + 32 and given.add(rejoin)
       }
 
       abandon_game()
@@ -332,10 +345,9 @@ test "a key is never given twice, even to the same name in the same party" with 
 
 test "a key lasts into the next game, unless its player leaves and joins again" with scenarios {
   with_server(() => {
-    gather("oak", trio)
-    before = [send("ann", "start"), receive("bob")].list().map(reply => rejoin_line(reply))
-    dress_bear()
-    for turn in 0..9 { _ = send(trio[turn % 3], "stop") }
+    before = start_game().rejoins
+    _ = dress_bear()
+    pass_at_every_door()
     _ = send("ann", "leave\njoin oak ann")
     _ = receive("bob")
 
@@ -348,7 +360,7 @@ test "a key lasts into the next game, unless its player leaves and joins again" 
 
 test "a key is no use once its game has ended without its player" with scenarios {
   with_server(() => {
-    rejoin = start_game_for_rejoining()
+    rejoin = start_game().rejoins[0]
     close("ann")
     wait(28m, jumps: 2000)
     expect receive("cat").contains("The year's luck goes to")
@@ -358,7 +370,7 @@ test "a key is no use once its game has ended without its player" with scenarios
 
 test "a wrong key ends the connection, and shows nothing" with scenarios {
   with_server(() => {
-    _ = start_game_for_rejoining()
+    _ = start_game()
     reply =
       write_bytes("eve", "rejoin {each("oak", "elm")} {each("ann", "0".repeat(32))}\nlook\n", 1s)
     expect reply.bytes() == "{words.welcome}\nNo seat has that key. Goodbye.\n"
@@ -368,7 +380,7 @@ test "a wrong key ends the connection, and shows nothing" with scenarios {
 
 test "when several rejoin one seat at once, just one connection keeps it" with scenarios {
   with_server(() => {
-    rejoin = start_game_for_rejoining()
+    rejoin = start_game().rejoins[0]
     replies =
       simulate(only: [], () => tasks.map_index(3, i => write_bytes("new-{i}", "{rejoin}\n", 1s)))
     expect replies.count(reply => reply.is_closed()) == 2
@@ -379,7 +391,7 @@ test "when several rejoin one seat at once, just one connection keeps it" with s
 
 test "a seat is kept although the connections that want it each ask more than once" with scenarios {
   with_server(() => {
-    rejoin = start_game_for_rejoining()
+    rejoin = start_game().rejoins[0]
     lines = "{rejoin}\n".repeat(3)
     replies = simulate(only: [], () => tasks.map_index(2, i => write_bytes("new-{i}", lines, 1s)))
     expect replies.count(reply => reply.is_closed()) == 1
@@ -413,8 +425,7 @@ test "a party takes twenty joins at once, and more ten seconds later" with scena
 
 test "a player who rejoins too often has to wait, but nobody else does" with scenarios {
   with_server(() => {
-    gather("oak", trio)
-    rejoins = [send("ann", "start"), receive("bob")].list().map(reply => rejoin_line(reply))
+    rejoins = start_game().rejoins
     replies = send("ann", "leave\n{rejoins[0]}\n".repeat(21))
     expect replies.count("ann is back.") == 20 and replies.ends_with(too_busy)
     expect send("phone", rejoins[1]).contains("bob is back.")
@@ -427,14 +438,6 @@ test "a player who rejoins too often has to wait, but nobody else does" with sce
 fn time_since(start: Checkpoint) -> Duration { Duration.from_ms(checkpoint().at - start.at) }
 
 fn wait_until(start: Checkpoint, time: Duration) { wait(time - time_since(start), jumps: 2000) }
-
-// Starts a game. Returns when it started, and the line that each player would rejoin it with.
-fn start_timed_game() -> (Checkpoint, List<Text>) {
-  gather("oak", trio)
-  start = checkpoint()
-  told = [send("ann", "start"), receive("bob"), receive("cat")]
-  (start, told.list().map(reply => rejoin_line(reply)))
-}
 
 // Cat hears of no forfeit until `time`, and hears of this one within a second.
 fn expect_forfeit(name: Str, start: Checkpoint, time: Duration) {
@@ -452,7 +455,7 @@ fn depart(connection: Str, departure: Departure) {
 
 test "a player who rejoins within a minute has the rest of their turn" with scenarios {
   with_server(() => {
-    (start, rejoins) = start_timed_game()
+    Started { start, rejoins } = start_game()
     wait_until(start, 20s)
     depart("ann", each(Departure.all))
     wait_until(start, 75s)
@@ -465,7 +468,7 @@ test "a player who rejoins within a minute has the rest of their turn" with scen
 
 test "a player who doesn't come back runs out of time a minute after leaving" with scenarios {
   with_server(() => {
-    (start, _) = start_timed_game()
+    start = start_game().start
     wait_until(start, 20s)
     depart("ann", each(Departure.all))
     expect_forfeit("ann", start, 80s)
@@ -475,7 +478,7 @@ test "a player who doesn't come back runs out of time a minute after leaving" wi
 test "leaving again starts a new minute, but adds nothing to the turn's two" with scenarios {
   (back, gone_again, forfeit) = each((60s, 100s, 120s), (20s, 30s, 90s))
   with_server(() => {
-    (start, rejoins) = start_timed_game()
+    Started { start, rejoins } = start_game()
     wait_until(start, 10s)
     _ = send("ann", "leave")
     wait_until(start, back)
@@ -490,7 +493,7 @@ test "a player who left before their turn has their minute, and 15 seconds of th
     with scenarios {
   (turn_ends, forfeit) = each((10s, 65s), (90s, 105s))
   with_server(() => {
-    (start, _) = start_timed_game()
+    start = start_game().start
     wait_until(start, 5s)
     close("bob")
     wait_until(start, turn_ends)
@@ -501,7 +504,7 @@ test "a player who left before their turn has their minute, and 15 seconds of th
 
 test "the minute isn't restarted by a connection that has left, or by the others" with scenarios {
   with_server(() => {
-    (start, rejoins) = start_timed_game()
+    Started { start, rejoins } = start_game()
     wait_until(start, 10s)
     _ = send("ann", "leave")
     wait_until(start, 40s)
@@ -513,7 +516,7 @@ test "the minute isn't restarted by a connection that has left, or by the others
 
 test "a game waits when everyone is away, and its turns are forfeited as usual" with scenarios {
   with_server(() => {
-    (start, rejoins) = start_timed_game()
+    Started { start, rejoins } = start_game()
     for (name, time) in [("ann", 5s), ("bob", 10s), ("cat", 40s)] {
       wait_until(start, time)
       close(name)
@@ -641,20 +644,10 @@ test "a player who has typed part of a line gets the new 30 minutes too" with sc
   })
 }
 
-// Starts a game, and ties 7 to 3 and each of 8 to 24 to 1. Returns all that Ann is told by then.
-fn hang_all_but_one_on_1() -> Text {
-  start_game()
-  for number in 7..=24 {
-    _ = send(trio[(number - 1) / 2 % 3], if number == 7 { "tie 3" } else { "tie 1" })
-  }
-
-  for name in trio[1..] { _ = receive(name) }
-  receive("ann")
-}
-
 test "everyone hears who is charged for a fall" with scenarios {
   with_server(() => {
-    _ = hang_all_but_one_on_1()
+    _ = start_game()
+    _ = dress_bear(:hung_on_1)
     _ = send("ann", "stop")
     for name in trio { _ = receive(name) }
     for told in [send("bob", "pluck 3"), receive("ann"), receive("cat")] {
@@ -670,7 +663,8 @@ test "everyone hears who is charged for a fall" with scenarios {
 // Starts games until the first dance loosens 23 and not 24.
 fn reach_door_with_23_loose() {
   for _ in 0..100 {
-    board = hang_all_but_one_on_1()
+    _ = start_game()
+    board = dress_bear(:hung_on_1)
     if board.contains(" 23~") and not board.contains(" 24~") { return }
     abandon_game()
   }
@@ -962,7 +956,7 @@ test "only the speaker hears that talk was refused" with scenarios {
 
 test "talk isn't a move, and adds nothing to a turn" with scenarios {
   with_server(() => {
-    (start, _) = start_timed_game()
+    start = start_game().start
     wait_until(start, 60s)
     expect send("bob", "say tie 1") == "bob says: tie 1\n"
     expect_heard(["ann", "cat"], "bob says: tie 1\n")
@@ -978,7 +972,7 @@ test "talk isn't a move, and adds nothing to a turn" with scenarios {
 test "talk isn't kept for a player who is away" with scenarios {
   departure = each(Departure.all)
   with_server(() => {
-    (start, rejoins) = start_timed_game()
+    Started { start, rejoins } = start_game()
     look = send("cat", "look")
     wait_until(start, 5s)
     depart("cat", departure)
@@ -1041,7 +1035,7 @@ expect words.help.contains("\nsay TEXT ")
 
 test "a flood of talk can't get a player cut off, or cost them any news or time" with scenarios {
   with_server(() => {
-    (start, _) = start_timed_game()
+    start = start_game().start
     line = "a".repeat(252)
     for _ in 0..10 {
       heard = "cat says: {line}\n".repeat(5)
@@ -1098,7 +1092,7 @@ test "a flood of talk doesn't hold up a slow reader's prompt" with scenarios {
 
 test "a seat may say five lines in ten seconds, and rejoining doesn't renew them" with scenarios {
   with_server(() => {
-    (start, rejoins) = start_timed_game()
+    Started { start, rejoins } = start_game()
     five = "say 1\nsay 2\nsay 3\nsay 4\nsay 5"
     heard = "bob says: 1\nbob says: 2\nbob says: 3\nbob says: 4\nbob says: 5\n"
     expect send("bob", "{five}\nsay 6") == "{heard}{too_much_talk}"
@@ -1395,7 +1389,7 @@ fn expect_last_words(connection: Str, lines: Str) {
 
 test "a rejoin may be typed in capitals, and ends the seat's earlier connection" with scenarios {
   with_server(() => {
-    rejoin = start_game_for_rejoining()
+    rejoin = start_game().rejoins[0]
     look = send("ann", "look")
     expect look.ends_with("> Put on bundle 7, worth 6: tie A, or tie A B (from 1 to 6).\n")
     _ = receive("phone")
@@ -1406,9 +1400,9 @@ test "a rejoin may be typed in capitals, and ends the seat's earlier connection"
 
 test "a key takes its seat between games too" with scenarios {
   with_server(() => {
-    rejoin = start_game_for_rejoining()
-    dress_bear()
-    for turn in 0..9 { _ = send(trio[turn % 3], "stop") }
+    rejoin = start_game().rejoins[0]
+    _ = dress_bear()
+    pass_at_every_door()
     for name in ["ann", "bob", "cat", "phone"] { _ = receive(name) }
 
     expect send("phone", rejoin) == "ann is back.\nWaiting to start: bob, cat, ann.\n"
@@ -1430,7 +1424,7 @@ test "starting a game doesn't renew a seat's five lines" with scenarios {
 
 test "a bundle's number may have a sign or a leading zero" with scenarios {
   with_server(() => {
-    start_game()
+    _ = start_game()
     expect send("ann", "tie -1") == "! The bear isn't wearing a bundle -1.\n"
     expect send("ann", "tie 03 3") == "! Choose two different bundles, or just one.\n"
     expect send("ann", "tie 05 +3").lines()[..3] == [

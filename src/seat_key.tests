@@ -1,3 +1,9 @@
+// Returns the key in what a player was told, from the line after their game's announcement.
+pub fn key_in(told: Str, party: Str) -> Text {
+  opening = told.cut_text("*** Time to dress the bear.").1 else panic("no game was started")
+  opening.lines()[1].cut_text("type: rejoin {party} ").1 else panic("no key was given")
+}
+
 test "a key matches its own text, and no part of it" {
   key = SeatKey.new()
   text = key.expose()

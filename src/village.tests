@@ -3,6 +3,7 @@ import tasks
 import ./bear { Bundle }
 import ./commands
 import ./model { Model, Temper, random_move }
+import ./seat_key { key_in }
 import ./ties { Tie }
 
 test "a client that never reads is cut off by its own replies, and never by notices" {
@@ -99,7 +100,7 @@ fn Village.desert_game(edit self, party: Name) -> Command {
   @obey(edit tx, clients[0], :start)
   told = @take_outbox(clients[0]).text
   for client in clients { @disconnect(edit tx, client) }
-  :rejoin(party, (told.cut_text("rejoin {party} ").1 else panic("no key")).cut('\n').0)
+  :rejoin(party, key_in(told, party))
 }
 
 type WaitEnding = rejoin | game_over | minute_up
@@ -159,13 +160,8 @@ fn World.new(players: PlayerCount, seed: u32, computers: [Int] = []) -> World {
   world.act(:command(0, :start))
   world.state.parties.at_to_edit("oak").game = Game.new(players, seed)
   for seat, client in world.clients[..players].list() {
-    if computers.has(seat) {
-      world.keys.push("guess")
-      continue
-    }
-
-    told = world.state.clients.at(client).outbox.text.cut_text("rejoin oak ").1 else panic("no key")
-    world.keys.push(told.cut('\n').0)
+    told = world.state.clients.at(client).outbox.text
+    world.keys.push(if computers.has(seat) { "guess" } else { key_in(told, "oak") })
   }
 
   world
