@@ -31,8 +31,7 @@ test "players hear who joins and leaves their own party, and no other" with scen
     expect receive("ann") == "{words.welcome}\n"
     expect send("ann", "join oak ann\r") == "ann joins oak: ann.\n"
     gather("oak", ["bob", "cat"])
-    expect receive("ann")
-      == "bob joins oak: ann, bob.\ncat joins oak: ann, bob, cat.\nAnyone may type \"start\".\n"
+    expect receive("ann") == "bob joins oak: ann, bob.\ncat joins oak: ann, bob, cat.\n{may_start}"
 
     expect send("bob", "leave") == "You leave the party.\n"
     close("cat")
@@ -48,7 +47,7 @@ test "a mistake is explained, and the connection stays open" with scenarios {
     expect send("bob", "") == ""
     expect send("bob", "jion") == "! That isn't a command. Try \"help\".\n"
     expect send("bob", "leave") == "! Join a party first.\n"
-    expect send("bob", "join oak ann") == "! Someone in that party has that name.\n"
+    expect send("bob", "join oak ann") == name_taken
     expect send("ann", "join elm ann") == "! Leave your party first.\n"
     expect send("bob", "help") == "{words.help}\n"
   })
@@ -145,7 +144,7 @@ test "a game starts once, with at least three players, and then nobody can join"
     replies = simulate(only: [], () => tasks.map(trio, name => send(name, "start")))
     expect replies.all(reply => reply.count("Time to dress the bear") == 1)
     expect replies.count(reply => reply.contains("! The game has already started.")) == 2
-    expect send("dan", "join oak dan").ends_with("! That party is in the middle of a game.\n")
+    expect send("dan", "join oak dan").ends_with(mid_game)
   })
 }
 
@@ -309,7 +308,7 @@ test "a party that everyone has left is forgotten a minute after the last of the
     wait_until(start, 30s)
     depart("bob", departure)
     wait_until(start, 90s - 300ms)
-    expect send("dan", "join oak ann").ends_with("! That party is in the middle of a game.\n")
+    expect send("dan", "join oak ann").ends_with(mid_game)
     wait_until(start, 91s)
     expect send("dan", "join oak ann").ends_with("ann joins oak: ann.\n")
   })
@@ -384,7 +383,7 @@ test "when several rejoin one seat at once, just one connection keeps it" with s
     replies =
       simulate(only: [], () => tasks.map_index(3, i => write_bytes("new-{i}", "{rejoin}\n", 1s)))
     expect replies.count(reply => reply.is_closed()) == 2
-    expect receive("ann") == "You've rejoined from somewhere else. Goodbye.\n"
+    expect receive("ann") == replaced
     expect receive("bob") == "ann is back.\n".repeat(3)
   })
 }
@@ -699,11 +698,11 @@ const mid_game = "! That party is in the middle of a game.\n"
 const fill_oak = "join oak ann\ninvite dot\ninvite eve\ninvite fay\ninvite gus"
 const name_taken = "! Someone in that party has that name.\n"
 
-// Ann starts a game with two computers. Returns when she did, and the line that she'd rejoin with.
-fn start_alone() -> (Checkpoint, Text) {
+// Ann starts a game with two computers.
+fn start_alone() -> Started {
   _ = send("ann", "join oak ann\ninvite dot\ninvite eve")
   start = checkpoint()
-  (start, rejoin_line(send("ann", "start")))
+  Started { start, rejoins: [rejoin_line(send("ann", "start"))] }
 }
 
 // Returns all that arrives in the four seconds after a line is sent.
@@ -786,17 +785,17 @@ test "a computer's turn takes under two seconds, and the next person has two min
 test "someone who plays alone has a minute to come back" with scenarios {
   is_in_time = each(true, false)
   with_server(() => {
-    (start, rejoin) = start_alone()
+    Started { start, rejoins } = start_alone()
     wait_until(start, 20s)
     close("ann")
     wait_until(start, 50s)
     expect send("bob", "join oak bob").ends_with(mid_game)
     if is_in_time {
       wait_until(start, 75s)
-      expect send("phone", rejoin).contains("> Put on bundle 7,")
+      expect send("phone", rejoins[0]).contains("> Put on bundle 7,")
     } else {
       wait_until(start, 82s)
-      expect send("phone", rejoin).ends_with("No seat has that key. Goodbye.\n")
+      expect send("phone", rejoins[0]).ends_with("No seat has that key. Goodbye.\n")
       expect send("bob", "join oak bob") == "bob joins oak: bob.\n"
     }
   })
@@ -804,7 +803,7 @@ test "someone who plays alone has a minute to come back" with scenarios {
 
 test "computers play on during the wait, and a game that they finish is forgotten" with scenarios {
   with_server(() => {
-    (_, rejoin) = start_alone()
+    rejoin = start_alone().rejoins[0]
     _ = send_and_wait("ann", "tie 1\ntie 1\nleave")
     expect send("ann", rejoin).contains("> Put on bundle 13,")
 
@@ -993,8 +992,8 @@ test "talk may fill a line, and computers don't answer it" with scenarios {
   ending = each("", "\r")
   with_server(() => {
     _ = send("ann", "join oak ann\ninvite dot\ninvite eve")
-    expect send_and_wait("ann", "say {"a".repeat(252)}{ending}") == "ann says: {"a".repeat(252)}\n"
-    reply = write_bytes("ann", "say {"a".repeat(253)}{ending}\n", 1s)
+    expect send_and_wait("ann", "say {remark}{ending}") == "ann says: {remark}\n"
+    reply = write_bytes("ann", "say {remark}a{ending}\n", 1s)
     expect reply.bytes() == "That line is too long. Goodbye.\n" and reply.is_closed()
   })
 }
@@ -1036,10 +1035,9 @@ expect words.help.contains("\nsay TEXT ")
 test "a flood of talk can't get a player cut off, or cost them any news or time" with scenarios {
   with_server(() => {
     start = start_game().start
-    line = "a".repeat(252)
     for _ in 0..10 {
-      heard = "cat says: {line}\n".repeat(5)
-      expect send("cat", "say {line}\n".repeat(50)) == heard + too_much_talk.repeat(45)
+      heard = "cat says: {remark}\n".repeat(5)
+      expect send("cat", "say {remark}\n".repeat(50)) == heard + too_much_talk.repeat(45)
       expect_heard(["bob"], heard)
       wait(10s)
     }
@@ -1047,7 +1045,7 @@ test "a flood of talk can't get a player cut off, or cost them any news or time"
     // Ann has read nothing all this time.
     _ = send("bob", "leave")
     wait_until(start, 110s)
-    expect receive("ann").replace("cat says: {line}\n", "") == "bob leaves.\n"
+    expect receive("ann").replace("cat says: {remark}\n", "") == "bob leaves.\n"
     expect send("ann", "tie 1").starts_with("ann puts on bundle 7.\n")
     expect send("cat", "say sorry") == "bob leaves.\nann puts on bundle 7.\ncat says: sorry\n"
     expect_heard(["ann"], "cat says: sorry\n")
@@ -1072,7 +1070,7 @@ test "talk can't start a row of its own with other spaces, or be reversed" with 
 }
 
 const too_much_talk = "! There's too much talk. Try again in a few seconds.\n"
-const remark = "a".repeat(252)
+const remark = "a".repeat(252)  // the longest that fits in a line
 
 test "a flood of talk doesn't hold up a slow reader's prompt" with scenarios {
   with_server(() => {
@@ -1147,10 +1145,10 @@ const long_party = "a-very-long-name"
 const pest = "a-long-long-pest"
 const with_bots = "ann, {pest}, a-long-long-bot1 (computer), a-long-long-bot2 (computer)"
 
-// Ann joins, and then a pest who invites two computers. Returns when she did.
-fn gather_around_pest() -> Checkpoint {
+// Ann joins without reading, and then a pest who invites two computers. Returns when she did.
+fn gather_around_pest(ann: net.Conn) -> Checkpoint {
   joined = checkpoint()
-  _ = send("ann", "join {long_party} ann")
+  type_in(ann, "join {long_party} ann\n")
   _ = send(pest, "join {long_party} {pest}\ninvite a-long-long-bot1\ninvite a-long-long-bot2")
   joined
 }
@@ -1180,7 +1178,8 @@ fn expect_ann_leaves(start: Checkpoint, time: Duration) {
 test "a flood doesn't keep a silent player seated" with scenarios {
   (from, until) = each((2m, 7m + 10s), (11s, 7m + 10s), (11s, 30m))
   with_server(() => {
-    joined = gather_around_pest()
+    ann = connect()
+    joined = gather_around_pest(ann)
     flood(joined, from, until)
     expect_ann_leaves(joined, 30m)
   })
@@ -1201,8 +1200,7 @@ test "whatever is waiting to be sent to a silent player, their seat goes on time
   has_game = each(false, true)
   with_server(() => {
     ann = connect()
-    type_in(ann, "join {long_party} ann\n")
-    _ = send(pest, "join {long_party} {pest}\ninvite a-long-long-bot1\ninvite a-long-long-bot2")
+    _ = gather_around_pest(ann)
     _ = send(pest, "say hello")
     start = checkpoint()
     type_in(ann, "\n{"rules\n".repeat(requests)}")
@@ -1225,17 +1223,20 @@ test "a flood can't get a player cut off before their silence is up" with scenar
   (until, lines) = each((30m, 5), (7m + 10s, 5), (30m, 0))
   reads_again = each(true, false)
   with_server(() => {
-    joined = gather_around_pest()
+    ann = connect()
+    joined = gather_around_pest(ann)
     flood(joined, 11s, if reads_again { min(until, 28m) } else { until }, lines)
     if not reads_again { return expect_ann_leaves(joined, 30m) }
 
     wait_until(joined, 28m)
-    expect send("ann", "look").ends_with("\nWaiting to start: {with_bots}.\n")
+    type_in(ann, "look\n")
+    expect drain(ann).ends_with("\nWaiting to start: {with_bots}.\n")
 
     // Now that she has caught up, she misses nothing.
-    expect send("ann", "say enough") == "ann says: enough\n"
+    type_in(ann, "say enough\n")
+    expect drain(ann) == "ann says: enough\n"
     _ = send(pest, "leave")
-    expect_heard(["ann"], "{pest} leaves.\n")
+    expect drain(ann) == "{pest} leaves.\n"
   })
 }
 
@@ -1319,9 +1320,7 @@ test "a player's own replies that pile up end their connection, in a minute unle
 test "notices that have filled a connection don't let a player's replies end it" with scenarios {
   with_server(() => {
     ann = connect()
-    start = checkpoint()
-    type_in(ann, "join {long_party} ann\n")
-    _ = send(pest, "join {long_party} {pest}\ninvite a-long-long-bot1\ninvite a-long-long-bot2")
+    start = gather_around_pest(ann)
     flood(start, 11s, 5m, lines: 0)
     type_in(ann, "rules\n".repeat(70))
     wait_until(start, 20m)
@@ -1359,7 +1358,8 @@ test "a client that reads late gets every reply, and then its goodbye" with scen
 
 test "a shutdown ends in time, although a player isn't reading" with scenarios {
   with_server(() => {
-    joined = gather_around_pest()
+    ann = connect()
+    joined = gather_around_pest(ann)
     flood(joined, 11s, 3m)
     since = checkpoint()
     send_sigterm()
