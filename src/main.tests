@@ -1,28 +1,20 @@
 // These tests run the real main on a simulated network and clock.
-import net
 import tasks
 import server/scenarios { Checkpoint, checkpoint, close, send_sigterm, wait, write_bytes }
-import ./seat_key { key_in }
 import ./words
+import ./scenes/clients {
+  Departure, connect, depart, drain, expect_heard, expect_last_words, may_start, mid_game,
+  name_taken, receive, remark, send, send_and_wait, time_since, too_busy, too_much_talk, type_in,
+  wait_until,
+}
+import ./scenes/pest { expect_ann_leaves, flood, gather_around_pest, pest, with_bots }
+import ./scenes/setups {
+  Started, abandon_game, dress_bear, expect_forfeit, gather, pass_at_every_door, rejoin_line,
+  start_alone, start_game, trio,
+}
 
-fn with_server(scenario: fn()) {
+pub fn with_server(scenario: fn()) {
   scenarios.run(main, settings: ["--listen", "127.0.0.1:8090"], scenario)
-}
-
-// Sends a line on the named connection, and returns all that has arrived since it was last read.
-fn send(connection: Str, line: Str) -> Text {
-  write_bytes(connection, "{line}\n", 200ms).bytes().utf8_lossy()
-}
-
-fn receive(connection: Str) -> Text { write_bytes(connection, "", 200ms).bytes().utf8_lossy() }
-
-// Connects each player under their own name, has them join, and discards what they're told.
-fn gather(party: Str, names: [Str]) {
-  for name in names {
-    expect send(name, "join {party} {name}").contains("{name} joins {party}")
-  }
-
-  for name in names { _ = receive(name) }
 }
 
 test "players hear who joins and leaves their own party, and no other" with scenarios {
@@ -81,57 +73,6 @@ test "a shutdown doesn't wait for an idle player" with scenarios {
     expect checkpoint().at - since.at < 1000
     expect receive("ann") == "The server is shutting down. Goodbye.\n"
   })
-}
-
-const trio: [Str; 3] = ["ann", "bob", "cat"]
-
-// Returns the line to rejoin with, from what a player in oak was told as their game started.
-fn rejoin_line(told: Str) -> Text { "rejoin oak {key_in(told, "oak")}" }
-
-// When a game started, and the line that each of its people would rejoin it with.
-data Started { start: Checkpoint, rejoins: List<Text> }
-
-// The trio gather in oak, and start a game.
-fn start_game() -> Started {
-  gather("oak", trio)
-  start = checkpoint()
-  opening = send("ann", "start")
-  var told = trio.map(name => receive(name))
-  told[0].insert(0, opening)
-  rejoins = told.map(text => rejoin_line(text))
-  for line in rejoins { expect told.join("").count(line) == 1 }
-  Started { start, rejoins }
-}
-
-// Everyone leaves, and stays away until the party has been forgotten.
-fn abandon_game() {
-  for name in trio { _ = send(name, "leave") }
-  wait(61s)
-}
-
-type Costume = spread | hung_on_1
-
-table anchor_for(costume: Costume, bundle: Int) -> Int {
-  :spread    | 24 => 23
-  :spread    | _  => bundle % 6 + 1
-  :hung_on_1 | 7  => 3
-  :hung_on_1 | _  => 1
-}
-
-// The trio put on bundles 7 to 24. Returns what Ann is told as the parade begins.
-fn dress_bear(costume: Costume = :spread) -> Text {
-  for number in 7..=24 {
-    told = send(trio[(number - 1) / 2 % 3], "tie {anchor_for(costume, number)}")
-    expect told.contains("puts on bundle {number}.")
-  }
-
-  for name in trio[1..] { _ = receive(name) }
-  receive("ann")
-}
-
-// The trio end the game that they've dressed, without plucking anything.
-fn pass_at_every_door() {
-  for turn in 0..9 { _ = send(trio[turn % 3], "stop") }
 }
 
 test "a game starts once, with at least three players, and then nobody can join" with scenarios {
@@ -409,8 +350,6 @@ test "a stranger who keeps joining and leaving can't get a slow player cut off" 
   })
 }
 
-const too_busy = "! There's too much coming and going. Try again in a few seconds.\n"
-
 test "a party takes twenty joins at once, and more ten seconds later" with scenarios {
   with_server(() => {
     gather("oak", ["ann"])
@@ -432,24 +371,6 @@ test "a player who rejoins too often has to wait, but nobody else does" with sce
     wait(10s)
     expect send("ann", rejoins[0]).ends_with("(from 1 to 6).\n")
   })
-}
-
-fn time_since(start: Checkpoint) -> Duration { Duration.from_ms(checkpoint().at - start.at) }
-
-fn wait_until(start: Checkpoint, time: Duration) { wait(time - time_since(start), jumps: 2000) }
-
-// Cat hears of no forfeit until `time`, and hears of this one within a second.
-fn expect_forfeit(name: Str, start: Checkpoint, time: Duration) {
-  wait_until(start, time - 300ms)
-  expect not receive("cat").contains("out of time")
-  wait_until(start, time + 1s)
-  expect receive("cat").starts_with("{name} has run out of time.\n")
-}
-
-type Departure = leave | quit | cut_off
-
-fn depart(connection: Str, departure: Departure) {
-  if departure is :cut_off { close(connection) } else { _ = send(connection, departure.name) }
 }
 
 test "a player who rejoins within a minute has the rest of their turn" with scenarios {
@@ -693,25 +614,7 @@ test "everyone's look accounts for a retie" with scenarios {
   })
 }
 
-const may_start = "Anyone may type \"start\".\n"
-const mid_game = "! That party is in the middle of a game.\n"
 const fill_oak = "join oak ann\ninvite dot\ninvite eve\ninvite fay\ninvite gus"
-const name_taken = "! Someone in that party has that name.\n"
-
-// Ann starts a game with two computers.
-fn start_alone() -> Started {
-  _ = send("ann", "join oak ann\ninvite dot\ninvite eve")
-  start = checkpoint()
-  Started { start, rejoins: [rejoin_line(send("ann", "start"))] }
-}
-
-// Returns all that arrives in the four seconds after a line is sent.
-fn send_and_wait(connection: Str, line: Str) -> Text {
-  sent = checkpoint()
-  reply = send(connection, line)
-  wait_until(sent, 4s - 200ms)
-  reply + receive(connection)
-}
 
 test "computers make up the numbers" with scenarios {
   with_server(() => {
@@ -910,11 +813,6 @@ test "of six who join and invite at once, four get in, and no computer keeps one
   })
 }
 
-// Each of them has been sent just this since they last read.
-fn expect_heard(connections: [Str], lines: Str) {
-  for connection in connections { expect receive(connection) == lines }
-}
-
 test "talk is heard in the speaker's party, and nowhere else" with scenarios {
   with_server(() => {
     gather("oak", ["ann", "bob"])
@@ -1069,9 +967,6 @@ test "talk can't start a row of its own with other spaces, or be reversed" with 
   })
 }
 
-const too_much_talk = "! There's too much talk. Try again in a few seconds.\n"
-const remark = "a".repeat(252)  // the longest that fits in a line
-
 test "a flood of talk doesn't hold up a slow reader's prompt" with scenarios {
   with_server(() => {
     gather("oak", ["bob", "ann"])
@@ -1140,41 +1035,6 @@ test "talk that's refused for being too much still ends a silence" with scenario
   })
 }
 
-// The party and all its players but Ann have the longest names.
-const long_party = "a-very-long-name"
-const pest = "a-long-long-pest"
-const with_bots = "ann, {pest}, a-long-long-bot1 (computer), a-long-long-bot2 (computer)"
-
-// Ann joins without reading, and then a pest who invites two computers. Returns when she did.
-fn gather_around_pest(ann: net.Conn) -> Checkpoint {
-  joined = checkpoint()
-  type_in(ann, "join {long_party} ann\n")
-  _ = send(pest, "join {long_party} {pest}\ninvite a-long-long-bot1\ninvite a-long-long-bot2")
-  joined
-}
-
-// Every 10.1 seconds, the pest causes all the notices that he may, and talks if `lines` isn't 0.
-// He hears every line of that.
-fn flood(start: Checkpoint, from: Duration, until: Duration, lines: Int = 5) {
-  bot = "a-long-long-bot3"
-  typed = "say {remark}\n".repeat(lines) + "invite {bot}\ndismiss {bot}\n".repeat(20)
-  notices = "{bot} joins {long_party}: {with_bots}, {bot} (computer).\n{may_start}{bot} leaves.\n"
-  var time = from
-  while time < until {
-    wait_until(start, time)
-    expect send(pest, typed) == "{pest} says: {remark}\n".repeat(lines) + notices.repeat(20)
-    time += 10100ms
-  }
-}
-
-// The pest hears that Ann has left at `time`, or up to a second later.
-fn expect_ann_leaves(start: Checkpoint, time: Duration) {
-  wait_until(start, time - 300ms)
-  expect not receive(pest).contains("ann leaves.")
-  wait_until(start, time + 800ms)
-  expect receive(pest).contains("ann leaves.\n")
-}
-
 test "a flood doesn't keep a silent player seated" with scenarios {
   (from, until) = each((2m, 7m + 10s), (11s, 7m + 10s), (11s, 30m))
   with_server(() => {
@@ -1183,14 +1043,6 @@ test "a flood doesn't keep a silent player seated" with scenarios {
     flood(joined, from, until)
     expect_ann_leaves(joined, 30m)
   })
-}
-
-// Unlike a named connection, this one can send without reading.
-fn connect() -> net.Conn { net.connect("127.0.0.1", 8090) }
-
-fn type_in(socket: net.Conn, lines: Str) {
-  expect Net.write(socket, lines) is :sent
-  wait(100ms)
 }
 
 // Ann asks for the rules some times, and reads nothing. Then there's a flood, and perhaps a game.
@@ -1241,13 +1093,6 @@ test "a flood can't get a player cut off before their silence is up" with scenar
 }
 
 const quartet: List<Text> = List.filled_by(4, at => "a-long-long-foe{at}")
-
-// Returns all that has arrived.
-fn drain(socket: net.Conn) -> Text {
-  var bytes = List<u8>()
-  while tasks.limit_waits(200ms, () => Net.read(socket, edit bytes, 1 << 16)) is :ok(_) {}
-  bytes.utf8_lossy()
-}
 
 // Ann and four opponents dress a bear, and she reads nothing until the parade. Each opponent takes
 // a minute over their turn, in which all four do `pester` every 11 seconds. Returns what she reads.
@@ -1380,12 +1225,6 @@ test "a bad option or a busy address stops the server, and it says why" with sce
 }
 
 const replaced = "You've rejoined from somewhere else. Goodbye.\n"
-
-// It's sent just these lines, and is then closed.
-fn expect_last_words(connection: Str, lines: Str) {
-  reply = write_bytes(connection, "", 200ms)
-  expect reply.bytes() == lines and reply.is_closed()
-}
 
 test "a rejoin may be typed in capitals, and ends the seat's earlier connection" with scenarios {
   with_server(() => {
