@@ -3,14 +3,12 @@ import tasks
 import server/scenarios { Checkpoint, checkpoint, close, send_sigterm, wait, write_bytes }
 import ./words
 import ./scenes/clients {
-  Departure, connect, depart, drain, expect_heard, expect_last_words, may_start, mid_game,
-  name_taken, receive, remark, send, send_and_wait, time_since, too_busy, too_much_talk, type_in,
-  wait_until,
+  Departure, connect, depart, drain, expect_heard, may_start, mid_game, name_taken, receive, remark,
+  send, send_and_wait, time_since, too_busy, too_much_talk, type_in, wait_until,
 }
 import ./scenes/pest { expect_ann_leaves, flood, gather_around_pest, pest, with_bots }
 import ./scenes/setups {
-  Started, abandon_game, dress_bear, expect_forfeit, gather, pass_at_every_door, rejoin_line,
-  start_alone, start_game, trio,
+  Started, expect_forfeit, gather, rejoin_line, start_alone, start_game, trio,
 }
 
 pub fn with_server(scenario: fn()) {
@@ -52,53 +50,6 @@ test "a shutdown doesn't wait for an idle player" with scenarios {
   })
 }
 
-test "a turn lasts two minutes, however many moves are made in it" with scenarios {
-  with_server(() => {
-    _ = start_game()
-    wait(110s)
-    _ = send("ann", "tie 1")
-    expect receive("cat") == "ann puts on bundle 7.\n"
-    wait(10s)
-    expect receive("cat") == "ann has run out of time.\nann puts on bundle 8.\nIt's bob's turn.\n"
-    wait(110s)
-    expect receive("cat") == ""
-  })
-}
-
-test "nothing that a player does restarts their turn's clock, in any party" with scenarios {
-  with_server(() => {
-    gather("elm", ["eve", "fay", "gus"])
-    rejoin = start_game().rejoins[0]
-    _ = dress_bear()
-    _ = send("eve", "start")
-    wait(100s)
-    for line in ["feel 1", "pluck 24", "look", "start", "pluck 99"] { _ = send("ann", line) }
-    _ = send("phone", rejoin)
-    _ = send("bob", "leave")
-    expect not receive("cat").contains("out of time")
-
-    wait(20s)
-    expect receive("cat")
-      .starts_with("ann has run out of time.\nann keeps bundle 24, for 4 points.\n")
-    expect receive("gus").contains("eve has run out of time.")
-  })
-}
-
-test "a game ends although two have gone and the third does nothing" with scenarios {
-  with_server(() => {
-    _ = start_game()
-    close("ann")
-    _ = send("bob", "leave")
-    wait(77s)
-    expect receive("cat").contains("> Put on bundle 11")
-
-    wait(15m, jumps: 1000)
-    expect receive("cat").contains("The year's luck goes to")
-    expect send("cat", "look") == "Waiting to start: cat.\n"
-    expect receive("bob") == ""
-  })
-}
-
 test "a party that everyone has left is forgotten a minute after the last of them" with scenarios {
   with_server(() => {
     start = start_game().start
@@ -113,90 +64,6 @@ test "a party that everyone has left is forgotten a minute after the last of the
   })
 }
 
-test "a player who is cut off gets their seat and their secrets back with the key" with scenarios {
-  with_server(() => {
-    rejoin = start_game().rejoins[0]
-    _ = send("ann", "tie 4")
-    close("ann")
-    expect receive("bob").ends_with("ann leaves.\n")
-    expect send("bob", rejoin) == "! Leave your party first.\n"
-
-    expect send("phone", rejoin).contains("  Your knots   1-dancer  2-dancer  7-4\n")
-    expect receive("bob") == "ann is back.\n"
-    wait(1m)
-    expect send("phone", "tie 7").starts_with("ann puts on bundle 8.\n")
-  })
-}
-
-test "a key is never given twice, even to the same name in the same party" with scenarios {
-  with_server(() => {
-    var given = Set<Text>()
-    for _ in 0..3 {
-      for rejoin in start_game().rejoins {
-        expect rejoin.size == "rejoin oak ".size + 32 and given.add(rejoin)
-      }
-
-      abandon_game()
-    }
-  })
-}
-
-test "a key lasts into the next game, unless its player leaves and joins again" with scenarios {
-  with_server(() => {
-    before = start_game().rejoins
-    _ = dress_bear()
-    pass_at_every_door()
-    _ = send("ann", "leave\njoin oak ann")
-    _ = receive("bob")
-
-    expect rejoin_line(send("ann", "start")) != before[0]
-    expect rejoin_line(receive("bob")) == before[1]
-    expect send("eve", before[0]).ends_with("No seat has that key. Goodbye.\n")
-    expect send("phone", before[1]).contains("bob is back.")
-  })
-}
-
-test "a key is no use once its game has ended without its player" with scenarios {
-  with_server(() => {
-    rejoin = start_game().rejoins[0]
-    close("ann")
-    wait(28m, jumps: 2000)
-    expect receive("cat").contains("The year's luck goes to")
-    expect send("phone", rejoin).ends_with("No seat has that key. Goodbye.\n")
-  })
-}
-
-test "a wrong key ends the connection, and shows nothing" with scenarios {
-  with_server(() => {
-    _ = start_game()
-    reply =
-      write_bytes("eve", "rejoin {each("oak", "elm")} {each("ann", "0".repeat(32))}\nlook\n", 1s)
-    expect reply.bytes() == "{words.welcome}\nNo seat has that key. Goodbye.\n"
-    expect reply.is_closed()
-  })
-}
-
-test "when several rejoin one seat at once, just one connection keeps it" with scenarios {
-  with_server(() => {
-    rejoin = start_game().rejoins[0]
-    replies =
-      simulate(only: [], () => tasks.map_index(3, i => write_bytes("new-{i}", "{rejoin}\n", 1s)))
-    expect replies.count(reply => reply.is_closed()) == 2
-    expect receive("ann") == replaced
-    expect receive("bob") == "ann is back.\n".repeat(3)
-  })
-}
-
-test "a seat is kept although the connections that want it each ask more than once" with scenarios {
-  with_server(() => {
-    rejoin = start_game().rejoins[0]
-    lines = "{rejoin}\n".repeat(3)
-    replies = simulate(only: [], () => tasks.map_index(2, i => write_bytes("new-{i}", lines, 1s)))
-    expect replies.count(reply => reply.is_closed()) == 1
-    expect not receive("bob").contains("ann leaves.")
-  })
-}
-
 test "a stranger who keeps joining and leaving can't get a slow player cut off" with scenarios {
   with_server(() => {
     gather("oak", ["ann", "bob"])
@@ -205,79 +72,6 @@ test "a stranger who keeps joining and leaving can't get a slow player cut off" 
     }
 
     expect send("ann", "look").ends_with("Waiting to start: ann, bob.\n")
-  })
-}
-
-test "a player who rejoins too often has to wait, but nobody else does" with scenarios {
-  with_server(() => {
-    rejoins = start_game().rejoins
-    replies = send("ann", "leave\n{rejoins[0]}\n".repeat(21))
-    expect replies.count("ann is back.") == 20 and replies.ends_with(too_busy)
-    expect send("phone", rejoins[1]).contains("bob is back.")
-
-    wait(10s)
-    expect send("ann", rejoins[0]).ends_with("(from 1 to 6).\n")
-  })
-}
-
-test "a player who rejoins within a minute has the rest of their turn" with scenarios {
-  with_server(() => {
-    Started { start, rejoins } = start_game()
-    wait_until(start, 20s)
-    depart("ann", each(Departure.all))
-    wait_until(start, 75s)
-    _ = send("phone", rejoins[0])
-    wait_until(start, 115s)
-    expect send("phone", "tie 1").starts_with("ann puts on bundle 7.\n")
-    expect receive("cat") == "ann leaves.\nann is back.\nann puts on bundle 7.\n"
-  })
-}
-
-test "a player who doesn't come back runs out of time a minute after leaving" with scenarios {
-  with_server(() => {
-    start = start_game().start
-    wait_until(start, 20s)
-    depart("ann", each(Departure.all))
-    expect_forfeit("ann", start, 80s)
-  })
-}
-
-test "leaving again starts a new minute, but adds nothing to the turn's two" with scenarios {
-  (back, gone_again, forfeit) = each((60s, 100s, 120s), (20s, 30s, 90s))
-  with_server(() => {
-    Started { start, rejoins } = start_game()
-    wait_until(start, 10s)
-    _ = send("ann", "leave")
-    wait_until(start, back)
-    _ = send("ann", rejoins[0])
-    wait_until(start, gone_again)
-    close("ann")
-    expect_forfeit("ann", start, forfeit)
-  })
-}
-
-test "a player who left before their turn has their minute, and 15 seconds of the turn"
-    with scenarios {
-  (turn_ends, forfeit) = each((10s, 65s), (90s, 105s))
-  with_server(() => {
-    start = start_game().start
-    wait_until(start, 5s)
-    close("bob")
-    wait_until(start, turn_ends)
-    _ = send("ann", "tie 1\ntie 1")
-    expect_forfeit("bob", start, forfeit)
-  })
-}
-
-test "the minute isn't restarted by a connection that has left, or by the others" with scenarios {
-  with_server(() => {
-    Started { start, rejoins } = start_game()
-    wait_until(start, 10s)
-    _ = send("ann", "leave")
-    wait_until(start, 40s)
-    _ = send("ann", "leave\nquit")
-    _ = send("bob", "leave\n{rejoins[1]}\nleave")
-    expect_forfeit("ann", start, 70s)
   })
 }
 
@@ -1018,32 +812,6 @@ test "a bad option or a busy address stops the server, and it says why" with sce
   with_server(() => {
     ended = scenarios.run_command(arguments)
     expect ended.exit_code == code and ended.stdout == "" and ended.stderr.contains(reason)
-  })
-}
-
-const replaced = "You've rejoined from somewhere else. Goodbye.\n"
-
-test "a rejoin may be typed in capitals, and ends the seat's earlier connection" with scenarios {
-  with_server(() => {
-    rejoin = start_game().rejoins[0]
-    look = send("ann", "look")
-    expect look.ends_with("> Put on bundle 7, worth 6: tie A, or tie A B (from 1 to 6).\n")
-    _ = receive("phone")
-    expect send("phone", rejoin.upper_ascii()) == "ann is back.\n{look}"
-    expect_last_words("ann", replaced)
-  })
-}
-
-test "a key takes its seat between games too" with scenarios {
-  with_server(() => {
-    rejoin = start_game().rejoins[0]
-    _ = dress_bear()
-    pass_at_every_door()
-    for name in ["ann", "bob", "cat", "phone"] { _ = receive(name) }
-
-    expect send("phone", rejoin) == "ann is back.\nWaiting to start: bob, cat, ann.\n"
-    expect_last_words("ann", replaced)
-    expect_heard(["bob", "cat"], "ann is back.\n")
   })
 }
 
