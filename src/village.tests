@@ -1,10 +1,111 @@
 import random
+import sim
 import tasks
 import ./bear { Bundle }
 import ./commands
 import ./model { Model, Temper, random_move }
 import ./seat_key { key_in }
 import ./ties { Tie }
+
+// A village with a party called oak, for tests to play in without a server. There's a client for
+// each seat, and then the outsiders. `keys` has those that were given as its first game started.
+type World { state: Village, clients: List<ClientId>, keys: List<Text> = [] }
+
+// A position in a world's list of clients, or in oak's seats.
+type Who = Int where 0 <= it < 6
+
+// What a client does.
+type Act =
+  | send(Command)
+  | join            // It joins oak under its own name.
+  | play            // It tries a tie and a stop, of which the game allows one at most.
+  | play_alone      // It starts a game with two computers, in elm unless it's in oak.
+  | come_back       // It rejoins with its own key.
+  | take_seat(Who)  // It rejoins with the key that this seat has now.
+  | drop            // It loses its connection, and makes a new one.
+  | stall           // It does nothing for so long that the timer acts.
+
+// Returns a world whose game has just started, with the given seed. The first player invites those
+// in `computers`, whose clients stay outside.
+fn World.new(players: PlayerCount, seed: u32, computers: [Int] = [], outsiders: Size = 1) -> World {
+  var state = Village {}, tx = Tx.for_test()
+  clients = List.filled_by(players + outsiders, _ => state.connect(edit tx))
+  var world = World { state, clients }
+  for seat in 0..players {
+    if computers.has(seat) { world.send(0, :invite("p{seat}")) } else { world.act(seat, :join) }
+  }
+
+  world.send(0, :start)
+  world.state.parties.at_to_edit("oak").game = Game.new(players, seed)
+  for seat, client in world.clients[..players].list() {
+    told = world.state.clients.at(client).outbox.text
+    world.keys.push(if computers.has(seat) { "guess" } else { key_in(told, "oak") })
+  }
+
+  world
+}
+
+fn World.game(self) -> Game? { (try @state.parties.get("oak")).game }
+
+// As in the server, a refused command's draft is dropped, and its client is told why.
+fn World.send(edit self, who: Int, command: Command) {
+  var draft = copy @state, tx = Tx.for_test()
+  draft.obey(edit tx, @clients[who], command) catch refused {
+    return @state.tell(edit tx, @clients[who], "! {refused.reason}")
+  }
+
+  @state = draft
+}
+
+fn World.act(edit self, who: Int, act: Act) {
+  match act {
+    :send(command) => @send(who, command)
+    :join => @send(who, :join("oak", "p{who}"))
+    :play => for move in [Move.tie(1, none), :stop] { @send(who, :move(move)) }
+    :play_alone => for command in [
+      Command.join("elm", "ann"),
+      :invite("dot"),
+      :invite("eve"),
+      :start,
+    ] {
+      @send(who, command)
+    }
+    :come_back => @send(who, :rejoin("oak", @keys.get(who) else "guess"))
+    :take_seat(seat) => {
+      key = (@state.parties.get("oak")?.players else []).get(seat)?.person?.key.expose()
+      @send(who, :rejoin("oak", key else "guess"))
+    }
+    :drop => {
+      var tx = Tx.for_test()
+      for _ in 0..2 { @state.disconnect(edit tx, @clients[who]) }  // as a cleanup may
+      @clients[who] = @state.connect(edit tx)
+    }
+    :stall => @stall()
+  }
+}
+
+// In every game, a computer plays if it's its turn, and then a turn is forfeited.
+fn World.stall(edit self) {
+  var tx = Tx.for_test()
+  for party in @state.parties.keys() {
+    @state.play_computer(edit tx, party)
+    @state.hurry(edit tx, party, Clock.monotonic() + 1h)
+  }
+}
+
+fn World.take_lines(edit self, who: Int) -> List<Text> {
+  @state.take_outbox(@clients[who]).text_with_chatter().lines().map(line => "{line}")
+}
+
+// Takes what the viewer and the outsider have been sent. Only the viewer's own key is blanked.
+fn World.take_seen(edit self, viewer: Int) -> (Text, Text) {
+  sent = @clients.list().map(client => @state.take_outbox(client).text_with_chatter())
+  (sent[viewer].replace(@keys[viewer], "KEY"), sent[sent.size - 1])
+}
+
+fn Village.forget_abandoned(edit self, now: MonotonicTime) {
+  for party in @abandoned_parties(now) { @stop_waiting(party, now) }
+}
 
 test "a client that never reads is cut off by its own replies, and never by notices" {
   var state = Village {}, tx = Tx.for_test()
@@ -26,70 +127,29 @@ test "a client that never reads is cut off by its own replies, and never by noti
   expect outbox.text.size < (64 << 10) + 100 and outbox.chatter.size <= 16 << 10
 }
 
-type Visit = Int where 0 <= it < 6
-
-type Step =
-  | send(Visit, Command)
-  | join(Visit)
-  | play_alone(Visit)
-  | take_seat(Visit, of: Visit)
-  | drop(Visit)
-  | stall
-
 test "whatever clients do, seats and connections match, and nothing outlasts them by over a minute" (
-  steps: List<Step>,
+  seed: u32,
+  acts: List<(Who, Act)>,
 ) {
-  var state = Village {}, tx = Tx.for_test()
-  var clients = List.filled_by(6, _ => state.connect(edit tx))
-  for step in [Step.join(0), :join(1), :join(2), :send(0, :start)].list() + steps {
-    // As in the server, a refused command's draft is dropped.
-    var draft = copy state
-    {
-      match step {
-        :send(visit, command) => draft.obey(edit tx, clients[visit], command)
-        :join(visit) => draft.obey(edit tx, clients[visit], :join("oak", "p{visit}"))
-        :play_alone(visit) => {
-          for command in [Command.join("elm", "ann"), :invite("dot"), :invite("eve"), :start] {
-            draft.obey(edit tx, clients[visit], command)
-          }
-        }
-        :take_seat(visit, seat) => {
-          key = (draft.parties.get("oak")?.players else []).get(seat)?.person?.key.expose()
-            else "none"
-          draft.obey(edit tx, clients[visit], :rejoin("oak", key))
-        }
-        :drop(visit) => {
-          for _ in 0..2 { draft.disconnect(edit tx, clients[visit]) }
-          clients[visit] = draft.connect(edit tx)
-        }
-        :stall => for _ in 0..8 {
-          for party in draft.parties.keys() {
-            draft.play_computer(edit tx, party)
-            draft.hurry(edit tx, party, Clock.monotonic() + 1h)
-          }
-        }
-      }
-    } catch _ {
-      continue
-    }
+  var world = World(3, seed, outsiders: 3), tx = Tx.for_test()
+  for (who, act) in acts {
+    // A stall is long, so that some games reach their end.
+    for _ in 0..(if act is :stall { 8 } else { 1 }) { world.act(who, act) }
 
-    state = draft
+    state = world.state
     seated = state.parties.keys()
       .flat_map(name => state.parties.at(name).clients().map(client => (client, name)))
     expect seated.sorted()
-      == clients
+      == world.clients
         .filter_map(client => state.clients.at(client).party.map(name => (client, name)))
         .sorted()
     expect state.waiting_games == state.parties.count((_, party) => party.clients().is_empty())
   }
 
-  for client in clients { state.disconnect(edit tx, client) }
+  edit state = world.state
+  for client in world.clients { state.disconnect(edit tx, client) }
   state.forget_abandoned(Clock.monotonic() + 60s)
   expect state.clients.is_empty() and state.parties.is_empty() and state.waiting_games == 0
-}
-
-fn Village.forget_abandoned(edit self, now: MonotonicTime) {
-  for party in @abandoned_parties(now) { @stop_waiting(party, now) }
 }
 
 // Three people start a game and are cut off. Returns the command that the first would rejoin with.
@@ -137,64 +197,6 @@ test "a thousand games may wait, and there's room for one more when a wait ends"
 // the other players' ties. One player and an outsider have to be sent exactly the same in both, for
 // as long as the same things happen to the bear.
 
-// There's a client for each seat, and the last is an outsider.
-type World { state: Village, clients: List<ClientId>, keys: List<Text> = [] }
-type Act = command(Int, Command) | come_back(Int) | drop(Int) | stall
-
-// Returns a world whose game has just started, with the given seed. The first player invites those
-// in `computers`, whose clients stay outside.
-fn World.new(players: PlayerCount, seed: u32, computers: [Int] = []) -> World {
-  var state = Village {}, tx = Tx.for_test()
-  clients = List.filled_by(players + 1, _ => state.connect(edit tx))
-  var world = World { state, clients }
-  for seat in 0..players {
-    world.act(
-      if computers.has(seat) {
-        :command(0, :invite("p{seat}"))
-      } else {
-        :command(seat, :join("oak", "p{seat}"))
-      }
-    )
-  }
-
-  world.act(:command(0, :start))
-  world.state.parties.at_to_edit("oak").game = Game.new(players, seed)
-  for seat, client in world.clients[..players].list() {
-    told = world.state.clients.at(client).outbox.text
-    world.keys.push(if computers.has(seat) { "guess" } else { key_in(told, "oak") })
-  }
-
-  world
-}
-
-fn World.game(self) -> Game? { (try @state.parties.get("oak")).game }
-
-fn World.act(edit self, act: Act) {
-  var tx = Tx.for_test()
-  match act {
-    :command(who, command) => {
-      var draft = copy @state
-      draft.obey(edit tx, @clients[who], command) catch refused {
-        return @state.tell(edit tx, @clients[who], "! {refused.reason}")
-      }
-
-      @state = draft
-    }
-    :come_back(who) => @act(:command(who, :rejoin("oak", @keys.get(who) else "guess")))
-    :drop(who) => {
-      @state.disconnect(edit tx, @clients[who])
-      @clients[who] = @state.connect(edit tx)
-    }
-    :stall => @state.hurry(edit tx, "oak", Clock.monotonic() + 1h)
-  }
-}
-
-// Takes what the viewer and the outsider have been sent. Only the viewer's own key is blanked.
-fn World.take_seen(edit self, viewer: Int) -> (Text, Text) {
-  sent = @clients.list().map(client => @state.take_outbox(client).text_with_chatter())
-  (sent[viewer].replace(@keys[viewer], "KEY"), sent[sent.size - 1])
-}
-
 // What an act would do that the rules let the viewer notice.
 data Noticed {
   bundles: List<Bundle>,
@@ -204,10 +206,10 @@ data Noticed {
   snaps: List<Tie>,
 }
 
-fn World.foresee(self, act: Act, viewer: Int) -> Noticed? {
+fn World.foresee(self, who: Int, act: Act, viewer: Int) -> Noticed? {
   var play = try @game(), events = List<Event>()
   if act is :stall { events = play.forfeit_turn() }
-  if act is :command(who, :move(move)) and @state.clients.at(@clients[who]).party is not none {
+  if act is :send(:move(move)) and @state.clients.at(@clients[who]).party is not none {
     events = play.play(who, move) catch _ { [] }
   }
 
@@ -225,8 +227,8 @@ fn as_known(all: [Tie], viewer: Int) -> List<Tie> {
   all.filter(tie => tie.known_to.has(viewer)).map(tie => Tie { ..tie, known_to: [] })
 }
 
-// Returns an act for each world. Many of the moves are refused.
-fn random_acts(edit rng: random.Rng, play: Game, viewer: Int) -> (Act, Act) {
+// Returns who acts, and their act in each world. Many of the moves are refused.
+fn random_acts(edit rng: random.Rng, play: Game, viewer: Int) -> (Int, Act, Act) {
   anyone = rng.between(0, play.players)
   mover = if rng.below(10) == 0 { anyone } else { play.mover() }
   number = rng.between(1, play.bear.bundles.size + 1)
@@ -234,31 +236,28 @@ fn random_acts(edit rng: random.Rng, play: Game, viewer: Int) -> (Act, Act) {
     second = if rng.below(3) == 0 { none } else { rng.between(1, play.bear.bundles.size) }
     other = if mover != viewer and rng.below(8) == 0 { rng.between(1, 6) } else { number }
     if not [number, other].any(first => first == second or not play.bear.is_worn(first)) {
-      return (
-        :command(mover, :move(:tie(number, second))),
-        :command(mover, :move(:tie(other, second))),
-      )
+      return (mover, :send(:move(:tie(number, second))), :send(:move(:tie(other, second))))
     }
   }
 
-  act: Act = match rng.below(25) {
-    0..=3 => :command(viewer, :look)
-    4 => :command(anyone, :look)
-    5 => :command(anyone, :leave)
-    6 => :drop(anyone)
-    7..=9 => :come_back(anyone)
-    10 => :come_back(play.mover())
-    11 => :command(anyone, :start)
-    12 => :command(anyone, :join("oak", "p0"))
-    13 => :stall
-    14..=15 => :command(mover, :move(:feel(number)))
-    16..=18 => :command(mover, :move(:retie(number)))
-    19..=22 => :command(mover, :move(:pluck(number)))
-    23 => :command(anyone, :say("look"))
-    else => :command(mover, :move(:stop))
+  (who, act): (Int, Act) = match rng.below(25) {
+    0..=3 => (viewer, :send(:look))
+    4 => (anyone, :send(:look))
+    5 => (anyone, :send(:leave))
+    6 => (anyone, :drop)
+    7..=9 => (anyone, :come_back)
+    10 => (play.mover(), :come_back)
+    11 => (anyone, :send(:start))
+    12 => (anyone, :send(:join("oak", "p0")))
+    13 => (play.mover(), :stall)
+    14..=15 => (mover, :send(:move(:feel(number))))
+    16..=18 => (mover, :send(:move(:retie(number))))
+    19..=22 => (mover, :send(:move(:pluck(number))))
+    23 => (anyone, :send(:say("look")))
+    else => (mover, :send(:move(:stop)))
   }
 
-  (act, act)
+  (who, act, act)
 }
 
 // Returns whether the game was played to its end, with ties that differed.
@@ -268,11 +267,11 @@ fn compare_worlds(players: PlayerCount, seed: u32) -> Bool {
   viewer = rng.below(players)
   expect one.take_seen(viewer) == other.take_seen(viewer)
   while one.game() is some(play) {
-    (act, other_act) = random_acts(edit rng, play, viewer)
-    if one.foresee(act, viewer) != other.foresee(other_act, viewer) { return false }
+    (who, act, other_act) = random_acts(edit rng, play, viewer)
+    if one.foresee(who, act, viewer) != other.foresee(who, other_act, viewer) { return false }
 
-    one.act(act)
-    other.act(other_act)
+    one.act(who, act)
+    other.act(who, other_act)
     expect one.take_seen(viewer) == other.take_seen(viewer)
     if act != other_act { has_differed = true }
     if not one.state.parties.has("oak") { return false }  // It ended with everyone away.
@@ -297,54 +296,44 @@ test "some of those pairs of games are compared to their very end" {
 test "an opponent who keeps leaving and rejoining can't get a slow player cut off" {
   var world = World(3, 0)
   for _ in 0..3000 {
-    world.act(:drop(1))
-    world.act(:come_back(1))
+    world.act(1, :drop)
+    world.act(1, :come_back)
   }
 
   expect not world.state.take_outbox(world.clients[0]).is_last
 }
 
-type Nuisance =
-  | join
-  | invite
-  | dismiss
-  | leave
-  | come_back
-  | drop
-  | start
-  | play
-  | say
-  | send(Command)
+type Draws = List<(Who, Command)> where it.size <= 8
 
-type Routine = List<(Visit, Nuisance)> where it.size <= 8
+// Chooses something that another client might keep doing. `command` is any at all.
+fn random_nuisance(drawn: Who, command: Command) -> Act {
+  bot: Name = "a-long-long-bot{drawn}"
+  sim.one_of([
+    Act.send(:join("oak", "a-long-long-name")),
+    :send(:invite(bot)),
+    :send(:dismiss(bot)),
+    :send(:leave),
+    :send(:start),
+    :send(:say("a".repeat(252))),
+    :send(command),
+    :play,
+    :come_back,
+    :drop,
+  ])
+}
 
-fn World.pester(edit self, routine: Routine, victim: Int) {
-  for (visit, nuisance) in routine {
-    who = visit % @clients.size
+fn World.pester(edit self, routine: [(Int, Act)], victim: Int) {
+  for (who, act) in routine {
     if who == victim { continue }
-    @act(match nuisance {
-      :join => :command(who, :join("oak", "a-long-long-name"))
-      :invite => :command(who, :invite("a-long-long-bot{visit}"))
-      :dismiss => :command(who, :dismiss("a-long-long-bot{visit}"))
-      :leave => :command(who, :leave)
-      :come_back => :come_back(who)
-      :drop => :drop(who)
-      :start => :command(who, :start)
-      :play => :command(who, :move(:tie(1, none)))
-      :say => :command(who, :say("a".repeat(252)))
-      :send(command) => :command(who, command)
-    })
-
+    @act(who, act)
     _ = @state.take_outbox(@clients[who])
   }
 }
 
-test "whatever the others keep doing, a player is sent only a little until time passes" (
-  routine: Routine,
-  is_between_games: Bool,
-) {
+// The others keep to their routine while no time passes, in a world of three and an outsider.
+fn expect_little_is_sent(routine: [(Int, Act)], is_between_games: Bool) {
   var world = World(3, 0)
-  while is_between_games and world.game() is not none { world.act(:stall) }
+  while is_between_games and world.game() is not none { world.stall() }
 
   victim = 2
   _ = world.take_seen(victim)
@@ -357,25 +346,50 @@ test "whatever the others keep doing, a player is sent only a little until time 
   expect world.take_lines(victim) == []
 }
 
+test "whatever the others keep doing, a player is sent only a little until time passes" (
+  draws: Draws,
+  is_between_games: Bool,
+) {
+  routine = draws.map(((who, command)) => (who % 4, random_nuisance(who, command)))
+  expect_little_is_sent(routine, is_between_games)
+}
+
+// The test above seldom draws this routine.
+test "a player is sent only a little by someone who keeps taking a new seat to talk from" {
+  talk = List.filled(5, Act.send(:say("a".repeat(252))))
+  acts: List<Act> = [Act.join].list() + talk + [:send(:leave)]
+  expect_little_is_sent(acts.map(act => (3, act)), true)
+}
+
 test "a player who quits has left, even before their goodbye has been sent" {
   var world = World(3, 0)
   _ = world.take_seen(1)
-  world.act(:command(0, :quit))
+  world.send(0, :quit)
   expect world.take_seen(1).0 == "p0 leaves.\n"
   expect world.state.overdue_parties(Clock.monotonic() + 60s) == ["oak"]
 }
 
-type Pause = Int where 0 <= it <= 70  // in seconds
-type Errand = leave | quit | drop | come_back | play | look | say
-type Errands = List<(Pause, Visit, Errand)> where it.size <= 20  // so that no rejoin is refused
+type Pause = Int where 0 <= it <= 70                  // in seconds
+type Pauses = List<(Pause, Who)> where it.size <= 20  // so that no rejoin is refused
+
+const acts_in_game: List<Act> = [
+  :send(:leave),
+  :send(:quit),
+  :drop,
+  :come_back,
+  :play,
+  :send(:look),
+  :send(:say("stop")),
+]
 
 test "however players come and go, each turn and each wait ends at just the right second" (
   players: PlayerCount,
-  errands: Errands,
+  pauses: Pauses,
 ) {
   var world = World(players, 0), tx = Tx.for_test()
   var now = 0, began = 0, away_since = Map<Int, Int>()
-  for (pause, visit, errand) in errands + [(70, 0, :look), (70, 0, :look)] {
+  timeline = pauses.map(((pause, drawn)) => (pause, drawn, sim.one_of(acts_in_game)))
+  for (pause, drawn, act) in timeline + [(70, 0, :send(:look)), (70, 0, :send(:look))] {
     for _ in 0..pause {
       before = world.game() else return
       _ = tasks.sleep(1s)
@@ -395,25 +409,16 @@ test "however players come and go, each turn and each wait ends at just the righ
       if is_due { began = now }
     }
 
-    // Half of the errands are the mover's.
+    // Half of the acts are the mover's.
     play = world.game() else return
-    who = if visit < 3 { play.mover() } else { (play.mover() + visit) % players }
-    match errand {
-      :leave => world.act(:command(who, :leave))
-      :quit => world.act(:command(who, :quit))
-      :drop => world.act(:drop(who))
-      :come_back => {
-        // After a quit, that takes a new connection.
-        world.clients[who] = world.state.connect(edit tx)
-        world.act(:come_back(who))
-      }
-      :play => for move in [Move.tie(1, none), :stop] { world.act(:command(who, :move(move))) }
-      :look => world.act(:command(who, :look))
-      :say => world.act(:command(who, :say("stop")))
-    }
+    who = if drawn < 3 { play.mover() } else { (play.mover() + drawn) % players }
 
-    if errand is :leave | :quit | :drop { _ = away_since.get_or_insert(who, now) }
-    if errand is :come_back { _ = away_since.swap_remove(who) }
+    // After a quit, coming back takes a new connection.
+    if act is :come_back { world.clients[who] = world.state.connect(edit tx) }
+    world.act(who, act)
+
+    if act is :send(:leave | :quit) | :drop { _ = away_since.get_or_insert(who, now) }
+    if act is :come_back { _ = away_since.swap_remove(who) }
     if world.game()?.turn != play.turn { began = now }
   }
 }
@@ -440,13 +445,13 @@ fn World.play_beside_model(
 
   while expected.stage is not :over {
     for (seat, who) in people {
-      @act(:command(who, :look))
+      @send(who, :look)
       expect @take_lines(who) == expected.seen_by(seat)
     }
 
     _ = tasks.sleep(2s)  // so that there isn't too much talk
     speaker = (rng.choice(people) else panic("someone is a person")).1
-    @act(:command(speaker, :say("pluck 1")))
+    @send(speaker, :say("pluck 1"))
     for (_, who) in people { expect @take_lines(who) == ["p{speaker} says: pluck 1"] }
 
     // On a person's turn, this has to do nothing.
@@ -458,7 +463,7 @@ fn World.play_beside_model(
     }
 
     move = random_move(edit rng, expected, temper)
-    @act(if move is some(made) { :command(seated[expected.mover], :move(made)) } else { :stall })
+    if move is some(made) { @send(seated[expected.mover], :move(made)) } else { @stall() }
     expected.step(move)
     for (seat, who) in people { expect @take_lines(who) == expected.heard_by(seat) }
   }
@@ -497,10 +502,6 @@ fn World.move_in(self, line: Str, mover: Int) -> Move? {
   }
 }
 
-fn World.take_lines(edit self, who: Int) -> List<Text> {
-  @state.take_outbox(@clients[who]).text_with_chatter().lines().map(line => "{line}")
-}
-
 // In the second game, everyone has a different seat.
 test "every player is told what really happened, in each of a party's games" (
   players: PlayerCount,
@@ -509,7 +510,7 @@ test "every player is told what really happened, in each of a party's games" (
 ) {
   var world = World(players, seed)
   world.play_beside_model(0, temper, seed)
-  world.act(:command(0, :start))
+  world.send(0, :start)
   world.play_beside_model(1, temper, ~seed)
 }
 
@@ -522,7 +523,7 @@ test "a computer plays by a person's rules, and is told of in the same words" (
   computers = rng.sample(List.filled_by(players - 1, at => at + 1), rng.between(1, players - 1))
   var world = World(players, seed, computers)
   world.play_beside_model(0, temper, seed, computers)
-  world.act(:command(0, :start))
+  world.send(0, :start)
   world.play_beside_model(1, temper, ~seed, computers)
 }
 
@@ -551,7 +552,7 @@ fn answer_to_talk(typed: Str) -> Text {
 fn World.expect_talk(edit self, typed: Str) {
   _ = tasks.sleep(2s)  // so that there isn't too much talk
   _ = @take_seen(0)
-  @act(:command(0, commands.parse("say {typed}") else panic("it's a command")))
+  @send(0, commands.parse("say {typed}") else panic("it's a command"))
   answer = answer_to_talk(typed)
   expect @take_lines(0) == [answer]
   expect @take_seen(1) == (if answer.starts_with("!") { "" } else { "{answer}\n" }, "")
@@ -577,17 +578,12 @@ test "each character is kept, refused or taken for a space as the rules say, whe
 test "talk and news that wait together are sent in the order that they happened" {
   var world = World(3, 0)
   _ = world.take_seen(2)
-  for act in [
-    Act.command(1, :say("One")),
-    :command(0, :move(:tie(1, none))),
-    :command(0, :say("Two")),
-    :command(1, :say("Three")),
-    :command(2, :quit),
-    :command(0, :say("Four")),
-  ] {
-    world.act(act)
-  }
-
+  world.send(1, :say("One"))
+  world.send(0, :move(:tie(1, none)))
+  world.send(0, :say("Two"))
+  world.send(1, :say("Three"))
+  world.send(2, :quit)
+  world.send(0, :say("Four"))
   expect world.take_lines(2)
     == ["p1 says: One", "p0 puts on bundle 7.", "p0 says: Two", "p1 says: Three", "Goodbye."]
 }
@@ -595,7 +591,7 @@ test "talk and news that wait together are sent in the order that they happened"
 // After a pause of some seconds, a player may leave and come back, and then says some lines.
 type Speech {
   pause: Int where 0 <= it <= 10,
-  by: Visit,
+  by: Who,
   comes_back: Bool,
   lines: Int where 1 <= it <= 7,
 }
@@ -608,7 +604,7 @@ test "in any ten seconds, everyone hears just a seat's first five lines and a pa
   is_hurried: Bool,
 ) {
   var world = World(5, 0)
-  while is_between_games and world.game() is not none { world.act(:stall) }
+  while is_between_games and world.game() is not none { world.stall() }
 
   // When each line was heard. Between games, someone who comes back has a new seat.
   var now = 0, by_party = List<Int>(), by_seat = List.filled(5, List<Int>())
@@ -618,16 +614,14 @@ test "in any ten seconds, everyone hears just a seat's first five lines and a pa
     now += pause
     who = speech.by % 5
     if speech.comes_back {
-      world.act(:command(who, :leave))
-      world.act(
-        if is_between_games { :command(who, :join("oak", "p{who}")) } else { :come_back(who) }
-      )
+      world.send(who, :leave)
+      world.act(who, if is_between_games { :join } else { :come_back })
       if is_between_games { by_seat[who] = [] }
     }
 
     _ = world.take_seen(0)
     for _ in 0..speech.lines {
-      world.act(:command(who, :say("hi")))
+      world.send(who, :say("hi"))
       is_heard = by_seat[who].count(time => now - time < 10) < 5
         and by_party.count(time => now - time < 10) < 25
       for listener in 0..5 {
