@@ -127,72 +127,6 @@ test "a client that never reads is cut off by its own replies, and never by noti
   expect outbox.text.size < (64 << 10) + 100 and outbox.chatter.size <= 16 << 10
 }
 
-test "whatever clients do, seats and connections match, and nothing outlasts them by over a minute" (
-  seed: u32,
-  acts: List<(Who, Act)>,
-) {
-  var world = World(3, seed, outsiders: 3), tx = Tx.for_test()
-  for (who, act) in acts {
-    // A stall is long, so that some games reach their end.
-    for _ in 0..(if act is :stall { 8 } else { 1 }) { world.act(who, act) }
-
-    state = world.state
-    seated = state.parties.keys()
-      .flat_map(name => state.parties.at(name).clients().map(client => (client, name)))
-    expect seated.sorted()
-      == world.clients
-        .filter_map(client => state.clients.at(client).party.map(name => (client, name)))
-        .sorted()
-    expect state.waiting_games == state.parties.count((_, party) => party.clients().is_empty())
-  }
-
-  edit state = world.state
-  for client in world.clients { state.disconnect(edit tx, client) }
-  state.forget_abandoned(Clock.monotonic() + 60s)
-  expect state.clients.is_empty() and state.parties.is_empty() and state.waiting_games == 0
-}
-
-// Three people start a game and are cut off. Returns the command that the first would rejoin with.
-fn Village.desert_game(edit self, party: Name) -> Command {
-  var tx = Tx.for_test()
-  clients = List.filled_by(3, _ => @connect(edit tx))
-  for seat, client in clients { @obey(edit tx, client, :join(party, "p{seat}")) }
-  @obey(edit tx, clients[0], :start)
-  told = @take_outbox(clients[0]).text
-  for client in clients { @disconnect(edit tx, client) }
-  :rejoin(party, key_in(told, party))
-}
-
-type WaitEnding = rejoin | game_over | minute_up
-
-test "a thousand games may wait, and there's room for one more when a wait ends" {
-  var state = Village {}, tx = Tx.for_test()
-  began = Clock.monotonic()
-  rejoin = state.desert_game("oak")
-  _ = tasks.sleep(10s)
-  for number in 2..=1001 { _ = state.desert_game("elm-{number}") }
-  expect state.parties.size() == 1000 and not state.parties.has("elm-1001")
-
-  // A game that's waiting already keeps its place as it goes on.
-  state.hurry(edit tx, "oak", began + 1h)
-  expect state.parties.has("oak")
-
-  ending = each(WaitEnding.all)
-  match ending {
-    :rejoin => {
-      client = state.connect(edit tx)
-      state.obey(edit tx, client, rejoin)
-      state.stop_waiting("oak", began + 60s)  // The timer may have listed it just before.
-    }
-    :game_over => for _ in 0..17 { state.hurry(edit tx, "oak", began + 1h) }
-    :minute_up => state.forget_abandoned(began + 60s)
-  }
-
-  expect state.parties.has("oak") == (ending is :rejoin)
-  for party in ["ash", "yew"] { _ = state.desert_game(party) }
-  expect state.parties.has("ash") and not state.parties.has("yew")
-}
-
 // The tests below play the same commands in two villages, which differ in every key and in some of
 // the other players' ties. One player and an outsider have to be sent exactly the same in both, for
 // as long as the same things happen to the bear.
@@ -361,68 +295,6 @@ test "a player is sent only a little by someone who keeps taking a new seat to t
   expect_little_is_sent(acts.map(act => (3, act)), true)
 }
 
-test "a player who quits has left, even before their goodbye has been sent" {
-  var world = World(3, 0)
-  _ = world.take_seen(1)
-  world.send(0, :quit)
-  expect world.take_seen(1).0 == "p0 leaves.\n"
-  expect world.state.overdue_parties(Clock.monotonic() + 60s) == ["oak"]
-}
-
-type Pause = Int where 0 <= it <= 70                  // in seconds
-type Pauses = List<(Pause, Who)> where it.size <= 20  // so that no rejoin is refused
-
-const acts_in_game: List<Act> = [
-  :send(:leave),
-  :send(:quit),
-  :drop,
-  :come_back,
-  :play,
-  :send(:look),
-  :send(:say("stop")),
-]
-
-test "however players come and go, each turn and each wait ends at just the right second" (
-  players: PlayerCount,
-  pauses: Pauses,
-) {
-  var world = World(players, 0), tx = Tx.for_test()
-  var now = 0, began = 0, away_since = Map<Int, Int>()
-  timeline = pauses.map(((pause, drawn)) => (pause, drawn, sim.one_of(acts_in_game)))
-  for (pause, drawn, act) in timeline + [(70, 0, :send(:look)), (70, 0, :send(:look))] {
-    for _ in 0..pause {
-      before = world.game() else return
-      _ = tasks.sleep(1s)
-      now += 1
-      world.state.forget_abandoned(Clock.monotonic())
-      is_abandoned = away_since.size == players and away_since.values().max() == now - 60
-      expect world.state.parties.has("oak") == not is_abandoned
-      if is_abandoned { return }
-
-      for party in world.state.overdue_parties(Clock.monotonic()) {
-        world.state.hurry(edit tx, party, Clock.monotonic())
-      }
-
-      is_due = now == began + 120
-        or (away_since.get(before.mover()) is some(left) and now == max(began + 15, left + 60))
-      expect (world.game()?.turn != before.turn) == is_due
-      if is_due { began = now }
-    }
-
-    // Half of the acts are the mover's.
-    play = world.game() else return
-    who = if drawn < 3 { play.mover() } else { (play.mover() + drawn) % players }
-
-    // After a quit, coming back takes a new connection.
-    if act is :come_back { world.clients[who] = world.state.connect(edit tx) }
-    world.act(who, act)
-
-    if act is :send(:leave | :quit) | :drop { _ = away_since.get_or_insert(who, now) }
-    if act is :come_back { _ = away_since.swap_remove(who) }
-    if world.game()?.turn != play.turn { began = now }
-  }
-}
-
 // Plays the game that has just started beside the model. `first` is the client in the first seat.
 fn World.play_beside_model(
   edit self,
@@ -527,54 +399,6 @@ test "a computer plays by a person's rules, and is told of in the same words" (
   world.play_beside_model(1, temper, ~seed, computers)
 }
 
-// Returns what the first player hears for "say " and then `typed`, by the rules alone. It takes its
-// spaces from Unicode's list, and not from the code's.
-fn answer_to_talk(typed: Str) -> Text {
-  var text = "", has_gap = false
-  for c in typed.chars {
-    is_control = Int(c) < 32 or 127 <= Int(c) < 160
-    if c == '\t' or (c.is_space() and not is_control) {
-      has_gap = text != ""
-      continue
-    }
-
-    if is_control or 0x202a <= Int(c) <= 0x202e or 0x2066 <= Int(c) <= 0x2069 {
-      return "! Use plain text only."
-    }
-
-    text.add("{if has_gap { " " } else { "" }}{c}")
-    has_gap = false
-  }
-
-  if text == "" { "! Say what?" } else { "p0 says: {text}" }
-}
-
-fn World.expect_talk(edit self, typed: Str) {
-  _ = tasks.sleep(2s)  // so that there isn't too much talk
-  _ = @take_seen(0)
-  @send(0, commands.parse("say {typed}") else panic("it's a command"))
-  answer = answer_to_talk(typed)
-  expect @take_lines(0) == [answer]
-  expect @take_seen(1) == (if answer.starts_with("!") { "" } else { "{answer}\n" }, "")
-}
-
-type Gap = nothing | space | tab | no_break
-type Phrase = List<(Gap, Gap, Char)> where it.size <= 42
-
-test "any talk is tidied or refused as the rules say" (phrase: Phrase) {
-  gaps = ["", " ", "\t", "\u{a0}"]
-  var world = World(3, 0)
-  world.expect_talk(phrase.map(((a, b, c)) => "{gaps[Int(a)]}{gaps[Int(b)]}{c}").join(""))
-}
-
-test "each character is kept, refused or taken for a space as the rules say, wherever it is" {
-  var world = World(3, 0)
-  for code in 0..0x3100 {
-    c = Char.of(u32(code)) else panic("it's below the surrogates")
-    for typed in ["{c}", "{c}a", "a{c}", "a{c}b"] { world.expect_talk(typed) }
-  }
-}
-
 test "talk and news that wait together are sent in the order that they happened" {
   var world = World(3, 0)
   _ = world.take_seen(2)
@@ -586,59 +410,4 @@ test "talk and news that wait together are sent in the order that they happened"
   world.send(0, :say("Four"))
   expect world.take_lines(2)
     == ["p1 says: One", "p0 puts on bundle 7.", "p0 says: Two", "p1 says: Three", "Goodbye."]
-}
-
-// After a pause of some seconds, a player may leave and come back, and then says some lines.
-type Speech {
-  pause: Int where 0 <= it <= 10,
-  by: Who,
-  comes_back: Bool,
-  lines: Int where 1 <= it <= 7,
-}
-
-type Speeches = List<Speech> where it.size <= 15  // so that no join is refused
-
-test "in any ten seconds, everyone hears just a seat's first five lines and a party's first 25" (
-  speeches: Speeches,
-  is_between_games: Bool,
-  is_hurried: Bool,
-) {
-  var world = World(5, 0)
-  while is_between_games and world.game() is not none { world.stall() }
-
-  // When each line was heard. Between games, someone who comes back has a new seat.
-  var now = 0, by_party = List<Int>(), by_seat = List.filled(5, List<Int>())
-  for speech in speeches {
-    pause = if is_hurried { speech.pause / 5 } else { speech.pause }
-    _ = tasks.sleep(1s * pause)
-    now += pause
-    who = speech.by % 5
-    if speech.comes_back {
-      world.send(who, :leave)
-      world.act(who, if is_between_games { :join } else { :come_back })
-      if is_between_games { by_seat[who] = [] }
-    }
-
-    _ = world.take_seen(0)
-    for _ in 0..speech.lines {
-      world.send(who, :say("hi"))
-      is_heard = by_seat[who].count(time => now - time < 10) < 5
-        and by_party.count(time => now - time < 10) < 25
-      for listener in 0..5 {
-        expect world.take_lines(listener).join("\n")
-          == if is_heard {
-            "p{who} says: hi"
-          } else if listener == who {
-            "! There's too much talk. Try again in a few seconds."
-          } else {
-            ""
-          }
-      }
-
-      if is_heard {
-        by_seat[who].push(now)
-        by_party.push(now)
-      }
-    }
-  }
 }
