@@ -2,9 +2,9 @@
 // over real sockets, whose buffers a scene doesn't have.
 import exec
 import net
-import settings
 import tasks
 import server/listener { Connection }
+import ./built_server
 
 const remark = "a".repeat(252)
 const burst = 100
@@ -106,13 +106,7 @@ fn flood_deaf_player(port: net.Port) {
 }
 
 fn main() {
-  program = Env.get("PROGRAM") else panic("PROGRAM isn't set")
-  port = settings.port("PORT") else panic("PORT isn't set")
-  command = exec.any_program(program, ["--listen", "127.0.0.1:{port}"])
-  :started(server) = exec.start(command, exec.Start { output: :pipe, error: :inherit })
-    else panic("the server didn't start")
-  if Exec.stream(server, :output)?.next() is none { panic("the server didn't start") }
-
+  (server, port) = built_server.start()
   flood_slow_reader(port)
   flood_deaf_player(port)
   _ = exec.stop(server, :term, 10s)

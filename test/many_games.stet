@@ -1,10 +1,10 @@
 // Plays many games of the largest size at once, against the built server and over real sockets.
 import exec
 import net
-import settings
 import tasks
 import unix
 import server/listener
+import ./built_server
 
 const parties = 60
 const lone_players = 200
@@ -47,13 +47,7 @@ fn reply_to(line: Str, player: Int) -> Text? {
 }
 
 fn main() {
-  program = Env.get("PROGRAM") else panic("PROGRAM isn't set")
-  port = settings.port("PORT") else panic("PORT isn't set")
-  command = exec.any_program(program, ["--listen", "127.0.0.1:{port}"])
-  :started(server) = exec.start(command, exec.Start { output: :pipe, error: :inherit })
-    else panic("the server didn't start")
-  if Exec.stream(server, :output)?.next() is none { panic("the server didn't start") }
-
+  (server, port) = built_server.start()
   endings = tasks.map_index(parties * players, i => play(port, i / players, i % players))
   for party in endings.chunks(players) {
     if party[0].lines().size != players { panic("someone has no score: {party[0]}") }
