@@ -1,52 +1,65 @@
 # The Shedding Straw Bear
 
-A push-your-luck game for three to five players, served over TCP. You dress a dancer in bundles of
-straw, secretly tying each to earlier ones. Then the bear parades to three doors while you pluck
-bundles for points, and you pay for whatever you bring down.
+This is a server for a push-your-luck game for three to five players, who reach it over TCP with a
+plain line-by-line client. You dress a dancer in bundles of straw, secretly tying each to earlier
+ones. Then the bear parades to three doors while you pluck bundles for points, and you pay for
+whatever you bring down. Computers can fill the empty seats, so you can also play alone.
 
-## Running it
+## A first game
+Build the server and start it:
 
     stet build
     tmp/main --listen 127.0.0.1:9000
 
-Each player connects with a plain line client, such as `nc 127.0.0.1 9000`, and joins the same party
-under a name of their own, as in `join oak ann`. Once there are three, anyone may type `start`.
-Games are kept in memory, and connections aren't encrypted.
+In another terminal, connect with a line client such as `nc 127.0.0.1 9000`. Then type these lines.
+They found a party called oak, seat you in it as ann, invite two computers and start the game.
 
-| Type | To |
-|-|-|
-| `invite dot`, `dismiss dot` | seat or remove a computer player, between games |
-| `tie 3` or `tie 3 5` | put on the next bundle, tied to one or two earlier ones |
-| `feel 9` | uncover the ties at a bundle, once in a turn |
-| `pluck 9` | add a bundle to your handful. Each pluck after the first strains a random knot |
-| `stop` | keep your handful and end your turn. If anything falls before that, you spill it |
-| `retie 9` | tighten a loose bundle for 5 points, in place of plucking. Its loose knots become yours |
-| `look` | see the bear, the ties that you know, and the scores |
-| `say Ready, Bob?` | talk to everyone who's connected to your party, at any time |
-| `rejoin oak KEY` | take your seat again, with the key that you were given at the start |
-| `rules`, `help`, `leave`, `quit` | |
+    join oak ann
+    invite dot
+    invite eve
+    start
 
-You have two minutes for each turn. If you leave or are cut off, your turn isn't cut short until
-you've been away for a minute. A game waits that long even if every person is away, unless 1,000
-games are waiting already. Those places are first come, first served, and a game that finds none is
-forgotten at once. You're disconnected after 30 minutes without typing, counted afresh when your game
-starts.
+The answer to `start` looks like this, except that your key will be different:
 
-Each seat may say five lines in any ten seconds, and a whole party 25. A very slow reader can still be
-held up by that much, and get their prompt late.
+    *** Time to dress the bear. The order of play is ann, dot (computer), eve (computer).
+      (secret) If you're cut off, type: rejoin oak c55db238421058123acd4d2094e0d030
+      Dressed by   ann      dot      eve
+      worth 7       1   2    3   4    5   6
+      Your knots   1-dancer  2-dancer
+    > Put on bundle 7, worth 6: tie A, or tie A B (from 1 to 6).
 
-Talk isn't kept, so you don't hear what was said while you were away. If your client falls far behind
-in reading, you miss talk, and notices of others who come and go, until it catches up. You miss nothing
-of the game, and no flood of talk or notices can get you cut off.
+Everyone's first two bundles are already tied to the dancer. In each turn you put on two more. Tie
+bundle 7 to bundles 3 and 5, and then bundle 8 to bundle 7:
 
-Long talk can wrap on your screen, and only its first row bears the speaker's name. So a later row can
-look like the server's words, or someone else's.
+    tie 3 5
+    tie 7
 
-Your key stays the same from one of a party's games to the next. Leaving and joining again between
-games gets you a new key, so do that if someone else has seen yours.
+Only you are told where your ties lead. The computers then take their turns, and it's yours again:
 
-You score the worth of the bundles that you hold, and lose a point for each that you put in the
-street. In a dance, that's whoever last tied the knot that snapped. As your turn begins, you see this:
+    ann puts on bundle 7.
+      (secret) 7 is tied to 3, by ann's tight knot.
+      (secret) 7 is tied to 5, by ann's tight knot.
+    > Put on bundle 8, worth 6: tie A, or tie A B (from 1 to 7).
+    ann puts on bundle 8.
+      (secret) 8 is tied to 7, by ann's tight knot.
+    It's dot's turn.
+    dot puts on bundle 9.
+    dot puts on bundle 10.
+    It's eve's turn.
+    eve puts on bundle 11.
+    eve puts on bundle 12.
+      Dressed by   ann      dot      eve
+      worth 7       1   2    3   4    5   6
+      worth 6       7   8    9  10   11  12
+      Your knots   1-dancer  2-dancer  7-3  7-5  8-7
+    > Put on bundle 13, worth 5: tie A, or tie A B (from 1 to 12).
+
+To play with friends, have each of them connect and join the same party under a name of their own.
+Once it has three players, anyone may type `start`.
+
+## The parade
+When everyone has put on eight bundles, the parade begins, and you each have a turn at each of three
+doors. The board now looks something like this:
 
       Dressed by   ann      bob      cat
       worth 7       1   2    3   4    5   6~
@@ -58,140 +71,111 @@ street. In a dance, that's whoever last tied the knot that snapped. As your turn
       Door 2 of 3  ann 3, bob 6, cat 8   (~ loose, . held, x in the street)
     > Your move: feel N, pluck N, retie N or stop.
 
-`9-5` is a tight knot from 9 to 5, and `9~2` is a loose one. NOTES.md has the finer rules.
+`9-5` is a tight knot from 9 to 5, and `9~2` is a loose one. A bundle stays on for as long as some
+chain of ties connects it to the dancer. The bear dances before each door and once after the last,
+which strains a quarter of the knots. A strained knot works loose, or snaps if it was loose already.
 
-## Playing alone
-Computers can fill the empty seats, and one gives way when a person joins a full party.
+You score the worth of the bundles that you hold, and lose a point for each that you put in the
+street. In a dance, that's charged to whoever last tied the knot that snapped. The highest score
+wins when the bear is home or bare.
 
-    join oak ann
-    invite dot
-    invite eve
-    start
+| Type | To |
+|-|-|
+| `join oak ann` | join a party between games, or found one |
+| `invite dot`, `dismiss dot` | seat or remove a computer player, between games |
+| `start` | start your party's game |
+| `tie 3` or `tie 3 5` | put on the next bundle, tied to one or two earlier ones |
+| `feel 9` | uncover the ties at a bundle, once in a turn |
+| `pluck 9` | add a bundle to your handful. Each pluck after the first strains a random knot |
+| `stop` | keep your handful and end your turn. If anything falls before that, you spill it |
+| `retie 9` | tighten a loose bundle for 5 points, in place of plucking. Its loose knots become yours |
+| `look` | see the bear, the ties that you know, and the scores |
+| `say Ready, Bob?` | talk to everyone who's connected to your party, at any time |
+| `rejoin oak KEY` | take your seat again, with the key that you were given at the start |
+| `rules`, `help` | read the rules, or the list of commands |
+| `leave`, `quit` | leave your party, or the server |
+
+You have two minutes for each turn. If you're cut off, connect again and rejoin with your key, which
+stays the same from one of a party's games to the next. If someone else has seen it, leave and join
+again between games to get a new one. NOTES.md has the finer rules.
 
 A computer sees only its own board. It ties each bundle to two random earlier ones. At a door, it
-guesses how likely each pluck is to bring something down, from the ties that it knows and those that
-are likely to be hidden. It feels the bundle that looks best, and then keeps plucking the best for
-as long as the likely gain outweighs a spill. It reties instead if no first pluck looks worth 5
-points, and one time in ten anyway. It never plucks the top row's last bundle while another is worn.
-It wins about 55% of games against two players who tie at random and always pluck the two highest
-bundles.
+feels the bundle that looks best, and plucks for as long as the likely gain outweighs a spill.
+Sometimes it reties instead. It wins about 55% of games against two players who tie at random and
+always pluck the two highest bundles.
+
+## Limits
+- Games are kept only in memory, and connections aren't encrypted.
+- A computer's turn takes under two seconds, except on a nearly full server.
+- A full server keeps no room for a rejoin.
+- Time that the server is paused counts against a turn.
+- A player who is away as the game ends never hears the result.
+- Before the first game, a dead connection's seat can't be freed until its 30 minutes of silence end.
+- A stranger who knows a party's name can keep its friends out.
+- Names that share their first eight characters look alike on the board.
+- Long talk can wrap on your screen, and a later row can then look like someone else's words.
+- Talk can make a very slow reader's prompt late, although there's a limit on it.
+- Chance comes from an ordinary generator, and not a cryptographic one. Nothing checks that it can't
+  be worked out from a game's dances.
 
 ## What's proved
-The proofs cover what the rules decide, and whom each message is addressed to. It's only tested that
-the server passes what you type to the rules, keeps the game that results, and delivers the messages.
-Nothing is proved about how soon it acts, or how soon you hear.
+`stet prove` proves these for every input, unless the code panics. They cover what the rules decide
+and whom each message is addressed to, and not how soon anything happens.
 
-**The bear**
-- A bundle is worn exactly when some chain of ties connects it to the dancer. A pluck or a snapped
-  knot drops just the bundles whose every chain ran through it.
-- Every bundle is worn, held by one player or in the street. No move makes one vanish, puts it back
-  on, changes who was charged for it, or takes one that was kept in an earlier turn.
-
-**Moves and charges**
-- A move is accepted exactly when the rules allow it, given whose turn it is and what they've felt
-  and plucked in it. A refused move changes nothing. A client moves only for the seat that it holds.
-- What falls at a pluck, or from the knot that it strains, is charged to the plucker. In a dance, only
-  knots that were already loose snap, oldest first, and a bundle is charged to whoever last tied the
-  knot that held it last. So you're never charged unless you've just plucked, or a loose knot of yours
-  has gone.
-- Only the server's timer forfeits a turn, and only one that's overdue by the timer's clock. A forfeit
-  ends the turn, no move turns the game back, and the game is over after seven rounds (four layers
-  and three doors) or once the bear is bare.
-
-**Time**
-- A turn is overdue after two minutes. It's overdue sooner exactly when it has lasted 15 seconds, and
-  its player is away and last left at least a minute ago.
-- A turn's two minutes start when the server announces it, however late that reaches you. No command
-  or lost connection restarts them, so coming and going adds nothing.
-- Your minute to rejoin starts afresh each time that you leave a game. Nobody else's command or lost
-  connection changes when it started.
-- A client's deadline for silence is 30 minutes after its last line or the start of its latest game,
-  whichever is later. Noting those two times, and keeping to the deadline, are only tested.
-
-**Seats**
-- While a game goes on, no command or lost connection changes the order of its seats, or their names
-  or keys. You can give up only your own seat, and take one only by a rejoin with its key.
-- No command or lost connection changes a game, except a move by the player whose turn it is. None
-  removes a party in the middle of a game while somebody else is connected to it, or while fewer than
-  1,000 games are counted as waiting.
-- A party with nobody connected is kept only if it has a game and room to wait. When the timer checks
-  it, it's forgotten exactly if each of its people has been away for a minute.
-- Once the server has a goodbye waiting for you, no command of yours changes anything.
-
-**Secrets**
-- After any move or forfeit, a new tie is known only to its maker. An older one is known to the same
-  players as before, and to the mover too if they felt or retied it.
-- The text for a `look`, the text after a move and the reason for refusing a move are the same
-  whatever the ties that you don't know, and whatever chance has in store. That takes as given where
-  each bundle is, which ones are loose, and the news that you may hear.
-- The text that's made for a seat is addressed only to the client that holds it. News that a tie
-  was uncovered or has snapped goes only to those who knew it already, or who have just made, felt
-  or retied it.
-- A seat's key is 16 random bytes, drawn when its player joins. The server addresses it to nobody
-  else, unless you `say` it yourself. A rejoin takes or shows a seat only if it has that seat's key.
-- Each game's chance starts from 64 random bits that are drawn for it.
-
-**Computers**
-- A computer chooses each move from its view of the board. That view is the same whatever the ties
-  that its seat doesn't know, and whatever chance has in store. Its luck is drawn afresh for each turn.
-  Every move that it tries is kept, so it can't try one on a copy of the bear.
-- Every move that it makes is allowed, and it can't go on forever. Unless it panics, it ends its turn
-  or the game. It never takes a person's turn.
-- It never plucks the top row's last bundle while any other is worn.
-
-**Talk**
-- What you say is addressed only to clients in your party, as "NAME says: TEXT" with the name of your
-  own seat. It's refused exactly when you're in no party, or the tidied text is empty or has a
-  control character or one of the nine that turn text round, or it's counted as too much talk. Then
-  it's addressed to nobody. The counting is only tested.
-- A `say` changes no game, seat or turn's clock. It drops no news of the game, and doesn't itself
-  tell anyone goodbye.
-- Only talking, coming and going send anything in the way that a slow reader may miss.
-- Nobody else's command or lost connection adds to the output that can pile up for you, except a
-  `start`, a move, or a rejoin with your key. That the connection then keeps the two kinds of output
-  apart is only tested.
+- **The bear.** A bundle is worn exactly when a chain of ties connects it to the dancer. Every bundle
+  is worn, held by one player or in the street. No move makes one vanish, puts it back on, or takes
+  one that was kept in an earlier turn.
+- **Moves.** The game accepts a move exactly when the rules allow it, and a refused move leaves it
+  unchanged. A client moves only for its own seat.
+- **Charges.** What falls at a pluck is charged to the plucker, and what falls in a dance to whoever
+  last tied the knot that held it last. A charge never changes.
+- **Turns.** Only the timer forfeits a turn, and only when its clock shows that the turn has lasted
+  two minutes, or 15 seconds if its player has been away for a minute. No command or lost connection
+  restarts a turn's clock.
+- **Seats.** During a game, you can give up only your own seat, and take one only with its key.
+- **Secrets.** A tie is known only to its maker, and to those who have felt or retied it. Given
+  where the bundles are, which are loose and the news that you may hear, your text for a `look` or a
+  move is the same whatever the other ties. It's addressed only to you, and so is your key, unless
+  you `say` it.
+- **Computers.** A computer chooses from its own view of the board, and can't try a move on a copy
+  of the bear. It makes only allowed moves, ends its turn, and never takes a person's. It never
+  plucks the top row's last bundle while another is worn.
+- **Talk.** What you say is addressed only to your party, under your own name. It changes no game,
+  seat or turn's clock.
+- **Floods.** Only talking, coming and going send anything in the way that a slow reader may miss.
+  Others' commands send you nothing else, except for a start, a move or a rejoin with your key.
 
 ## What's only tested
-- Random games are compared with a model that takes nothing from the game but its seed. That covers
-  scores, when a turn ends, when a handful is spilled, when the bear dances, when knots are
-  strained, how many and which, that a bundle is tied where its player said, and that the news tells
-  of the falls and snaps that really happened. That the public news gives away no tie is only
-  tested too.
-- That the words agree with the game. The model has its own words, and every line that each seat is
-  sent after a move, a forfeit or a `look` has to match them, in a party's first and second games.
-  That covers who is named and charged, whether a knot is loose, the board, the winners, and that an
-  account's parts add up to its score.
-- That `leave`, `quit` and a lost connection all empty a seat, and that each forfeit comes at the right
-  second as players come and go at random.
-- Whole games are played in two villages that differ in every key and in some hidden ties, and a
-  player and an outsider have to be sent the same in both. That covers the other messages, such as
-  those for leaving and for running out of time.
-- The rest of the server: the other wording, that a client's messages reach its connection, that a
-  client holds one seat at most, parties, and the timer that watches each turn. So it's only tested
-  that a stalled game really ends.
-- That the others can send a player only a little text at a time, and that a join or
-  a rejoin within the limits gets in.
-- How talk is tidied, that everyone in the party hears it, in order with the news, and that it ends
-  only the speaker's silence. That it keeps to both limits, and that a flood of it doesn't hold up the
-  prompt of someone who reads 2,000 bytes a second.
-- That floods of talk and notices don't cut off a player who has stopped reading, hold up their moves,
-  cost them any of the game, or put off their cut-off for silence. What takes minutes is tested only
-  on a simulated network.
-- That computers play within two seconds, win often enough, and are told of in a person's words.
-  Inviting, dismissing and giving way.
-- Counting the games that wait, and that the timer finds each one when its minute is up.
-- That the server doesn't panic. If a command does, its change is dropped and its connection ends.
-  A panic in the timer's searches of the parties would end the whole server.
+`stet test --scripts` runs the tests. Whatever takes minutes is tested on a simulated network and
+clock.
 
-Nothing checks that a game's chance can't be worked out from its dances. The generator is an ordinary
-one, and not one that's made for cryptography.
+- The server passes what you type to the rules, keeps the game that results, and delivers each
+  message. It doesn't panic.
+- Random games agree with a separate model on scores, spills, dances and strained knots, and on every
+  line that a seat is sent after a move or a `look`.
+- The public news and the other messages give away no tie or key.
+- Joining, inviting, dismissing, leaving and rejoining work as NOTES.md says.
+- The timer acts at the right second, so a stalled game ends and a deserted one is forgotten. A silent
+  client is cut off on time.
+- Talk is tidied, kept within its limits and heard in order.
+- No flood gets a player cut off, holds up their moves or costs them any of the game.
+- Computers play promptly, and win often enough.
 
 ## The code
-src/ties.stet finds chains, src/bear.stet is the costume, and src/game.stet has the turns and scores.
-src/story.stet and src/words.stet have the wording, src/village.stet keeps the parties,
-src/seat_key.stet has the keys, and src/commands.stet, src/talk.stet and src/backlog.stet handle a
-connection. src/computer.stet plays a computer's turn, which src/strategy.stet chooses from a
-src/view.stet.
+| In src/ | What's there |
+|-|-|
+| main.stet | The options, and claims that rule out other ways to reach a secret or make a move |
+| connection.stet, commands.stet | One connection's loop, and the commands that it reads |
+| output.stet | The way out to a client: where a line waits, when it's missed, and when that ends a connection |
+| timer.stet | The chores that are done once a second |
+| village.stet | The state that connections share, and where each command goes |
+| village/ | Its parts: `party`, `seats`, `games`, `turns` (forfeits and computers), `waiting`, `talk`, `quotas` and `messages`. `rules` has the terms of their claims |
+| seat_key.stet, talk_text.stet | A seat's key, and the rules for talk's text |
+| game.stet, bear.stet, ties.stet | Turns and scores, the costume, and chains of ties |
+| game_rules.stet, proofs/ | The rules that moves are proved to follow, and lemmas |
+| story.stet, words.stet | The wording. story_secrecy.stet proves that a game's texts keep secrets |
+| computer.stet, strategy.stet, view.stet | A computer's turn, how it chooses, and what it sees |
 
-src/game_rules.stet states the rules that moves are proved to follow, src/story_secrecy.stet proves
-that the texts keep secrets, and the claims in src/main.stet rule out other ways to reach a secret.
+Each x.tests tests the x.stet beside it, and src/model.tests has the model. src/main.tests and
+src/scenes/ run the whole server on a simulated network. The scripts in test/ run the built server
+over real sockets.
