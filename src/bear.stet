@@ -229,6 +229,7 @@ pub fn Bear.shake(edit self, edit rng: random.Rng, cause: Shake) -> List<Snap> {
   strained = rng.sample(@ties, count).sorted_by(tie => (tie.bundle, tie.anchor))
   proof ties.remnant_holds_the_same(left_after(@ties, snaps), @ties)
   for done, tie in strained {
+    // So far, bundles have only fallen, and nobody has learned of a tie.
     invariant is_settled_from(old @bundles, @bundles)
     invariant reveals_nothing(old @ties, @ties)
     invariant snaps.size <= done
@@ -236,6 +237,7 @@ pub fn Bear.shake(edit self, edit rng: random.Rng, cause: Shake) -> List<Snap> {
       every kept in @ties { (old @ties).has(kept) }
     }
 
+    // Only knots that were already loose have snapped.
     invariant every snap in snaps { (old @ties).has(snap.tie) and snap.tie.is_loose }
     invariant every snap in snaps {
       every later in done..strained.size { not is_older(strained[later], snap.tie) }

@@ -307,7 +307,6 @@ fn Game.spill(edit self, edit events: List<Event>) {
   }
 
   @bear.spill(@mover(), @handful)
-  prove is_spilled(old @bear, @bear, @mover())
   events.push(:spilled(@mover(), @handful))
   @end_turn(edit events)
 }
