@@ -26,7 +26,8 @@
 - A tie holds both ways, so a later bundle can hold on an earlier one that it was tied to.
 - A dance's quarter of the knots is rounded up. If several snap, they go oldest first. A knot is as
   old as its bundle, even once it's retied, and of a bundle's two knots, the one to the earlier bundle
-  goes first. Plucking one of a bundle's supports earns no share of the charge if the other snaps.
+  goes first. The knot that held a bundle last is charged in full, even if someone else had plucked
+  the bundle's other support.
 - A pluck undoes all of the bundle's ties. It strains no knot if it drops straw or leaves the bear
   bare. A spilled handful lies in the street, and is charged like any other loss.
 - Level scores share the win.

@@ -1,6 +1,6 @@
 // Plays random games beside a slow model that's written from the rules. The model takes nothing
 // from the game. It has its own generator, which starts from the same seed. It also has its own
-// words, which village.tests compares with what each player is sent.
+// words, which village/games.tests compares with what each player is sent.
 import random
 import ./bear { Place }
 import ./game { Event, Game, Move, PlayerCount, Stage }

@@ -14,11 +14,14 @@
 // - Once the backlog's chatter is full, new chatter is missed.
 // - Once the backlog's text has piled up, the connection does nothing but send it. It ends if the
 //   client reads nothing for as long as the backlog's Patience lasts, or is silent for too long.
-// - Meanwhile the outbox fills. It too misses chatter, and if its text overflows, that ends with a
-//   goodbye, after which the connection is closed.
+// - Meanwhile the outbox fills, and it too misses chatter once that's full. Text that doesn't fit
+//   there is replaced by a goodbye.
 //
-// If a connection ends for another reason, such as a line that's too long, its backlog is still
-// sent, with a short patience. What's left in its outbox is lost.
+// A goodbye in the outbox, whether that one or one for a quit or a key, is the connection's last
+// line. It's sent as a backlog that has piled up is, and then the connection ends.
+//
+// If it's reading that fails, as after silence or a line that's too long, the backlog is still
+// sent, with the short patience. What's left in the outbox is lost.
 import net
 import tasks
 import server/listener { Connection, EndReason }
@@ -135,7 +138,7 @@ pub fn Backlog.send_all(edit self, edit connection: Connection) {
   @flush(edit connection, @patience.duration())
 }
 
-// Sends what's left once the connection has ended for some other reason.
+// Sends what's left once the conversation has failed.
 pub fn Backlog.send_leftovers(edit self, edit connection: Connection) {
   if not @bytes.is_empty() { @flush(edit connection, short_patience) }
 }
